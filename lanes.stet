@@ -1,0 +1,1 @@
+// An editable road network that connects the lanes at its junctions.
