@@ -1,0 +1,20 @@
+import ./road { RoadId }
+
+// Why a call was refused. A call that's refused changes nothing.
+pub type Problem =
+  | unknown_road(RoadId)
+  | repeated_road(RoadId)
+  | no_lanes(RoadId)
+  | bad_bearing(RoadId)
+  | overlapping_road(RoadId)
+
+// A message to show the designer.
+export fn describe(problem: Problem) -> Text {
+  match problem {
+    :unknown_road(id) => "there's no road {id}"
+    :repeated_road(id) => "road {id} is given twice"
+    :no_lanes(id) => "road {id} has no lanes"
+    :bad_bearing(id) => "road {id} has a bearing of 360 degrees or more"
+    :overlapping_road(id) => "road {id} leaves a junction on top of another road"
+  }
+}

@@ -1,0 +1,70 @@
+// Keeps the roads, and finds the ones that meet at a junction.
+
+import ./problem { Problem }
+import ./road { JunctionId, Lane, Road, RoadEnd, RoadId, Way, full_circle }
+
+pub type RoadMap {
+  pub readonly roads: Map<RoadId, Road> = Map(),
+  // The ways that arrive at each junction. That includes ways with no lanes, so there's one for
+  // each road end.
+  arrivals: Map<JunctionId, Set<Way>> = Map(),
+}
+
+pub fn RoadMap.new() -> RoadMap { RoadMap {} }
+
+pub fn RoadMap.lane_count(self, way: Way) -> u8 {
+  if @roads.get(way.road) is some(found) { found.lane_count(way.direction) } else { 0 }
+}
+
+pub fn RoadMap.has_lane(self, lane: Lane) -> Bool { lane.index < @lane_count(lane.way) }
+
+pub fn RoadMap.ways_into(self, junction: JunctionId) -> List<Way> {
+  if @arrivals.get(junction) is some(ways) { ways.keys() } else { [] }
+}
+
+// Fails unless the map would be sound with all of these roads put in it.
+pub fn RoadMap.check(self, batch: [Road]) fails Problem {
+  var ids = Set<RoadId>()
+  for new in batch {
+    if not ids.add(new.id) { fail :repeated_road(new.id) }
+    if new.forward_lanes == 0 and new.backward_lanes == 0 { fail :no_lanes(new.id) }
+    if max(new.start.bearing, new.end.bearing) >= full_circle { fail :bad_bearing(new.id) }
+  }
+
+  var taken = Map<JunctionId, List<RoadEnd>>()
+  for new in batch {
+    for end in [new.start, new.end] {
+      edit ends = taken.get_or_insert_by(end.junction, () => @ends_except(end.junction, ids))
+      if ends.any(other => other.overlaps(end)) { fail :overlapping_road(new.id) }
+      ends.push(end)
+    }
+  }
+}
+
+fn RoadMap.ends_except(self, junction: JunctionId, ids: Set<RoadId>) -> List<RoadEnd> {
+  staying = @ways_into(junction).filter(way => not ids.has(way.road))
+  staying.map(way => @roads[way.road].arrival(way.direction))
+}
+
+// Adds a road, or replaces the one that has its id.
+pub fn RoadMap.put(edit self, new: Road) {
+  @remove(new.id)
+  @roads[new.id] = new
+  attach(edit @arrivals, new.end.junction, Way { road: new.id, direction: :forward })
+  attach(edit @arrivals, new.start.junction, Way { road: new.id, direction: :backward })
+}
+
+pub fn RoadMap.remove(edit self, id: RoadId) {
+  removed = @roads.swap_remove(id) else return
+  detach(edit @arrivals, removed.end.junction, Way { road: id, direction: :forward })
+  detach(edit @arrivals, removed.start.junction, Way { road: id, direction: :backward })
+}
+
+fn attach(edit arrivals: Map<JunctionId, Set<Way>>, junction: JunctionId, way: Way) {
+  arrivals.get_or_insert(junction, Set()).add(way)
+}
+
+fn detach(edit arrivals: Map<JunctionId, Set<Way>>, junction: JunctionId, way: Way) {
+  arrivals[junction].swap_remove(way)
+  if arrivals[junction].is_empty() { arrivals.swap_remove(junction) }
+}
