@@ -9,6 +9,22 @@ pub type RoadMap {
   // each road end.
   arrivals: Map<JunctionId, Set<Way>> = Map(),
 }
+  claim every id: RoadId {
+    if @roads.get(id) is some(found) { found.id == id }
+  }
+  claim every junction: JunctionId {
+    every way: Way {
+      is_listed(@arrivals, junction, way) == arrives_at(@roads, way, junction)
+    }
+  }
+
+spec fn is_listed(arrivals: Map<JunctionId, Set<Way>>, junction: JunctionId, way: Way) -> Bool {
+  arrivals.get(junction) is some(ways) and ways.has(way)
+}
+
+pub spec fn arrives_at(roads: Map<RoadId, Road>, way: Way, junction: JunctionId) -> Bool {
+  roads.get(way.road) is some(found) and found.arrival(way.direction).junction == junction
+}
 
 pub fn RoadMap.new() -> RoadMap { RoadMap {} }
 
@@ -18,8 +34,33 @@ pub fn RoadMap.lane_count(self, way: Way) -> u8 {
 
 pub fn RoadMap.has_lane(self, lane: Lane) -> Bool { lane.index < @lane_count(lane.way) }
 
+// The end at which a way's traffic arrives.
+pub fn RoadMap.arrival(self, way: Way) -> RoadEnd? {
+  (try @roads.get(way.road)).arrival(way.direction)
+}
+
+// Whether `to` leaves the junction at which `from` arrives.
+pub fn RoadMap.meet(self, from: Way, to: Way) -> Bool {
+  @arrival(from) is some(a) and @arrival(to.opposite()) is some(b) and a.junction == b.junction
+}
+
+// In order of their ids.
+pub fn RoadMap.junctions(self) -> List<JunctionId> { @arrivals.keys().sorted() }
+
+// A way for each road end at a junction, clockwise from north, and then from the lowest.
 pub fn RoadMap.ways_into(self, junction: JunctionId) -> List<Way> {
-  if @arrivals.get(junction) is some(ways) { ways.keys() } else { [] }
+  claim every way: Way { result.has(way) == arrives_at(@roads, way, junction) }
+  claim every j in 0..result.size {
+    every i in 0..j { result[i] != result[j] }
+  }
+
+  var ways = (@arrivals.get(junction) else return []).keys()
+  ways.sort_by(way => {
+    end = @roads[way.road].arrival(way.direction)
+    (end.bearing, end.height_cm)
+  })
+
+  ways
 }
 
 // Fails unless the map would be sound with all of these roads put in it.
@@ -48,6 +89,10 @@ fn RoadMap.ends_except(self, junction: JunctionId, ids: Set<RoadId>) -> List<Roa
 
 // Adds a road, or replaces the one that has its id.
 pub fn RoadMap.put(edit self, new: Road) {
+  claim every id: RoadId {
+    @roads.get(id) == if id == new.id { new } else { (old @roads).get(id) }
+  }
+
   @remove(new.id)
   @roads[new.id] = new
   attach(edit @arrivals, new.end.junction, Way { road: new.id, direction: :forward })
@@ -55,6 +100,9 @@ pub fn RoadMap.put(edit self, new: Road) {
 }
 
 pub fn RoadMap.remove(edit self, id: RoadId) {
+  claim not @roads.has(id)
+  claim every other: RoadId { other == id or @roads.get(other) == (old @roads).get(other) }
+
   removed = @roads.swap_remove(id) else return
   detach(edit @arrivals, removed.end.junction, Way { road: id, direction: :forward })
   detach(edit @arrivals, removed.start.junction, Way { road: id, direction: :backward })

@@ -1,5 +1,6 @@
 // Short ways to write roads and lanes in tests.
 
+import ../core/junction { Connection }
 import ../core/road { JunctionId, Lane, Road, RoadEnd, RoadId, Way }
 import ../lanes { Network }
 
@@ -30,4 +31,25 @@ pub fn network_of(roads: [Road]) -> Network {
   var network = Network.new()
   _ = network.put_roads(roads) catch e { panic("the test's roads were refused") }
   network
+}
+
+// A spoke's way to the hub, and its way back.
+pub fn inward(id: u64) -> Way { Way { road: RoadId(id), direction: :forward } }
+pub fn outward(id: u64) -> Way { Way { road: RoadId(id), direction: :backward } }
+
+pub fn lane_in(id: u64, index: u8 = 0) -> Lane { Lane { way: inward(id), index } }
+pub fn lane_out(id: u64, index: u8 = 0) -> Lane { Lane { way: outward(id), index } }
+
+// Roads 1 to 4 come from the north, east, south and west.
+pub fn crossroads(lanes: u8 = 1) -> Network {
+  network_of([1, 2, 3, 4].map(id => spoke(u64(id), (id - 1) * 90, lanes, lanes)))
+}
+
+// "0 left 4.1" says that lane 0 of the spoke turns left into lane 1 of road 4.
+pub fn turns_from(network: Network, id: u64) -> Text {
+  network.connections_from(inward(id)).map(summary).join(", ")
+}
+
+fn summary(found: Connection) -> Text {
+  "{found.from.index} {found.kind.name} {found.to.way.road}.{found.to.index}"
 }

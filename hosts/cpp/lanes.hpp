@@ -2,9 +2,11 @@
 // exception. lanes.h, which the build writes, documents each type and call.
 #pragma once
 
+#include <memory>
 #include <optional>
 #include <stdexcept>
 #include <string>
+#include <type_traits>
 #include <utility>
 #include <vector>
 
@@ -16,8 +18,14 @@
 
 namespace lanes {
 
+using Connection = lanes_Connection;
+using Lane = lanes_Lane;
 using Road = lanes_Road;
 using RoadEnd = lanes_RoadEnd;
+using Way = lanes_Way;
+
+inline Way forward(uint64_t road) { return {road, lanes_Direction_forward}; }
+inline Way backward(uint64_t road) { return {road, lanes_Direction_backward}; }
 
 // A call that throws this has changed nothing.
 class Refused : public std::runtime_error {
@@ -57,7 +65,33 @@ class Network {
 
   void remove_road(uint64_t id) { check(lanes_Network_remove_road(&handle_, id)); }
 
+  std::vector<uint64_t> junctions() const {
+    return take(lanes_Network_junctions(&handle_), lanes_drop_U64List);
+  }
+
+  std::vector<Connection> connections_from(Way approach) const {
+    return take(lanes_Network_connections_from(&handle_, &approach), lanes_drop_ConnectionList);
+  }
+
+  std::vector<Connection> connections_at(uint64_t junction) const {
+    return take(lanes_Network_connections_at(&handle_, junction), lanes_drop_ConnectionList);
+  }
+
+  std::vector<Lane> lanes_to_nowhere() const {
+    return take(lanes_Network_lanes_to_nowhere(&handle_), lanes_drop_LaneList);
+  }
+
  private:
+  template <class List>
+  using Item = std::decay_t<decltype(*std::declval<List>().data)>;
+
+  // Copies one of the library's lists, and frees it.
+  template <class List>
+  static std::vector<Item<List>> take(List list, void (*drop)(List *)) {
+    std::unique_ptr<List, void (*)(List *)> owner(&list, drop);
+    return std::vector<Item<List>>(list.data, list.data + list.size);
+  }
+
   static void check(const lanes_NothingOrProblem &result) {
     if (result.kind != lanes_NothingOrProblem_ok) throw Refused(result.failed);
   }

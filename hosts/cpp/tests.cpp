@@ -41,7 +41,28 @@ static void bad_input_is_an_exception() {
          "road 1 has a bearing of 360 degrees or more");
 }
 
+static Network crossroads() {
+  Network network;
+  network.put_roads({spoke(1, 0), spoke(2, 90), spoke(3, 180), spoke(4, 270)});
+  return network;
+}
+
+static void a_crossroads_is_connected() {
+  Network network = crossroads();
+  assert((network.junctions() == std::vector<uint64_t>{0, 1, 2, 3, 4}));
+  assert(network.connections_at(0).size() == 12);
+  assert(network.connections_at(99).empty());
+  assert(network.lanes_to_nowhere().size() == 4);
+
+  std::vector<Connection> turns = network.connections_from(forward(3));
+  assert(turns.size() == 3);
+  assert(turns[0].kind == lanes_TurnKind_left && turns[0].to.way.road == 4);
+  assert(turns[1].kind == lanes_TurnKind_straight && !turns[1].radius_cm.is_some);
+  assert(turns[2].angle == 9000 && turns[2].radius_cm.value == 975);
+}
+
 int main() {
   roads_are_edited();
   bad_input_is_an_exception();
+  a_crossroads_is_connected();
 }
