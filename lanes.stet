@@ -1,35 +1,132 @@
 // An editable road network that connects the lanes at its junctions.
 
-import ./core/junction { Connection, are_crossing, is_sound }
+import ./core/exceptions { Exception, Exceptions, Link }
+import ./core/junction { Connection, are_crossing, is_sound, shows }
 import ./core/problem { Problem }
 import ./core/road { JunctionId, Lane, Road, RoadId, Way }
 import ./core/road_map { RoadMap }
 
-pub type Network { map: RoadMap }
+pub type Network { map: RoadMap, exceptions: Exceptions }
+  claim every item: Exception {
+    if @exceptions.has(item) { has_lanes(@map, item) }
+  }
+  // An exception survives every edit that leaves both its lanes, unless the designer takes it back.
+  claim every method except [add_exception, restore_exception, remove_exception] {
+    every item: Exception {
+      if (old @exceptions).has(item) and has_lanes(@map, item) { @exceptions.has(item) }
+    }
+  }
 
-export fn Network.new() -> Network { Network { map: RoadMap.new() } }
+fn has_lanes(map: RoadMap, item: Exception) -> Bool {
+  map.has_lane(item.link().from) and map.has_lane(item.link().to)
+}
+
+export fn Network.new() -> Network { Network { map: RoadMap.new(), exceptions: Exceptions.new() } }
+
+// ## Roads
 
 export fn Network.road(self, id: RoadId) -> Road? { @map.roads.get(id) }
 
-// Adds roads, or replaces the ones that have their ids, all in one edit.
-export fn Network.put_roads(edit self, roads: [Road]) fails Problem {
-  @map.check(roads)
-  for new in roads { @map.put(new) }
+// Adds roads, or replaces the ones that have their ids, all in one edit. Returns the exceptions
+// that were dropped because they lost a lane.
+export fn Network.put_roads(edit self, roads: [Road]) -> List<Exception> fails Problem {
+  claim if fails { identical(self, old self) }
+
+  loses_lanes = roads.any(new => @map.would_narrow(new))
+  @map.put_all(roads)
+  if loses_lanes { drop_orphans(edit @exceptions, @map) } else { [] }
 }
 
-export fn Network.remove_road(edit self, id: RoadId) fails Problem {
+// Returns the exceptions that were dropped with the road.
+export fn Network.remove_road(edit self, id: RoadId) -> List<Exception> fails Problem {
+  claim if fails { identical(self, old self) }
+
   if not @map.roads.has(id) { fail :unknown_road(id) }
   @map.remove(id)
+  drop_orphans(edit @exceptions, @map)
 }
 
-// The connections from one approach. There are none if its road doesn't exist.
+fn drop_orphans(edit all: Exceptions, map: RoadMap) -> List<Exception> {
+  all.extract(item => not has_lanes(map, item))
+}
+
+// ## Exceptions
+
+// Records a designer's change. Its lanes have to exist, and the second has to leave the junction at
+// which the first arrives. Connecting two lanes replaces disconnecting them, and the reverse.
+export fn Network.add_exception(edit self, added: Exception) fails Problem {
+  claim succeeds == junction.is_drivable(old @map, added.link())
+  claim if fails { identical(self, old self) } else { is_added(old self, self, added) }
+
+  link = added.link()
+  @check_lanes(link)
+  if not @map.meet(link.from.way, link.to.way) { fail :lanes_apart }
+  @restore_exception(added)
+}
+
+// The same, but its lanes needn't meet. This is for loading a map, and for undo.
+export fn Network.restore_exception(edit self, added: Exception) fails Problem {
+  claim succeeds == has_lanes(old @map, added)
+  claim if fails { identical(self, old self) } else { is_added(old self, self, added) }
+
+  @check_lanes(added.link())
+  if added.contrary() is some(contrary) { @exceptions.remove(contrary) }
+  @exceptions.add(added)
+}
+
+spec fn is_added(before: Network, after: Network, added: Exception) -> Bool {
+  identical(after.map, before.map) and every item: Exception {
+    after.exceptions.has(item)
+      == (item == added or (before.exceptions.has(item) and added.contrary() != item))
+  }
+}
+
+fn Network.check_lanes(self, link: Link) fails Problem {
+  if not @map.has_lane(link.from) { fail :unknown_lane(link.from) }
+  if not @map.has_lane(link.to) { fail :unknown_lane(link.to) }
+}
+
+// Takes back a designer's change.
+export fn Network.remove_exception(edit self, removed: Exception) fails Problem {
+  claim if fails { identical(self, old self) }
+  claim every item: Exception {
+    @exceptions.has(item) == (item != removed and (old @exceptions).has(item))
+  }
+
+  if not @exceptions.has(removed) { fail :unknown_exception }
+  @exceptions.remove(removed)
+}
+
+// Every exception, for the editor to save with its map.
+export fn Network.all_exceptions(self) -> List<Exception> {
+  claim every item: Exception { result.has(item) == @exceptions.has(item) }
+
+  @exceptions.matching(_ => true)
+}
+
+// The exceptions that have no effect for now, because their lanes no longer meet.
+export fn Network.suspended_exceptions(self) -> List<Exception> {
+  @exceptions.matching(item => not junction.is_drivable(@map, item.link()))
+}
+
+// ## Connections
+
+// The connections from one approach: the generated ones from left to right, and then those that
+// were set by hand. There are none if its road doesn't exist.
 export fn Network.connections_from(self, approach: Way) -> List<Connection> {
   claim every found in result { found.from.way == approach and is_sound(@map, found) }
   claim every a in result {
-    every b in result { not are_crossing(a, b) }
+    every b in result { a.is_by_hand or b.is_by_hand or not are_crossing(a, b) }
   }
 
-  junction.connections_from(@map, approach)
+  claim every link: Link {
+    shows(result, link)
+      == (link.from.way == approach
+        and @exceptions.has(:connected(link))
+        and @map.meet(approach, link.to.way))
+  }
+
+  junction.connections_from(@map, @exceptions, approach)
 }
 
 // The connections of each approach to a junction, clockwise from north.

@@ -1,6 +1,7 @@
 // Works out the connections at a junction from the roads that meet there. Nothing is cached, so an
 // answer is never out of date.
 
+import ./exceptions { Exception, Exceptions, Link, Turn }
 import ./pairing { Exit }
 import ./road { JunctionId, Lane, RoadEnd, Way, are_level }
 import ./road_map { RoadMap }
@@ -14,6 +15,7 @@ pub data Connection {
   angle: Int,
   // An estimate of the radius of the path's tightest part. It's none if the path is straight.
   radius_cm: Int?,
+  is_by_hand: Bool,
 }
 
 // Both lanes exist, the first arrives at the junction that the second leaves, and the angle is the
@@ -34,14 +36,64 @@ pub spec fn are_crossing(a: Connection, b: Connection) -> Bool {
     and (a.angle > b.angle or (a.to.way == b.to.way and a.to.index > b.to.index))
 }
 
-pub fn connections_from(map: RoadMap, way: Way) -> List<Connection> {
+// Whether a connection that was set by hand is among these.
+pub spec fn shows(connections: [Connection], link: Link) -> Bool {
+  any found in connections {
+    found.is_by_hand and found.from == link.from and found.to == link.to
+  }
+}
+
+// The generated connections from left to right, and then those that were set by hand.
+pub fn connections_from(map: RoadMap, exceptions: Exceptions, way: Way) -> List<Connection> {
   claim every found in result { found.from.way == way and is_sound(map, found) }
   claim every a in result {
-    every b in result { not are_crossing(a, b) }
+    every b in result { a.is_by_hand or b.is_by_hand or not are_crossing(a, b) }
+  }
+
+  claim every link: Link {
+    shows(result, link)
+      == (link.from.way == way and exceptions.has(:connected(link)) and is_drivable(map, link))
   }
 
   end = map.arrival(way) else return []
-  generate(map, end.junction, arm_of(map, way), arms_at(map, end.junction))
+  changes = exceptions.of(way)
+  generated = generate(map, end.junction, arm_of(map, way), arms_at(map, end.junction), changes)
+  generated.filter(found => not is_overridden(found, changes)) + set_by_hand(map, changes)
+}
+
+fn is_overridden(found: Connection, changes: [Exception]) -> Bool {
+  link = Link { from: found.from, to: found.to }
+  changes.has(:disconnected(link)) or changes.has(:connected(link))
+}
+
+pub fn is_drivable(map: RoadMap, link: Link) -> Bool {
+  map.has_lane(link.from) and map.has_lane(link.to) and map.meet(link.from.way, link.to.way)
+}
+
+fn set_by_hand(map: RoadMap, changes: [Exception]) -> List<Connection> {
+  claim every found in result {
+    found.is_by_hand
+      and is_sound(map, found)
+      and changes.has(:connected(Link { from: found.from, to: found.to }))
+  }
+
+  claim every link: Link {
+    if changes.has(:connected(link)) and is_drivable(map, link) { shows(result, link) }
+  }
+
+  var connections = List<Connection>()
+  for change in changes {
+    if change is :connected(link) and is_drivable(map, link) {
+      approach = arm_of(map, link.from.way)
+      exit = arm_of(map, link.to.way.opposite())
+      connections.push(Connection {
+        ..connect(approach, link.from.index, exit, link.to.index),
+        is_by_hand: true,
+      })
+    }
+  }
+
+  connections
 }
 
 // The arm describes a road end that the map has at this junction.
@@ -71,14 +123,24 @@ fn arms_at(map: RoadMap, junction: JunctionId) -> List<Arm> {
   map.ways_into(junction).map(way_in => arm_of(map, way_in))
 }
 
-fn generate(map: RoadMap, junction: JunctionId, approach: Arm, arms: [Arm]) -> List<Connection> {
+fn generate(
+  map: RoadMap,
+  junction: JunctionId,
+  approach: Arm,
+  arms: [Arm],
+  changes: [Exception],
+) -> List<Connection> {
   proved require is_arm(map, junction, approach), are_arms(map, junction, arms)
-  claim every found in result { found.from.way == approach.way_in and is_sound(map, found) }
+  claim every found in result {
+    found.from.way == approach.way_in and is_sound(map, found) and not found.is_by_hand
+  }
+
   claim every a in result {
     every b in result { not are_crossing(a, b) }
   }
 
-  var targets = arms.filter(arm => can_turn(approach, arm))
+  var targets =
+    arms.filter(arm => can_turn(approach, arm) and not is_banned(approach, arm, changes))
   prove are_arms(map, junction, targets)
   targets.sort_by(arm => turns.angle(approach, arm))
   prove are_arms(map, junction, targets)
@@ -99,6 +161,10 @@ fn can_turn(approach: Arm, exit: Arm) -> Bool {
     and exit.lanes_out > 0
     and exit.way_in != approach.way_in
     and are_level(approach.height_cm, exit.height_cm)
+}
+
+fn is_banned(approach: Arm, exit: Arm, changes: [Exception]) -> Bool {
+  changes.has(:banned(Turn { from: approach.way_in, to: exit.way_in.opposite() }))
 }
 
 // Traffic keeps right if it turns right, or if it merges with straight traffic from its left.
@@ -125,5 +191,6 @@ fn connect(approach: Arm, from: u8, exit: Arm, to: u8) -> Connection {
     kind: turns.kind_of(angle),
     angle,
     radius_cm: turns.radius_cm(approach, from, exit, to, turns.default_corner_cm),
+    is_by_hand: false,
   }
 }

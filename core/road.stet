@@ -31,12 +31,10 @@ pub data Way { road: RoadId, direction: Direction }
 // Lanes are numbered from the driver's left, starting at 0.
 pub data Lane { way: Way, index: u8 }
 
+pub fn Lane.sort_key(self) -> (RoadId, Int, u8) { (@way.road, Int(@way.direction), @index) }
+
 pub fn Way.opposite(self) -> Way {
   Way { road: @road, direction: if @direction is :forward { :backward } else { :forward } }
-}
-
-pub fn Road.ways(self) -> [Way; 2] {
-  [Way { road: @id, direction: :forward }, Way { road: @id, direction: :backward }]
 }
 
 pub fn Road.lane_count(self, direction: Direction) -> u8 {

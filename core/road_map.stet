@@ -64,7 +64,7 @@ pub fn RoadMap.ways_into(self, junction: JunctionId) -> List<Way> {
 }
 
 // Fails unless the map would be sound with all of these roads put in it.
-pub fn RoadMap.check(self, batch: [Road]) fails Problem {
+fn RoadMap.check(self, batch: [Road]) fails Problem {
   var ids = Set<RoadId>()
   for new in batch {
     if not ids.add(new.id) { fail :repeated_road(new.id) }
@@ -87,8 +87,31 @@ fn RoadMap.ends_except(self, junction: JunctionId, ids: Set<RoadId>) -> List<Roa
   staying.map(way => @roads[way.road].arrival(way.direction))
 }
 
+// Whether putting this road in would take a lane away.
+pub fn RoadMap.would_narrow(self, new: Road) -> Bool {
+  @roads.get(new.id) is some(found)
+    and (new.forward_lanes < found.forward_lanes or new.backward_lanes < found.backward_lanes)
+}
+
+// Checks the roads together, so that two of them can trade places, and puts them in.
+pub fn RoadMap.put_all(edit self, batch: [Road]) fails Problem {
+  claim if fails { identical(self, old self) }
+  claim if not batch.any(new => (old self).would_narrow(new)) {
+    every way: Way { @lane_count(way) >= (old self).lane_count(way) }
+  }
+
+  @check(batch)
+  for new in batch {
+    invariant if not batch.any(item => (old self).would_narrow(item)) {
+      every way: Way { @lane_count(way) >= (old self).lane_count(way) }
+    }
+
+    @put(new)
+  }
+}
+
 // Adds a road, or replaces the one that has its id.
-pub fn RoadMap.put(edit self, new: Road) {
+fn RoadMap.put(edit self, new: Road) {
   claim every id: RoadId {
     @roads.get(id) == if id == new.id { new } else { (old @roads).get(id) }
   }

@@ -16,7 +16,7 @@ test "a one-way street is only entered from its start" {
 
 test "a bridge isn't connected to the road under it" {
   var network = crossroads()
-  network.put_roads([spoke(2, 90, height_cm: 201), spoke(4, 270, height_cm: 200)])
+  _ = network.put_roads([spoke(2, 90, height_cm: 201), spoke(4, 270, height_cm: 200)])
   expect turns_from(network, 3) == "0 left 4.0, 0 straight 1.0"
   expect turns_from(network, 2) == "0 straight 4.0"
 }
@@ -43,8 +43,8 @@ test "lanes lead nowhere at a dead end, and where every road points inward" {
 
 test "connections follow an edit" {
   var network = crossroads()
-  network.remove_road(RoadId(4))
-  network.put_roads([spoke(2, 300)])
+  _ = network.remove_road(RoadId(4))
+  _ = network.put_roads([spoke(2, 300)])
   expect turns_from(network, 3) == "0 left 2.0, 0 straight 1.0"
   expect network.connections_from(inward(4)) == []
   expect network.junctions().size == 4

@@ -1,5 +1,6 @@
 // Short ways to write roads and lanes in tests.
 
+import ../core/exceptions { Exception, Link, Turn }
 import ../core/junction { Connection }
 import ../core/road { JunctionId, Lane, Road, RoadEnd, RoadId, Way }
 import ../lanes { Network }
@@ -51,5 +52,10 @@ pub fn turns_from(network: Network, id: u64) -> Text {
 }
 
 fn summary(found: Connection) -> Text {
-  "{found.from.index} {found.kind.name} {found.to.way.road}.{found.to.index}"
+  note = if found.is_by_hand { " by hand" } else { "" }
+  "{found.from.index} {found.kind.name} {found.to.way.road}.{found.to.index}{note}"
 }
+
+pub fn connected(from: Lane, to: Lane) -> Exception { :connected(Link { from, to }) }
+pub fn disconnected(from: Lane, to: Lane) -> Exception { :disconnected(Link { from, to }) }
+pub fn banned(from: Way, to: Way) -> Exception { :banned(Turn { from, to }) }

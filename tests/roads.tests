@@ -3,9 +3,9 @@ import ./maps { end_at, network_of, spoke }
 
 test "a road can be added, replaced and removed" {
   var network = network_of([spoke(1, 0)])
-  network.put_roads([spoke(1, 90, 2, 0)])
+  _ = network.put_roads([spoke(1, 90, 2, 0)])
   expect network.road(RoadId(1)) == spoke(1, 90, 2, 0)
-  network.remove_road(RoadId(1))
+  _ = network.remove_road(RoadId(1))
   expect network.road(RoadId(1)) is none
   expect network.remove_road(RoadId(1)) fails :unknown_road(_)
 }
@@ -25,12 +25,12 @@ test "roads only share a bearing if one is well above the other" {
   expect network.put_roads([Road { ..spoke(2, 90), start: end_at(0, 90) }]) fails :overlapping_road(
     _
   )
-  network.put_roads([spoke(2, 0, height_cm: 401)])
+  _ = network.put_roads([spoke(2, 0, height_cm: 401)])
 }
 
 test "a road's place is free once it has moved or gone" {
   var network = network_of([spoke(1, 0), spoke(2, 90)])
-  network.put_roads([spoke(1, 90), spoke(2, 0)])
-  network.remove_road(RoadId(1))
-  network.put_roads([spoke(3, 90)])
+  _ = network.put_roads([spoke(1, 90), spoke(2, 0)])
+  _ = network.remove_road(RoadId(1))
+  _ = network.put_roads([spoke(3, 90)])
 }

@@ -19,6 +19,7 @@
 namespace lanes {
 
 using Connection = lanes_Connection;
+using Exception = lanes_Exception;
 using Lane = lanes_Lane;
 using Road = lanes_Road;
 using RoadEnd = lanes_RoadEnd;
@@ -26,6 +27,27 @@ using Way = lanes_Way;
 
 inline Way forward(uint64_t road) { return {road, lanes_Direction_forward}; }
 inline Way backward(uint64_t road) { return {road, lanes_Direction_backward}; }
+
+inline Exception connected(Lane from, Lane to) {
+  Exception made{};
+  made.kind = lanes_Exception_connected;
+  made.connected = {from, to};
+  return made;
+}
+
+inline Exception disconnected(Lane from, Lane to) {
+  Exception made{};
+  made.kind = lanes_Exception_disconnected;
+  made.disconnected = {from, to};
+  return made;
+}
+
+inline Exception banned(Way from, Way to) {
+  Exception made{};
+  made.kind = lanes_Exception_banned;
+  made.banned = {from, to};
+  return made;
+}
 
 // A call that throws this has changed nothing.
 class Refused : public std::runtime_error {
@@ -59,11 +81,38 @@ class Network {
     return found.is_some ? std::optional(found.value) : std::nullopt;
   }
 
-  void put_roads(const std::vector<Road> &roads) {
-    check(lanes_Network_put_roads(&handle_, {roads.data(), roads.size()}));
+  // These two return the exceptions that were dropped because they lost a lane.
+  std::vector<Exception> put_roads(const std::vector<Road> &roads) {
+    auto result = lanes_Network_put_roads(&handle_, {roads.data(), roads.size()});
+    if (result.kind != lanes_ExceptionListOrProblem_ok) throw Refused(result.failed);
+    return take(result.ok, lanes_drop_ExceptionList);
   }
 
-  void remove_road(uint64_t id) { check(lanes_Network_remove_road(&handle_, id)); }
+  std::vector<Exception> remove_road(uint64_t id) {
+    auto result = lanes_Network_remove_road(&handle_, id);
+    if (result.kind != lanes_ExceptionListOrProblem_ok) throw Refused(result.failed);
+    return take(result.ok, lanes_drop_ExceptionList);
+  }
+
+  void add_exception(const Exception &added) {
+    check(lanes_Network_add_exception(&handle_, &added));
+  }
+
+  void restore_exception(const Exception &added) {
+    check(lanes_Network_restore_exception(&handle_, &added));
+  }
+
+  void remove_exception(const Exception &removed) {
+    check(lanes_Network_remove_exception(&handle_, &removed));
+  }
+
+  std::vector<Exception> all_exceptions() const {
+    return take(lanes_Network_all_exceptions(&handle_), lanes_drop_ExceptionList);
+  }
+
+  std::vector<Exception> suspended_exceptions() const {
+    return take(lanes_Network_suspended_exceptions(&handle_), lanes_drop_ExceptionList);
+  }
 
   std::vector<uint64_t> junctions() const {
     return take(lanes_Network_junctions(&handle_), lanes_drop_U64List);

@@ -61,8 +61,28 @@ static void a_crossroads_is_connected() {
   assert(turns[2].angle == 9000 && turns[2].radius_cm.value == 975);
 }
 
+static void exceptions_are_kept_and_handed_back() {
+  Network network = crossroads();
+  network.add_exception(connected({forward(3), 0}, {backward(3), 0}));
+  network.add_exception(disconnected({forward(3), 0}, {backward(1), 0}));
+  network.add_exception(banned(forward(3), backward(4)));
+  assert(network.connections_from(forward(3)).size() == 2);
+  assert(network.connections_from(forward(3))[1].is_by_hand);
+  assert(refusal([&] { network.add_exception(connected({forward(3), 1}, {backward(1), 0})); }) ==
+         "road 3 has no forward lane 1");
+
+  std::vector<Exception> dropped = network.remove_road(4);
+  assert(dropped.size() == 1 && dropped[0].kind == lanes_Exception_banned);
+  network.put_roads({spoke(4, 270)});
+  network.restore_exception(dropped[0]);
+  assert(network.all_exceptions().size() == 3 && network.suspended_exceptions().empty());
+  network.remove_exception(dropped[0]);
+  assert(network.connections_from(forward(3)).size() == 3);
+}
+
 int main() {
   roads_are_edited();
   bad_input_is_an_exception();
   a_crossroads_is_connected();
+  exceptions_are_kept_and_handed_back();
 }

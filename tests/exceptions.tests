@@ -1,0 +1,70 @@
+import ../core/road { Lane, Road, RoadId }
+import ./maps {
+  banned, connected, crossroads, disconnected, end_at, inward, lane_in, lane_out, network_of,
+  outward, spoke, turns_from,
+}
+
+test "a designer can add a U-turn, and take it back" {
+  var network = crossroads()
+  network.add_exception(connected(lane_in(3), lane_out(3)))
+  expect turns_from(network, 3) == "0 left 4.0, 0 straight 1.0, 0 right 2.0, 0 u_turn 3.0 by hand"
+  network.remove_exception(connected(lane_in(3), lane_out(3)))
+  expect turns_from(network, 3) == turns_from(crossroads(), 3)
+  expect network.remove_exception(connected(lane_in(3), lane_out(3))) fails :unknown_exception
+}
+
+test "of connecting and disconnecting two lanes, the later one holds" {
+  var network = network_of([spoke(1, 0), spoke(2, 180)])
+  network.add_exception(connected(lane_in(1), lane_out(2)))
+  expect turns_from(network, 1) == "0 straight 2.0 by hand"
+  network.add_exception(disconnected(lane_in(1), lane_out(2)))
+  expect turns_from(network, 1) == "" and network.lanes_to_nowhere().has(lane_in(1))
+  network.add_exception(connected(lane_in(1), lane_out(2)))
+  expect network.all_exceptions() == [connected(lane_in(1), lane_out(2))]
+}
+
+test "a ban frees its lane for other exits, and outlasts a change of width" {
+  var network = crossroads(2)
+  network.add_exception(banned(inward(3), outward(4)))
+  _ = network.put_roads([spoke(3, 180, 3), spoke(4, 270, 1, 3)])
+  expect turns_from(network, 3) == "0 straight 1.0, 1 straight 1.1, 2 right 2.1"
+  network.add_exception(connected(lane_in(3, 1), lane_out(4, 2)))
+  expect turns_from(network, 3).ends_with("1 left 4.2 by hand")
+}
+
+test "a lane can't be connected against its direction, or if it isn't there" {
+  var network = crossroads()
+  expect network.add_exception(connected(lane_in(3), lane_in(1))) fails :lanes_apart
+  expect network.add_exception(connected(lane_in(3), lane_out(1, 1))) fails :unknown_lane(_)
+  expect network.restore_exception(connected(lane_in(9), lane_out(1))) fails :unknown_lane(_)
+  expect network.all_exceptions() == []
+}
+
+test "a connection survives turning, raising and narrowing, until it loses a lane" {
+  var network = crossroads(3)
+  by_hand = connected(lane_in(3, 1), lane_out(4, 1))
+  network.add_exception(by_hand)
+  expect network.put_roads([spoke(4, 120, 0, 2, height_cm: 900)]) == []
+  expect network.remove_road(RoadId(1)) == []
+  expect turns_from(network, 3).ends_with("1 right 4.1 by hand")
+
+  expect network.put_roads([spoke(4, 270, 3, 1)]) == [by_hand]
+  _ = network.put_roads([spoke(4, 270, 3, 3)])
+  expect network.all_exceptions() == []
+}
+
+test "a connection is suspended while its roads are apart, and can be saved like that" {
+  var network = crossroads()
+  by_hand = connected(lane_in(3), lane_out(4))
+  network.add_exception(by_hand)
+  moved = Road { ..spoke(4, 270), end: end_at(9, 270) }
+  expect network.put_roads([moved]) == []
+  expect network.suspended_exceptions() == [by_hand]
+  expect turns_from(network, 3) == "0 straight 1.0, 0 right 2.0"
+
+  var loaded = network_of([spoke(3, 180), moved])
+  for saved in network.all_exceptions() { loaded.restore_exception(saved) }
+  _ = loaded.put_roads([spoke(4, 270)])
+  expect turns_from(loaded, 3) == "0 left 4.0 by hand"
+  expect loaded.suspended_exceptions() == []
+}
