@@ -3,10 +3,11 @@
 import ./core/exceptions { Exception, Exceptions, Link }
 import ./core/junction { Connection, are_crossing, is_sound, shows }
 import ./core/problem { Problem }
-import ./core/road { JunctionId, Lane, Road, RoadId, Way }
+import ./core/reach { Depot, Truck }
+import ./core/road { DepotId, JunctionId, Lane, Road, RoadId, Way }
 import ./core/road_map { RoadMap }
 
-pub type Network { map: RoadMap, exceptions: Exceptions }
+pub type Network { map: RoadMap, exceptions: Exceptions, depots: Map<DepotId, Depot> }
   claim every item: Exception {
     if @exceptions.has(item) { has_lanes(@map, item) }
   }
@@ -21,7 +22,9 @@ fn has_lanes(map: RoadMap, item: Exception) -> Bool {
   map.has_lane(item.link().from) and map.has_lane(item.link().to)
 }
 
-export fn Network.new() -> Network { Network { map: RoadMap.new(), exceptions: Exceptions.new() } }
+export fn Network.new() -> Network {
+  Network { map: RoadMap.new(), exceptions: Exceptions.new(), depots: Map() }
+}
 
 // ## Roads
 
@@ -151,4 +154,23 @@ export fn Network.lanes_to_nowhere(self) -> List<Lane> {
   }
 
   stranded
+}
+
+// ## Depots
+
+// Adds a depot, or replaces the one that has its id. Its junction needn't have roads yet.
+export fn Network.put_depot(edit self, depot: Depot) { @depots[depot.id] = depot }
+
+export fn Network.remove_depot(edit self, id: DepotId) fails Problem {
+  claim if fails { identical(self, old self) }
+
+  if not @depots.has(id) { fail :unknown_depot(id) }
+  @depots.swap_remove(id)
+}
+
+// The depots that a truck can't get to from the given one, in order of their ids.
+export fn Network.unreachable_depots(self, from: DepotId, truck: Truck) -> List<DepotId>
+    fails Problem {
+  origin = @depots.get(from) else fail :unknown_depot(from)
+  reach.unreachable_depots(@map, @exceptions, @depots.values(), origin, truck)
 }

@@ -1,4 +1,4 @@
-import ./road { Lane, RoadId }
+import ./road { DepotId, Lane, RoadId }
 
 // Why a call was refused. A call that's refused changes nothing.
 pub type Problem =
@@ -10,6 +10,7 @@ pub type Problem =
   | unknown_lane(Lane)
   | lanes_apart
   | unknown_exception
+  | unknown_depot(DepotId)
 
 // A message to show the designer.
 export fn describe(problem: Problem) -> Text {
@@ -22,5 +23,6 @@ export fn describe(problem: Problem) -> Text {
     :unknown_lane(lane) => "road {lane.way.road} has no {lane.way.direction.name} lane {lane.index}"
     :lanes_apart => "the second lane doesn't begin where the first one ends"
     :unknown_exception => "there's no such exception"
+    :unknown_depot(id) => "there's no depot {id}"
   }
 }

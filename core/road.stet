@@ -3,6 +3,7 @@
 // Every id is the editor's own.
 pub type RoadId = distinct u64
 pub type JunctionId = distinct u64
+pub type DepotId = distinct u64
 
 // Angles are whole hundredths of a degree, so that equal ones compare equal.
 export const full_circle = 36_000

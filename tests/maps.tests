@@ -2,7 +2,8 @@
 
 import ../core/exceptions { Exception, Link, Turn }
 import ../core/junction { Connection }
-import ../core/road { JunctionId, Lane, Road, RoadEnd, RoadId, Way }
+import ../core/reach { Depot, Truck }
+import ../core/road { DepotId, JunctionId, Lane, Road, RoadEnd, RoadId, Way }
 import ../lanes { Network }
 
 pub const hub = JunctionId(0)
@@ -59,3 +60,12 @@ fn summary(found: Connection) -> Text {
 pub fn connected(from: Lane, to: Lane) -> Exception { :connected(Link { from, to }) }
 pub fn disconnected(from: Lane, to: Lane) -> Exception { :disconnected(Link { from, to }) }
 pub fn banned(from: Way, to: Way) -> Exception { :banned(Turn { from, to }) }
+
+// A depot that has its junction's number.
+pub fn depot_at(junction: u64, height_cm: i32 = 0) -> Depot {
+  Depot { id: DepotId(junction), junction: JunctionId(junction), height_cm }
+}
+
+pub fn missed(network: Network, from: u64, turn_radius_cm: u32 = 0) -> List<Int> {
+  network.unreachable_depots(DepotId(from), Truck { turn_radius_cm }).map(id => Int(id))
+}

@@ -19,14 +19,18 @@
 namespace lanes {
 
 using Connection = lanes_Connection;
+using Depot = lanes_Depot;
 using Exception = lanes_Exception;
 using Lane = lanes_Lane;
 using Road = lanes_Road;
 using RoadEnd = lanes_RoadEnd;
+using Truck = lanes_Truck;
 using Way = lanes_Way;
 
 inline Way forward(uint64_t road) { return {road, lanes_Direction_forward}; }
 inline Way backward(uint64_t road) { return {road, lanes_Direction_backward}; }
+
+inline Truck truck_of_length(uint32_t length_cm) { return lanes_Truck_of_length(length_cm); }
 
 inline Exception connected(Lane from, Lane to) {
   Exception made{};
@@ -128,6 +132,15 @@ class Network {
 
   std::vector<Lane> lanes_to_nowhere() const {
     return take(lanes_Network_lanes_to_nowhere(&handle_), lanes_drop_LaneList);
+  }
+
+  void put_depot(const Depot &depot) { lanes_Network_put_depot(&handle_, &depot); }
+  void remove_depot(uint64_t id) { check(lanes_Network_remove_depot(&handle_, id)); }
+
+  std::vector<uint64_t> unreachable_depots(uint64_t from, const Truck &truck) const {
+    auto result = lanes_Network_unreachable_depots(&handle_, from, &truck);
+    if (result.kind != lanes_U64ListOrProblem_ok) throw Refused(result.failed);
+    return take(result.ok, lanes_drop_U64List);
   }
 
  private:

@@ -80,9 +80,20 @@ static void exceptions_are_kept_and_handed_back() {
   assert(network.connections_from(forward(3)).size() == 3);
 }
 
+static void a_long_truck_misses_a_depot() {
+  Network network = crossroads();
+  for (uint64_t id : {1, 2, 3, 4}) network.put_depot({id, id, 0});
+  assert(network.unreachable_depots(3, truck_of_length(1650)).empty());
+  assert(network.unreachable_depots(3, truck_of_length(2525)) == std::vector<uint64_t>{2});
+
+  network.remove_depot(3);
+  assert(refusal([&] { network.unreachable_depots(3, Truck{0}); }) == "there's no depot 3");
+}
+
 int main() {
   roads_are_edited();
   bad_input_is_an_exception();
   a_crossroads_is_connected();
   exceptions_are_kept_and_handed_back();
+  a_long_truck_misses_a_depot();
 }
