@@ -49,6 +49,11 @@ export fn Network.remove_road(edit self, id: RoadId) -> List<Exception> fails Pr
   drop_orphans(edit @exceptions, @map)
 }
 
+// Sets the radius of a junction's curbs. A larger one makes its turns wider.
+export fn Network.set_corner(edit self, id: JunctionId, radius_cm: u16) {
+  @map.set_corner(id, radius_cm)
+}
+
 fn drop_orphans(edit all: Exceptions, map: RoadMap) -> List<Exception> {
   all.extract(item => not has_lanes(map, item))
 }

@@ -3,7 +3,7 @@
 
 import ./exceptions { Exception, Exceptions, Link, Turn }
 import ./pairing { Exit }
-import ./road { JunctionId, Lane, RoadEnd, Way, are_level }
+import ./road { JunctionId, Lane, Way, are_level }
 import ./road_map { RoadMap }
 import ./turns { Arm, TurnKind }
 
@@ -87,7 +87,7 @@ fn set_by_hand(map: RoadMap, changes: [Exception]) -> List<Connection> {
       approach = arm_of(map, link.from.way)
       exit = arm_of(map, link.to.way.opposite())
       connections.push(Connection {
-        ..connect(approach, link.from.index, exit, link.to.index),
+        ..connect(map, approach, link.from.index, exit, link.to.index),
         is_by_hand: true,
       })
     }
@@ -98,7 +98,8 @@ fn set_by_hand(map: RoadMap, changes: [Exception]) -> List<Connection> {
 
 // The arm describes a road end that the map has at this junction.
 spec fn is_arm(map: RoadMap, junction: JunctionId, arm: Arm) -> Bool {
-  map.arrival(arm.way_in) == RoadEnd { junction, bearing: arm.bearing, height_cm: arm.height_cm }
+  map.arrival(arm.way_in) == arm.end
+    and arm.end.junction == junction
     and arm.lanes_in == map.lane_count(arm.way_in)
     and arm.lanes_out == map.lane_count(arm.way_in.opposite())
 }
@@ -111,8 +112,7 @@ spec fn are_arms(map: RoadMap, junction: JunctionId, arms: [Arm]) -> Bool {
 
 fn arm_of(map: RoadMap, way_in: Way) -> Arm {
   require map.roads.has(way_in.road)
-  claim result.way_in == way_in
-  claim map.arrival(way_in) is some(end) and is_arm(map, end.junction, result)
+  claim result.way_in == way_in and is_arm(map, result.end.junction, result)
 
   Arm.of(map.roads[way_in.road], way_in.direction)
 }
@@ -152,7 +152,7 @@ fn generate(
 
   exits = targets.map(arm => exit_of(approach, arm, arms))
   pairs = pairing.pair_lanes(approach.lanes_in, exits)
-  pairs.map(pair => connect(approach, pair.from, targets[pair.exit], pair.to))
+  pairs.map(pair => connect(map, approach, pair.from, targets[pair.exit], pair.to))
 }
 
 // A U-turn, or a turn to another level, is never generated.
@@ -160,7 +160,7 @@ fn can_turn(approach: Arm, exit: Arm) -> Bool {
   approach.lanes_in > 0
     and exit.lanes_out > 0
     and exit.way_in != approach.way_in
-    and are_level(approach.height_cm, exit.height_cm)
+    and are_level(approach.end.height_cm, exit.end.height_cm)
 }
 
 fn is_banned(approach: Arm, exit: Arm, changes: [Exception]) -> Bool {
@@ -183,14 +183,14 @@ fn goes_straight(approach: Arm, exit: Arm) -> Bool {
   can_turn(approach, exit) and turns.kind_of(turns.angle(approach, exit)) is :straight
 }
 
-fn connect(approach: Arm, from: u8, exit: Arm, to: u8) -> Connection {
+fn connect(map: RoadMap, approach: Arm, from: u8, exit: Arm, to: u8) -> Connection {
   angle = turns.angle(approach, exit)
   Connection {
     from: Lane { way: approach.way_in, index: from },
     to: Lane { way: exit.way_in.opposite(), index: to },
     kind: turns.kind_of(angle),
     angle,
-    radius_cm: turns.radius_cm(approach, from, exit, to, turns.default_corner_cm),
+    radius_cm: turns.radius_cm(approach, from, exit, to, map.corner_cm(approach.end.junction)),
     is_by_hand: false,
   }
 }

@@ -3,11 +3,15 @@
 import ./problem { Problem }
 import ./road { JunctionId, Lane, Road, RoadEnd, RoadId, Way, full_circle }
 
+// The radius of the curb between two roads that meet at a right angle, unless a designer sets it.
+export const default_corner_cm = 800
+
 pub type RoadMap {
   pub readonly roads: Map<RoadId, Road> = Map(),
   // The ways that arrive at each junction. That includes ways with no lanes, so there's one for
   // each road end.
   arrivals: Map<JunctionId, Set<Way>> = Map(),
+  corners_cm: Map<JunctionId, u16> = Map(),
 }
   claim every id: RoadId {
     if @roads.get(id) is some(found) { found.id == id }
@@ -42,6 +46,14 @@ pub fn RoadMap.arrival(self, way: Way) -> RoadEnd? {
 // Whether `to` leaves the junction at which `from` arrives.
 pub fn RoadMap.meet(self, from: Way, to: Way) -> Bool {
   @arrival(from) is some(a) and @arrival(to.opposite()) is some(b) and a.junction == b.junction
+}
+
+pub fn RoadMap.corner_cm(self, junction: JunctionId) -> u16 {
+  @corners_cm.get(junction) else default_corner_cm
+}
+
+pub fn RoadMap.set_corner(edit self, junction: JunctionId, radius_cm: u16) {
+  @corners_cm[junction] = radius_cm
 }
 
 // In order of their ids.

@@ -1,18 +1,16 @@
 // The shape of a turn: which way it goes, and how tight it is.
 
-import ./road { Road, Direction, Way, full_circle, half_circle }
+import ./road { Direction, Road, RoadEnd, Way, full_circle, half_circle }
 
 // A road as one of its junctions sees it.
-pub data Arm { way_in: Way, bearing: u16, height_cm: i32, lanes_in: u8, lanes_out: u8 }
+pub data Arm { way_in: Way, end: RoadEnd, lanes_in: u8, lanes_out: u8 }
 
 // The arm at the end where traffic in this direction arrives.
 pub fn Arm.of(source: Road, direction: Direction) -> Arm {
   way_in = Way { road: source.id, direction }
-  end = source.arrival(direction)
   Arm {
     way_in,
-    bearing: end.bearing,
-    height_cm: end.height_cm,
+    end: source.arrival(direction),
     lanes_in: source.lane_count(direction),
     lanes_out: source.lane_count(way_in.opposite().direction),
   }
@@ -23,7 +21,7 @@ pub fn Arm.of(source: Road, direction: Direction) -> Arm {
 pub fn angle(approach: Arm, exit: Arm) -> Int {
   claim -half_circle <= result < half_circle
 
-  (Int(exit.bearing) - approach.bearing).floor_mod(full_circle) - half_circle
+  (Int(exit.end.bearing) - approach.end.bearing).floor_mod(full_circle) - half_circle
 }
 
 pub type TurnKind = u_turn | left | straight | right
@@ -37,9 +35,6 @@ pub fn kind_of(turn_angle: Int) -> TurnKind {
 }
 
 const lane_width_cm = 350.0
-
-// The radius of the curb between two roads that meet at a right angle.
-export const default_corner_cm = 800
 
 fn Arm.half_width(self) -> F64 { F64(Int(@lanes_in) + @lanes_out) * lane_width_cm / 2.0 }
 

@@ -1,8 +1,9 @@
-import ./road { RoadId }
+import ./road { JunctionId, RoadId }
 
 fn arm(degrees: Int, lanes_in: u8 = 1, lanes_out: u8 = 1) -> Arm {
   way_in = Way { road: RoadId(1), direction: :forward }
-  Arm { way_in, bearing: u16(degrees * 100), height_cm: 0, lanes_in, lanes_out }
+  end = RoadEnd { junction: JunctionId(0), bearing: u16(degrees * 100), height_cm: 0 }
+  Arm { way_in, end, lanes_in, lanes_out }
 }
 
 test "a driver from the south has west on the left" {

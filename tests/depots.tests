@@ -2,7 +2,7 @@ import ../core/reach { Truck }
 import ../core/road { DepotId, Road, RoadId }
 import ../lanes { Network }
 import ./maps {
-  banned, connected, crossroads, depot_at, end_at, inward, lane_in, lane_out, missed, outward,
+  banned, connected, crossroads, depot_at, end_at, hub, inward, lane_in, lane_out, missed, outward,
   spoke,
 }
 
@@ -20,6 +20,13 @@ test "a longer truck loses the right turn, and then the left" {
   expect missed(network, 3, 976) == [2]
   expect missed(network, 3, 1_326) == [2, 4]
   expect missed(network, 3, u32.max_value()) == [2, 4]
+}
+
+test "a wider corner lets a longer truck through" {
+  var network = crossroads_with_depots()
+  network.set_corner(hub, 1_200)
+  expect missed(network, 3, 1_375) == []
+  expect missed(network, 3, 1_376) == [2]
 }
 
 test "a one-way road can be driven one way" {

@@ -98,6 +98,10 @@ class Network {
     return take(result.ok, lanes_drop_ExceptionList);
   }
 
+  void set_corner(uint64_t junction, uint16_t radius_cm) {
+    lanes_Network_set_corner(&handle_, junction, radius_cm);
+  }
+
   void add_exception(const Exception &added) {
     check(lanes_Network_add_exception(&handle_, &added));
   }

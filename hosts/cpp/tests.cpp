@@ -85,6 +85,8 @@ static void a_long_truck_misses_a_depot() {
   for (uint64_t id : {1, 2, 3, 4}) network.put_depot({id, id, 0});
   assert(network.unreachable_depots(3, truck_of_length(1650)).empty());
   assert(network.unreachable_depots(3, truck_of_length(2525)) == std::vector<uint64_t>{2});
+  network.set_corner(0, 1200);
+  assert(network.unreachable_depots(3, truck_of_length(2525)).empty());
 
   network.remove_depot(3);
   assert(refusal([&] { network.unreachable_depots(3, Truck{0}); }) == "there's no depot 3");
