@@ -6,13 +6,15 @@ import ./core/problem { Problem }
 import ./core/reach { Depot, Truck }
 import ./core/road { DepotId, JunctionId, Lane, Road, RoadId, Way }
 import ./core/road_map { RoadMap }
+import ./core/split { Split }
 
 pub type Network { map: RoadMap, exceptions: Exceptions, depots: Map<DepotId, Depot> }
   claim every item: Exception {
     if @exceptions.has(item) { has_lanes(@map, item) }
   }
   // An exception survives every edit that leaves both its lanes, unless the designer takes it back.
-  claim every method except [add_exception, restore_exception, remove_exception] {
+  // A split renames lanes, so it has a claim of its own.
+  claim every method except [add_exception, restore_exception, remove_exception, split_road] {
     every item: Exception {
       if (old @exceptions).has(item) and has_lanes(@map, item) { @exceptions.has(item) }
     }
@@ -47,6 +49,52 @@ export fn Network.remove_road(edit self, id: RoadId) -> List<Exception> fails Pr
   if not @map.roads.has(id) { fail :unknown_road(id) }
   @map.remove(id)
   drop_orphans(edit @exceptions, @map)
+}
+
+// Cuts a road in two at a new junction. That never changes which depots are reachable.
+export fn Network.split_road(edit self, cut: Split) fails Problem {
+  claim if fails { identical(self, old self) }
+
+  // Each exception survives, and joins lanes at the same road ends as before.
+  claim if succeeds {
+    every item: Exception {
+      if (old @exceptions).has(item) {
+        @exceptions.has(cut.carry(item)) and is_in_same_place(old @map, item, @map, cut.carry(item))
+      }
+    }
+  }
+
+  // A depot that's waiting at the junction would suddenly have a road.
+  if @depots.any((_, depot) => depot.junction == cut.junction) {
+    fail :junction_in_use(cut.junction)
+  }
+
+  @map.split(cut)
+  carry_exceptions(edit @exceptions, cut)
+}
+
+spec fn is_in_same_place(before: RoadMap, was: Exception, after: RoadMap, now: Exception) -> Bool {
+  a = was.link()
+  b = now.link()
+  a.from.index == b.from.index
+    and a.to.index == b.to.index
+    and before.arrival(a.from.way) == after.arrival(b.from.way)
+    and before.arrival(a.to.way.opposite()) == after.arrival(b.to.way.opposite())
+}
+
+fn carry_exceptions(edit all: Exceptions, cut: Split) {
+  claim every item: Exception {
+    if (old all).has(item) { all.has(cut.carry(item)) }
+  }
+
+  claim every item: Exception {
+    if all.has(item) {
+      any was: Exception { (old all).has(was) and item == cut.carry(was) }
+    }
+  }
+
+  moving = all.extract(item => cut.carry(item) != item)
+  for item in moving { all.add(cut.carry(item)) }
 }
 
 // Sets the radius of a junction's curbs. A larger one makes its turns wider.

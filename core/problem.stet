@@ -1,4 +1,4 @@
-import ./road { DepotId, Lane, RoadId }
+import ./road { DepotId, JunctionId, Lane, RoadId }
 
 // Why a call was refused. A call that's refused changes nothing.
 pub type Problem =
@@ -7,6 +7,8 @@ pub type Problem =
   | no_lanes(RoadId)
   | bad_bearing(RoadId)
   | overlapping_road(RoadId)
+  | road_in_use(RoadId)
+  | junction_in_use(JunctionId)
   | unknown_lane(Lane)
   | lanes_apart
   | unknown_exception
@@ -20,6 +22,8 @@ export fn describe(problem: Problem) -> Text {
     :no_lanes(id) => "road {id} has no lanes"
     :bad_bearing(id) => "road {id} has a bearing of 360 degrees or more"
     :overlapping_road(id) => "road {id} leaves a junction on top of another road"
+    :road_in_use(id) => "there's already a road {id}"
+    :junction_in_use(id) => "junction {id} already has a road or a depot"
     :unknown_lane(lane) => "road {lane.way.road} has no {lane.way.direction.name} lane {lane.index}"
     :lanes_apart => "the second lane doesn't begin where the first one ends"
     :unknown_exception => "there's no such exception"

@@ -1,6 +1,7 @@
 // Keeps the roads, and finds the ones that meet at a junction.
 
 import ./problem { Problem }
+import ./split { Split }
 import ./road { JunctionId, Lane, Road, RoadEnd, RoadId, Way, full_circle }
 
 // The radius of the curb between two roads that meet at a right angle, unless a designer sets it.
@@ -120,6 +121,29 @@ pub fn RoadMap.put_all(edit self, batch: [Road]) fails Problem {
 
     @put(new)
   }
+}
+
+pub fn RoadMap.split(edit self, cut: Split) fails Problem {
+  claim if fails { identical(self, old self) }
+  claim if succeeds {
+    not (old @roads).has(cut.new_road)
+      and (old @roads).get(cut.road) is some(whole)
+      and @roads.get(cut.road) == cut.halves(whole)[0]
+      and @roads.get(cut.new_road) == cut.halves(whole)[1]
+  }
+
+  claim every id: RoadId {
+    id == cut.road or id == cut.new_road or @roads.get(id) == (old @roads).get(id)
+  }
+
+  whole = @roads.get(cut.road) else fail :unknown_road(cut.road)
+  if @roads.has(cut.new_road) { fail :road_in_use(cut.new_road) }
+  if @arrivals.has(cut.junction) { fail :junction_in_use(cut.junction) }
+  if cut.bearing >= full_circle { fail :bad_bearing(cut.road) }
+
+  halves = cut.halves(whole)
+  @put(halves[0])
+  @put(halves[1])
 }
 
 // Adds a road, or replaces the one that has its id.

@@ -24,6 +24,7 @@ using Exception = lanes_Exception;
 using Lane = lanes_Lane;
 using Road = lanes_Road;
 using RoadEnd = lanes_RoadEnd;
+using Split = lanes_Split;
 using Truck = lanes_Truck;
 using Way = lanes_Way;
 
@@ -97,6 +98,8 @@ class Network {
     if (result.kind != lanes_ExceptionListOrProblem_ok) throw Refused(result.failed);
     return take(result.ok, lanes_drop_ExceptionList);
   }
+
+  void split_road(const Split &cut) { check(lanes_Network_split_road(&handle_, &cut)); }
 
   void set_corner(uint64_t junction, uint16_t radius_cm) {
     lanes_Network_set_corner(&handle_, junction, radius_cm);

@@ -92,10 +92,20 @@ static void a_long_truck_misses_a_depot() {
   assert(refusal([&] { network.unreachable_depots(3, Truck{0}); }) == "there's no depot 3");
 }
 
+static void a_split_moves_an_exception_to_the_new_half() {
+  Network network = crossroads();
+  network.add_exception(banned(forward(3), backward(4)));
+  network.split_road({3, 30, 31, 0, 0});
+  assert(network.road(3)->end.junction == 31);
+  assert(network.all_exceptions()[0].banned.from.road == 30);
+  assert(refusal([&] { network.split_road({3, 30, 32, 0, 0}); }) == "there's already a road 30");
+}
+
 int main() {
   roads_are_edited();
   bad_input_is_an_exception();
   a_crossroads_is_connected();
   exceptions_are_kept_and_handed_back();
   a_long_truck_misses_a_depot();
+  a_split_moves_an_exception_to_the_new_half();
 }

@@ -1,0 +1,45 @@
+// What becomes of a road, and of its exceptions, when it's cut in two.
+
+import ./exceptions { Exception, Link, Turn }
+import ./road { JunctionId, Lane, Road, RoadEnd, RoadId, Way, full_circle, half_circle }
+
+// The half from the road's start to the cut keeps the road's id. Both halves keep its lanes.
+pub data Split {
+  road: RoadId,
+  // An unused id for the half from the cut to the road's end.
+  new_road: RoadId,
+  // An unused id for the cut.
+  junction: JunctionId,
+  // The way that forward traffic faces at the cut, in hundredths of a degree clockwise from north.
+  bearing: u16,
+  height_cm: i32,
+}
+
+// The halves are in line and level, so the cut is never a turn that could stop a truck.
+pub fn Split.halves(self, whole: Road) -> [Road; 2] {
+  ahead = RoadEnd { junction: @junction, bearing: @bearing, height_cm: @height_cm }
+  behind = RoadEnd { ..ahead, bearing: u16((Int(@bearing) + half_circle) % full_circle) }
+  [Road { ..whole, end: behind }, Road { ..whole, id: @new_road, start: ahead }]
+}
+
+// An exception stays at its junction, so one at the road's end passes to the new half.
+pub fn Split.carry(self, item: Exception) -> Exception {
+  match item {
+    :connected(link) => :connected(@carry_link(link))
+    :disconnected(link) => :disconnected(@carry_link(link))
+    :banned(turn) => :banned(Turn { from: @carry_approach(turn.from), to: @carry_exit(turn.to) })
+  }
+}
+
+fn Split.carry_link(self, link: Link) -> Link {
+  Link {
+    from: Lane { ..link.from, way: @carry_approach(link.from.way) },
+    to: Lane { ..link.to, way: @carry_exit(link.to.way) },
+  }
+}
+
+fn Split.carry_approach(self, way: Way) -> Way {
+  if way == Way { road: @road, direction: :forward } { Way { ..way, road: @new_road } } else { way }
+}
+
+fn Split.carry_exit(self, way: Way) -> Way { @carry_approach(way.opposite()).opposite() }
