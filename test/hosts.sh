@@ -13,3 +13,6 @@ compile() {
 
 compile tests
 dist/tests
+
+compile scale -O2
+dist/scale

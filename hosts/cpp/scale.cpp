@@ -1,0 +1,81 @@
+// Runs each call on a very large map, checks its answer and prints how long it took.
+#undef NDEBUG
+#include <cassert>
+#include <chrono>
+#include <cstdio>
+
+#include "lanes.hpp"
+
+using namespace lanes;
+
+template <class Job>
+static void timed(const char *name, Job job) {
+  auto start = std::chrono::steady_clock::now();
+  job();
+  std::chrono::duration<double, std::milli> took = std::chrono::steady_clock::now() - start;
+  std::printf("%9.1f ms  %s\n", took.count(), name);
+}
+
+// Junction j has road 2j to its east, and road 2j + 1 to its north.
+static std::vector<Road> grid(uint64_t side) {
+  std::vector<Road> roads;
+  for (uint64_t j = 0; j < side * side; j++) {
+    if (j % side < side - 1) roads.push_back({2 * j, {j, 9000, 0}, {j + 1, 27000, 0}, 2, 2});
+    if (j / side < side - 1) roads.push_back({2 * j + 1, {j, 0, 0}, {j + side, 18000, 0}, 2, 2});
+  }
+  return roads;
+}
+
+static void a_continent() {
+  const uint64_t side = 320, junctions = side * side, unused = 10 * junctions;
+  std::vector<Road> roads = grid(side);
+  Network network;
+  timed("load 204,160 roads", [&] { network.put_roads(roads); });
+  timed("add 20,416 exceptions and 1,024 depots", [&] {
+    for (size_t i = 0; i < roads.size(); i += 10) {
+      network.add_exception(connected({forward(roads[i].id), 0}, {backward(roads[i].id), 0}));
+    }
+    for (uint64_t j = 0; j < junctions; j += 100) network.put_depot({j, j, 0});
+  });
+  timed("list every connection", [&] {
+    size_t count = 0;
+    for (uint64_t junction : network.junctions()) count += network.connections_at(junction).size();
+    assert(count > 15 * junctions);
+  });
+  timed("list the lanes to nowhere", [&] { assert(network.lanes_to_nowhere().empty()); });
+  timed("list the unreachable depots",
+        [&] { assert(network.unreachable_depots(0, truck_of_length(1650)).empty()); });
+  timed("list the exceptions", [&] { assert(network.all_exceptions().size() == 20416); });
+
+  std::vector<uint64_t> missed = network.unreachable_depots(0, Truck{5000});
+  assert(!missed.empty());
+  timed("split 100 roads", [&] {
+    for (uint64_t i = 0; i < 100; i++) network.split_road({roads[i].id, unused + i, unused + i, 0, 0});
+  });
+  assert(network.unreachable_depots(0, Truck{5000}) == missed);
+  timed("widen 100 roads", [&] {
+    for (size_t i = 100; i < 200; i++) {
+      roads[i].forward_lanes = 3;
+      assert(network.put_roads({roads[i]}).empty());
+    }
+  });
+  timed("remove 100 roads", [&] {
+    for (size_t i = 200; i < 300; i++) assert(network.remove_road(roads[i].id).size() == (i % 10 == 0));
+  });
+}
+
+static void an_absurd_junction() {
+  std::vector<Road> roads;
+  for (uint64_t id = 1; id <= 360; id++) {
+    roads.push_back({id, {id, 0, 0}, {0, uint16_t((id - 1) * 100), 0}, 255, 255});
+  }
+  Network network;
+  network.put_roads(roads);
+  timed("connect 360 roads of 255 lanes each way at one junction",
+        [&] { assert(network.connections_at(0).size() == 360 * (255 + 358)); });
+}
+
+int main() {
+  a_continent();
+  an_absurd_junction();
+}
