@@ -1,5 +1,8 @@
 // An editable road network that connects the lanes at its junctions.
 
+// A panic would take the editor down with it.
+must only panic explicitly
+
 import ./core/exceptions { Exception, Exceptions, Link }
 import ./core/junction { Connection, are_crossing, is_sound, shows }
 import ./core/problem { Problem }
@@ -187,6 +190,11 @@ export fn Network.connections_from(self, approach: Way) -> List<Connection> {
 
 // The connections of each approach to a junction, clockwise from north.
 export fn Network.connections_at(self, id: JunctionId) -> List<Connection> {
+  claim every found in result { is_sound(@map, found) }
+  claim every a in result {
+    every b in result { a.is_by_hand or b.is_by_hand or not are_crossing(a, b) }
+  }
+
   @map.ways_into(id).flat_map(approach => @connections_from(approach))
 }
 

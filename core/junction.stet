@@ -169,6 +169,8 @@ fn is_banned(approach: Arm, exit: Arm, changes: [Exception]) -> Bool {
 
 // Traffic keeps right if it turns right, or if it merges with straight traffic from its left.
 fn exit_of(approach: Arm, exit: Arm, arms: [Arm]) -> Exit {
+  require exit.lanes_out > 0
+
   angle = turns.angle(approach, exit)
   keeps_right = match turns.kind_of(angle) {
     :u_turn | :left => false

@@ -172,6 +172,8 @@ fn attach(edit arrivals: Map<JunctionId, Set<Way>>, junction: JunctionId, way: W
 }
 
 fn detach(edit arrivals: Map<JunctionId, Set<Way>>, junction: JunctionId, way: Way) {
+  proved require is_listed(arrivals, junction, way)
+
   arrivals[junction].swap_remove(way)
   if arrivals[junction].is_empty() { arrivals.swap_remove(junction) }
 }

@@ -30,7 +30,7 @@ const max_straight_angle = 3_000
 
 pub fn kind_of(turn_angle: Int) -> TurnKind {
   if turn_angle == -half_circle { return :u_turn }
-  if turn_angle.abs() <= max_straight_angle { return :straight }
+  if -max_straight_angle <= turn_angle <= max_straight_angle { return :straight }
   if turn_angle < 0 { :left } else { :right }
 }
 
