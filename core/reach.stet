@@ -49,11 +49,67 @@ fn gates(map: RoadMap, depot: Depot) -> List<Way> {
   })
 }
 
+spec fn is_explored(
+  map: RoadMap,
+  exceptions: Exceptions,
+  truck: Truck,
+  reached: Set<Way>,
+  way: Way,
+) -> Bool {
+  every found in junction.connections_from(map, exceptions, way) {
+    not truck.can_drive(found) or reached.has(found.to.way)
+  }
+}
+
+spec fn has_routes(
+  map: RoadMap,
+  exceptions: Exceptions,
+  truck: Truck,
+  starts: [Way],
+  reached: Set<Way>,
+) -> Bool {
+  every i in 0..reached.size {
+    starts.has(reached.key_at(i)) or any j in 0..i {
+      any found in junction.connections_from(map, exceptions, reached.key_at(j)) {
+        truck.can_drive(found) and found.to.way == reached.key_at(i)
+      }
+    }
+  }
+}
+
 fn ways_reached(map: RoadMap, exceptions: Exceptions, starts: [Way], truck: Truck) -> Set<Way> {
+  // Nothing that the truck can get to is missed.
+  claim every way in starts { result.has(way) }
+  claim every way in result { is_explored(map, exceptions, truck, result, way) }
+
+  // Nothing else is included: each way is a start, or is entered from one that was found earlier.
+  claim has_routes(map, exceptions, truck, starts, result)
+
   // A Set keeps its order, so the ways from `next` on are the queue.
   var reached = Set.of(starts), next = 0
   while next < reached.size {
-    for connection in junction.connections_from(map, exceptions, reached.key_at(next)) {
+    invariant 0 <= next <= reached.size
+    invariant every way in starts { reached.has(way) }
+    invariant every i in 0..next {
+      is_explored(map, exceptions, truck, reached, reached.key_at(i))
+    }
+
+    invariant has_routes(map, exceptions, truck, starts, reached)
+
+    spec before = reached
+    connections = junction.connections_from(map, exceptions, reached.key_at(next))
+    for at, connection in connections {
+      invariant reached.size >= before.size
+      invariant every i in 0..before.size { reached.key_at(i) == before.key_at(i) }
+      invariant every way in before { reached.has(way) }
+      invariant every done in connections[..at] {
+        not truck.can_drive(done) or reached.has(done.to.way)
+      }
+
+      invariant every i in before.size..reached.size {
+        any found in connections { truck.can_drive(found) and found.to.way == reached.key_at(i) }
+      }
+
       if truck.can_drive(connection) { reached.add(connection.to.way) }
     }
 
