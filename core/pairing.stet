@@ -38,8 +38,9 @@ pub fn pair_lanes(lanes_in: u8, exits: [Exit]) -> List<Pairing> {
   shares = share_lanes(lanes_in, exits, main)
   var next_lane = 0
   for at, exit in exits {
-    invariant keeps_order(pairs)
     invariant next_lane == shares[..at].sum()
+
+    // Why nothing crosses: the exits so far have only used lanes up to the next exit's first.
     invariant every pair in pairs {
       pair.exit < at and pair.from <= next_lane and (at <= main or pair.from < next_lane)
     }
@@ -48,7 +49,6 @@ pub fn pair_lanes(lanes_in: u8, exits: [Exit]) -> List<Pairing> {
     first = if shares[at] == 0 and at > main { next_lane - 1 } else { next_lane }
     count = max(shares[at], 1)
     for step in 0..count {
-      invariant keeps_order(pairs)
       invariant every pair in pairs {
         if pair.exit == at {
           first <= pair.from < first + step and pair.to == exit.lane_for(pair.from - first, count)

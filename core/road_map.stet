@@ -114,13 +114,7 @@ pub fn RoadMap.put_all(edit self, batch: [Road]) fails Problem {
   }
 
   @check(batch)
-  for new in batch {
-    invariant if not batch.any(item => (old self).would_narrow(item)) {
-      every way: Way { @lane_count(way) >= (old self).lane_count(way) }
-    }
-
-    @put(new)
-  }
+  for new in batch { @put(new) }
 }
 
 pub fn RoadMap.split(edit self, cut: Split) fails Problem {
