@@ -16,3 +16,29 @@ SPEC.md leaves these open. Each has the answer that the library gives today.
 5. A depot is reported as unreachable exactly when no route that the truck can drive leads to it.
 6. An edit that's refused changes nothing.
 7. The same map gives the same answers, in whatever order it was built.
+
+## Other rules
+**Roads**
+- A road has 0 to 255 lanes each way, and at least one in all.
+- Two road ends at one junction can't have the same bearing unless they're more than 4 m apart in height, since nothing would say which is on the left. `put_roads` judges a batch as a whole, so a junction can be rotated in one call.
+- A split needs an unused road id, and a junction with no road or depot. The first half keeps the road's id.
+- A junction's corner is 8 m until it's set. The setting outlasts its roads.
+
+**Generated connections**
+- A turn of up to 30 degrees is straight.
+- Nothing is generated back into the same road end, or between road ends more than 2 m apart in height. So the lanes into a dead end lead nowhere, even at a depot.
+- The main exit is a straight one if there is one, then the widest, the straightest and the leftmost. A straight main exit gets as many lanes as it has room for. Spare lanes are dealt evenly to the exits from the left, and any still left merge into the main exit.
+- An exit with no lane of its own shares the nearest one on the main exit's side.
+- Traffic enters an exit's left lanes, unless it turns right or merges with straight traffic from its left.
+- Lanes are 3.5 m wide. A radius depends only on the two roads and the corner, and is 0 if the lanes overlap.
+
+**Exceptions**
+- A connection set by hand may cross others, make a U-turn, change level or go through a ban. It doesn't move the generated ones.
+- Of connecting and disconnecting the same two lanes, the later one holds.
+- A ban covers every lane of a turn, and lasts while both its ways have a lane. The other exits share out its lanes.
+- A lane is known by its road, direction and number, so narrowing a road removes its rightmost lanes. The edit returns the exceptions that it dropped, and widening the road again doesn't bring them back.
+
+**Depots**
+- A depot opens onto the roads of its junction that are within 2 m of its height. The turn through its gate isn't checked.
+- A depot reaches itself, and any other at its junction and level.
+- A truck can take a connection whose radius is at least its own. `truck_of_length` takes that to be half its length.

@@ -1,2 +1,63 @@
 # Lanes
-An editable road network for a C++ map editor. SPEC.md says what it is for.
+An editable road network for a C++ map editor. Send it roads, with their lane counts and their angles and heights at each junction. It returns the lane connections and how tight each is, the lanes that lead nowhere, and the depots that a truck can't reach. Designers' exceptions survive later edits.
+
+## Build it and run the demo
+```sh
+stet release lanes.stet --lib c -o dist/c
+c++ -std=c++17 -Idist/c -Ihosts/cpp hosts/cpp/demo.cpp dist/c/liblanes.a -pthread -o dist/demo
+dist/demo
+```
+Build your own program the same way. It needs GCC or Clang (clang-cl on Windows), and has only been tried with GCC on Linux.
+
+```cpp
+#include <iostream>
+#include "lanes.hpp"
+
+int main() {
+  lanes::Network network;
+  // {id, start, end, forward lanes, backward lanes}. An end is {junction, bearing, height}.
+  network.put_roads({{1, {10, 0, 0}, {20, 18000, 0}, 1, 1},
+                     {2, {20, 9000, 0}, {30, 27000, 0}, 1, 1}});
+  network.put_depot({100, 10, 0});  // {id, junction, height}
+  network.put_depot({200, 30, 0});
+
+  for (auto turn : network.connections_at(20)) {
+    if (turn.radius_cm.is_some) std::cout << turn.radius_cm.value << " cm\n";  // 1325, then 975
+  }
+  for (auto depot : network.unreachable_depots(100, lanes::truck_of_length(2525))) {
+    std::cout << "can't reach " << depot << "\n";  // 200
+  }
+}
+```
+Ids are the editor's own. Lengths are in centimeters. A bearing is the direction in which a road *leaves* its junction, in hundredths of a degree clockwise from north. Lanes are numbered from the driver's left, starting at 0.
+
+| To | Call |
+|-|-|
+| Edit roads | `put_roads`, `remove_road`, `split_road`, `set_corner`, `road` |
+| Connect or disconnect two lanes, or ban a turn | `add_exception`, `remove_exception`, `suspended_exceptions` |
+| Read the connections | `connections_at`, `connections_from`, `junctions`, `lanes_to_nowhere` |
+| Check depots | `put_depot`, `remove_depot`, `unreachable_depots` |
+| Save and load | Save `all_exceptions` with your roads, corners and depots. Load the roads, and then `restore_exception` each. |
+
+dist/c/lanes.h documents each call, and [NOTES.md](NOTES.md) has the rules for pairing lanes. A refused call throws `lanes::Refused`. Running out of memory ends the process, and so does a direction or a kind that isn't one of the header's constants.
+
+On a map of 200,000 roads and 20,000 exceptions, an edit takes under a millisecond, and a question about the whole map takes about 0.3 s (hosts/cpp/scale.cpp).
+
+## What's proved
+- Generated connections from one approach never cross: a lane never ends up to the right of one that began on its right.
+- Every connection runs from a lane that arrives at a junction to a lane that leaves it, and both lanes exist.
+- An exception survives every edit that leaves both its lanes, until the designer removes or replaces it. A split keeps it at the same road ends.
+- `connections_from` shows a connection as set by hand exactly when a designer set it and its lanes meet.
+- From the roads that it starts on, the depot search finds exactly those that the truck can drive to, given the connections and their radii.
+- An edit that's refused changes nothing.
+- No index or sum goes out of range. That a turn's radius is finite is checked at run time instead.
+
+## What's only tested
+- Splitting a road never changes which depots are reachable. Random editing sessions check that at every split, from every depot and for six trucks.
+- Every lane and every allowed exit gets a generated connection, and the choice of lanes is the one in NOTES.md.
+- The kinds of turn, the radii, and whether a truck fits one.
+- Which end of its road a lane arrives at. The proofs use the same small definitions as the code.
+- Bans and disconnections take effect.
+- Which roads a depot opens onto, and so the final list of depots. It's compared with a plain search.
+- The lanes that lead nowhere, and that the order of loading doesn't matter.
+- The C++ wrapper, by hosts/cpp/tests.cpp. test/hosts.sh runs all the C++ programs.

@@ -16,3 +16,6 @@ dist/tests
 
 compile scale -O2
 dist/scale
+
+compile demo
+dist/demo | grep "a 25 m truck reaches every depot"

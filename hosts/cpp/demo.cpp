@@ -1,0 +1,52 @@
+// A designer draws a T junction, finds that a long truck can't reach a depot, and mends that.
+#include <iostream>
+
+#include "lanes.hpp"
+
+using namespace lanes;
+
+enum : uint64_t { center = 1, praha, brno, quarry };  // Junctions, and the depots at them.
+enum : uint64_t { west_road = 1, east_road, quarry_road };
+
+static void print_turns(const Network &network, Way approach) {
+  const char *kinds[] = {"U-turn", "left", "straight", "right"};
+  for (const Connection &turn : network.connections_from(approach)) {
+    std::cout << "  lane " << int(turn.from.index) << " goes " << kinds[turn.kind] << " to road "
+              << turn.to.way.road << " lane " << int(turn.to.index);
+    if (turn.radius_cm.is_some) std::cout << ", radius " << turn.radius_cm.value / 100.0 << " m";
+    std::cout << (turn.is_by_hand ? ", by hand\n" : "\n");
+  }
+}
+
+static void print_missed(const Network &network) {
+  std::vector<uint64_t> missed = network.unreachable_depots(praha, truck_of_length(2525));
+  if (missed.empty()) std::cout << "  a 25 m truck reaches every depot\n";
+  for (uint64_t depot : missed) std::cout << "  a 25 m truck can't reach depot " << depot << "\n";
+}
+
+int main() {
+  // A road is {id, start, end, forward lanes, backward lanes}, and each of its ends is
+  // {junction, bearing in hundredths of a degree, height in cm}.
+  Network network;
+  network.put_roads({
+      {west_road, {praha, 9000, 0}, {center, 27000, 0}, 2, 2},
+      {east_road, {center, 9000, 0}, {brno, 27000, 0}, 2, 2},
+      {quarry_road, {center, 18000, 0}, {quarry, 0, 0}, 1, 1},
+  });
+  for (uint64_t id : {praha, brno, quarry}) network.put_depot({id, id, 0});
+
+  std::cout << "Generated, coming from Praha:\n";
+  print_turns(network, forward(west_road));
+  print_missed(network);
+
+  std::cout << "With a wider corner, and a turn from the left lane:\n";
+  network.set_corner(center, 1100);
+  network.add_exception(connected({forward(west_road), 0}, {forward(quarry_road), 0}));
+  print_turns(network, forward(west_road));
+  print_missed(network);
+
+  std::cout << "Lanes that lead nowhere:\n";
+  for (Lane lane : network.lanes_to_nowhere()) {
+    std::cout << "  road " << lane.way.road << " lane " << int(lane.index) << "\n";
+  }
+}
