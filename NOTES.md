@@ -26,7 +26,7 @@ SPEC.md leaves these open. Each has the answer that the library gives today.
 
 **Generated connections**
 - A turn of up to 30 degrees is straight.
-- Nothing is generated back into the same road end, or between road ends more than 2 m apart in height. So the lanes into a dead end lead nowhere, even at a depot.
+- Nothing is generated back into the same road end, or between road ends more than 2 m apart in height. So the lanes into a dead end lead nowhere, unless a depot is there.
 - The main exit is a straight one if there is one, then the widest, the straightest and the leftmost. A straight main exit gets as many lanes as it has room for. Spare lanes are dealt evenly to the exits from the left, and any still left merge into the main exit.
 - An exit with no lane of its own shares the nearest one on the main exit's side.
 - Traffic enters an exit's left lanes, unless it turns right or merges with straight traffic from its left.

@@ -201,11 +201,13 @@ export fn Network.connections_at(self, id: JunctionId) -> List<Connection> {
 // Every junction that has a road, in order of their ids.
 export fn Network.junctions(self) -> List<JunctionId> { @map.junctions() }
 
-// The lanes that arrive at a junction and have no connection there, junction by junction.
+// The lanes that arrive at a junction and have no connection or depot there, junction by junction.
 export fn Network.lanes_to_nowhere(self) -> List<Lane> {
+  to_depots = Set.of(@depots.values().flat_map(depot => reach.gates(@map, depot)))
   var stranded = List<Lane>()
   for id in @junctions() {
     for way in @map.ways_into(id) {
+      if to_depots.has(way) { continue }
       connections = @connections_from(way)
       for index in 0..@map.lane_count(way) {
         lane = Lane { way, index }

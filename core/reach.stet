@@ -43,7 +43,7 @@ fn are_neighbors(a: Depot, b: Depot) -> Bool {
 }
 
 // The ways that arrive at a depot.
-fn gates(map: RoadMap, depot: Depot) -> List<Way> {
+pub fn gates(map: RoadMap, depot: Depot) -> List<Way> {
   map.ways_into(depot.junction).filter(way => {
     map.arrival(way) is some(end) and are_level(end.height_cm, depot.height_cm)
   })

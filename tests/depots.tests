@@ -75,3 +75,10 @@ test "a depot with no road only reaches itself" {
   expect missed(network, 1) fails :unknown_depot(_)
   expect network.remove_depot(DepotId(1)) fails :unknown_depot(_)
 }
+
+test "a lane that ends at a depot leads somewhere, unless it's on another level" {
+  var network = crossroads_with_depots()
+  expect network.lanes_to_nowhere() == []
+  network.put_depot(depot_at(2, height_cm: 600))
+  expect network.lanes_to_nowhere() == [lane_out(2)]
+}

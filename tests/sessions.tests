@@ -232,7 +232,11 @@ test "connections run from the end of one lane to the start of another" (seed: u
     expect head(session.roads, found.from).junction == tail(session.roads, found.to).junction
   }
 
-  stranded = lanes.filter(lane => not connections.any(found => found.from == lane))
+  stranded = lanes.filter(lane => {
+    not connections.any(found => found.from == lane)
+      and not session.depots.any(depot => is_at(head(session.roads, lane), depot))
+  })
+
   expect Set.of(session.network.lanes_to_nowhere()) == Set.of(stranded)
 }
 

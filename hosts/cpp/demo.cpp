@@ -45,7 +45,8 @@ int main() {
   print_turns(network, forward(west_road));
   print_missed(network);
 
-  std::cout << "Lanes that lead nowhere:\n";
+  std::cout << "Lanes that lead nowhere once the quarry has closed:\n";
+  network.remove_depot(quarry);
   for (Lane lane : network.lanes_to_nowhere()) {
     std::cout << "  road " << lane.way.road << " lane " << int(lane.index) << "\n";
   }
