@@ -174,6 +174,8 @@ export fn Network.suspended_exceptions(self) -> List<Exception> {
 // were set by hand. There are none if its road doesn't exist.
 export fn Network.connections_from(self, approach: Way) -> List<Connection> {
   claim every found in result { found.from.way == approach and is_sound(@map, found) }
+  claim junction.has_no_generated_hairpin(result)
+  claim junction.leaves_no_lane_out(@map, @exceptions, approach, result)
   claim every a in result {
     every b in result { a.is_by_hand or b.is_by_hand or not are_crossing(a, b) }
   }
@@ -191,6 +193,7 @@ export fn Network.connections_from(self, approach: Way) -> List<Connection> {
 // The connections of each approach to a junction, clockwise from north.
 export fn Network.connections_at(self, id: JunctionId) -> List<Connection> {
   claim every found in result { is_sound(@map, found) }
+  claim junction.has_no_generated_hairpin(result)
   claim every a in result {
     every b in result { a.is_by_hand or b.is_by_hand or not are_crossing(a, b) }
   }

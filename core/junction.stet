@@ -36,6 +36,31 @@ pub spec fn are_crossing(a: Connection, b: Connection) -> Bool {
     and (a.angle > b.angle or (a.to.way == b.to.way and a.to.index > b.to.index))
 }
 
+// Nothing turns by more than 150 degrees, unless a designer asked for it.
+pub spec fn has_no_generated_hairpin(connections: [Connection]) -> Bool {
+  every found in connections { found.is_by_hand or -15_000 <= found.angle <= 15_000 }
+}
+
+// Whether the approach's lane with this number has a connection.
+spec fn leads_on(connections: [Connection], lane: u8) -> Bool {
+  any found in connections { found.from.index == lane }
+}
+
+// If an approach has a generated connection, each of its lanes has a connection too, unless a
+// designer disconnected it.
+pub spec fn leaves_no_lane_out(
+  map: RoadMap,
+  exceptions: Exceptions,
+  approach: Way,
+  connections: [Connection],
+) -> Bool {
+  (every found in connections { found.is_by_hand }) or every lane in 0..map.lane_count(approach) {
+    leads_on(connections, lane) or any link: Link {
+      link.from.way == approach and link.from.index == lane and exceptions.has(:disconnected(link))
+    }
+  }
+}
+
 // Whether a connection that was set by hand is among these.
 pub spec fn shows(connections: [Connection], link: Link) -> Bool {
   any found in connections {
@@ -46,6 +71,8 @@ pub spec fn shows(connections: [Connection], link: Link) -> Bool {
 // The generated connections from left to right, and then those that were set by hand.
 pub fn connections_from(map: RoadMap, exceptions: Exceptions, way: Way) -> List<Connection> {
   claim every found in result { found.from.way == way and is_sound(map, found) }
+  claim has_no_generated_hairpin(result)
+  claim leaves_no_lane_out(map, exceptions, way, result)
   claim every a in result {
     every b in result { a.is_by_hand or b.is_by_hand or not are_crossing(a, b) }
   }
@@ -58,7 +85,14 @@ pub fn connections_from(map: RoadMap, exceptions: Exceptions, way: Way) -> List<
   end = map.arrival(way) else return []
   changes = exceptions.of(way)
   generated = generate(map, end.junction, arm_of(map, way), arms_at(map, end.junction), changes)
-  generated.filter(found => not is_overridden(found, changes)) + set_by_hand(map, changes)
+  connections =
+    generated.filter(found => not is_overridden(found, changes)) + set_by_hand(map, changes)
+  prove every found in generated {
+    link = Link { from: found.from, to: found.to }
+    connections.has(found) or shows(connections, link) or exceptions.has(:disconnected(link))
+  }
+
+  connections
 }
 
 fn is_overridden(found: Connection, changes: [Exception]) -> Bool {
@@ -134,6 +168,9 @@ fn generate(
   claim every found in result {
     found.from.way == approach.way_in and is_sound(map, found) and not found.is_by_hand
   }
+
+  claim has_no_generated_hairpin(result)
+  claim result.is_empty() or every lane in 0..approach.lanes_in { leads_on(result, lane) }
 
   claim every a in result {
     every b in result { not are_crossing(a, b) }

@@ -29,6 +29,11 @@ pub fn pair_lanes(lanes_in: u8, exits: [Exit]) -> List<Pairing> {
     pair.from < lanes_in and pair.exit < exits.size and pair.to < exits[pair.exit].lanes
   }
 
+  // Every lane is used.
+  claim exits.is_empty() or every lane in 0..lanes_in {
+    any pair in result { pair.from == lane }
+  }
+
   claim keeps_order(result)
 
   var pairs = List<Pairing>()
@@ -39,6 +44,9 @@ pub fn pair_lanes(lanes_in: u8, exits: [Exit]) -> List<Pairing> {
   var next_lane = 0
   for at, exit in exits {
     invariant next_lane == shares[..at].sum()
+    invariant every lane in 0..next_lane {
+      any pair in pairs { pair.from == lane }
+    }
 
     // Why nothing crosses: the exits so far have only used lanes up to the next exit's first.
     invariant every pair in pairs {
@@ -49,6 +57,10 @@ pub fn pair_lanes(lanes_in: u8, exits: [Exit]) -> List<Pairing> {
     first = if shares[at] == 0 and at > main { next_lane - 1 } else { next_lane }
     count = max(shares[at], 1)
     for step in 0..count {
+      invariant every lane in 0..first + step {
+        any pair in pairs { pair.from == lane }
+      }
+
       invariant every pair in pairs {
         if pair.exit == at {
           first <= pair.from < first + step and pair.to == exit.lane_for(pair.from - first, count)

@@ -86,7 +86,7 @@ fn Session.add_exception(edit self) {
   lanes = all_lanes(@roads)
   if lanes.is_empty() { return }
   from = @pick(lanes)
-  onward = lanes.filter(lane => tail(@roads, lane).junction == head(@roads, from).junction)
+  onward = lanes_after(@roads, from)
   to = @pick(if onward.is_empty() { lanes } else { onward })
   item = @pick([connected(from, to), disconnected(from, to), banned(from.way, to.way)])
   @network.add_exception(item)
@@ -165,6 +165,17 @@ fn ends_of(roads: [Road], lane: Lane) -> (RoadEnd, RoadEnd) {
   if lane.way.direction is :forward { (drawn.start, drawn.end) } else { (drawn.end, drawn.start) }
 }
 
+// The lanes that leave the junction at which this one arrives.
+fn lanes_after(roads: [Road], from: Lane) -> List<Lane> {
+  all_lanes(roads).filter(lane => tail(roads, lane).junction == head(roads, from).junction)
+}
+
+// A driver turns by more than 150 degrees between road ends that are less than 30 degrees apart.
+fn is_too_sharp(roads: [Road], from: Lane, to: Lane) -> Bool {
+  apart = (Int(head(roads, from).bearing) - tail(roads, to).bearing).abs()
+  min(apart, 36_000 - apart) < 3_000
+}
+
 // Draws a connection as a straight line between two points on a circle round its junction.
 fn chord(roads: [Road], found: Connection) -> ((F64, F64), (F64, F64)) {
   // Seen from above, a driver's right is anticlockwise on the way in, and clockwise on the way out.
@@ -238,6 +249,32 @@ test "connections run from the end of one lane to the start of another" (seed: u
   })
 
   expect Set.of(session.network.lanes_to_nowhere()) == Set.of(stranded)
+}
+
+test "an approach is connected to just its level exits that aren't too sharp" (seed: u64) {
+  roads = played(seed).roads
+  network = network_of(roads)
+  for from in all_lanes(roads) {
+    exits = lanes_after(roads, from).filter(to => {
+      (head(roads, from).height_cm - tail(roads, to).height_cm).abs() <= 200
+        and not is_too_sharp(roads, from, to)
+    })
+
+    connections = network.connections_from(from.way)
+    expect Set.of(connections.map(found => found.to.way)) == Set.of(exits.map(to => to.way))
+  }
+}
+
+test "banning the turns that are too sharp changes no connection" (seed: u64) {
+  session = played(seed)
+  var with_bans = copy session.network
+  for from in all_lanes(session.roads) {
+    for to in lanes_after(session.roads, from) {
+      if is_too_sharp(session.roads, from, to) { with_bans.add_exception(banned(from.way, to.way)) }
+    }
+  }
+
+  expect all_connections(with_bans) == all_connections(session.network)
 }
 
 test "each connection that was set by hand is shown or suspended" (seed: u64) {
