@@ -16,6 +16,8 @@ SPEC.md leaves these open. Each has the answer that the library gives today.
 5. A depot is reported as unreachable exactly when no route that the truck can drive leads to it.
 6. An edit that's refused changes nothing.
 7. The same map gives the same answers, in whatever order it was built.
+8. No generated connection turns by more than 150 degrees.
+9. A turn that's too sharp to be generated never takes a lane from the other exits.
 
 ## Other rules
 **Roads**
@@ -26,16 +28,18 @@ SPEC.md leaves these open. Each has the answer that the library gives today.
 
 **Generated connections**
 - A turn of up to 30 degrees is straight.
-- Nothing is generated back into the same road end, or between road ends more than 2 m apart in height. So the lanes into a dead end lead nowhere, unless a depot is there.
+- Nothing is generated between road ends more than 2 m apart in height.
+- The lanes of an approach with no exit to take, as at a dead end, lead nowhere unless a depot is there.
 - The main exit is a straight one if there is one, then the widest, the straightest and the leftmost. A straight main exit gets as many lanes as it has room for. Spare lanes are dealt evenly to the exits from the left, and any still left merge into the main exit.
 - An exit with no lane of its own shares the nearest one on the main exit's side.
 - Traffic enters an exit's left lanes, unless it turns right or merges with straight traffic from its left.
 - Lanes are 3.5 m wide. A radius depends only on the two roads and the corner, and is 0 if the lanes overlap.
 
 **Exceptions**
-- A connection set by hand may cross others, make a U-turn, change level or go through a ban. It doesn't move the generated ones.
+- A connection set by hand may cross others, make a U-turn or any other sharp turn, change level or go through a ban. It doesn't move the generated ones.
 - Of connecting and disconnecting the same two lanes, the later one holds.
 - A ban covers every lane of a turn, and lasts while both its ways have a lane. The other exits share out its lanes.
+- A ban or a disconnection on a turn that's too sharp to be generated is accepted and kept.
 - A lane is known by its road, direction and number, so narrowing a road removes its rightmost lanes. The edit returns the exceptions that it dropped, and widening the road again doesn't bring them back.
 
 **Depots**

@@ -43,8 +43,19 @@ dist/c/lanes.h documents each call, and [NOTES.md](NOTES.md) has the rules for p
 
 On a map of 200,000 roads and 20,000 exceptions, an edit takes under a millisecond, and a question about the whole map takes about 0.3 s (hosts/cpp/scale.cpp).
 
+## Sharp turns
+A turn of more than 150 degrees, left or right, is never generated, whatever the corner. The approach's lanes are shared among its other exits, as if that turn were banned. With no other exit they lead nowhere, as at a dead end.
+
+To get a sharper turn, connect its lanes by hand. It has a kind and a radius like any other, and a truck that fits can drive it. If it's too tight, try a larger corner with `set_corner`.
+```cpp
+// From lane 0 of road 1, which ends at the junction, to lane 0 of road 2, which starts there.
+network.add_exception(lanes::connected({lanes::forward(1), 0}, {lanes::forward(2), 0}));
+```
+
 ## What's proved
 - Generated connections from one approach never cross: a lane never ends up to the right of one that began on its right.
+- No generated connection turns by more than 150 degrees.
+- No lane is lost to a sharper turn: if an approach has a generated connection, each of its lanes has a connection too, unless a designer disconnected it.
 - Every connection runs from a lane that arrives at a junction to a lane that leaves it, and both lanes exist.
 - An exception survives every edit that leaves both its lanes, until the designer removes or replaces it. A split keeps it at the same road ends.
 - `connections_from` shows a connection as set by hand exactly when a designer set it and its lanes meet.
@@ -54,7 +65,8 @@ On a map of 200,000 roads and 20,000 exceptions, an edit takes under a milliseco
 
 ## What's only tested
 - Splitting a road never changes which depots are reachable. Random editing sessions check that at every split, from every depot and for six trucks.
-- Every lane and every allowed exit gets a generated connection, and the choice of lanes is the one in NOTES.md.
+- Every allowed exit gets a generated connection, and the choice of lanes is the one in NOTES.md.
+- Lanes are shared out exactly as if the turns of more than 150 degrees were banned.
 - The kinds of turn, the radii, and whether a truck fits one.
 - Which end of its road a lane arrives at. The proofs use the same small definitions as the code.
 - Bans and disconnections take effect.

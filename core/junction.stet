@@ -192,11 +192,14 @@ fn generate(
   pairs.map(pair => connect(map, approach, pair.from, targets[pair.exit], pair.to))
 }
 
-// A U-turn, or a turn to another level, is never generated.
+// Angles can't tell whether a sharper turn is meant, so a designer has to connect it.
+const max_generated_angle = 15_000
+
+// A turn to another level is never generated. Nor is one that's too sharp, as every U-turn is.
 fn can_turn(approach: Arm, exit: Arm) -> Bool {
   approach.lanes_in > 0
     and exit.lanes_out > 0
-    and exit.way_in != approach.way_in
+    and turns.angle(approach, exit).abs() <= max_generated_angle
     and are_level(approach.end.height_cm, exit.end.height_cm)
 }
 

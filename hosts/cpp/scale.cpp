@@ -71,8 +71,10 @@ static void an_absurd_junction() {
   }
   Network network;
   network.put_roads(roads);
+  // Each approach has 301 exits within 150 degrees. The straight one takes all 255 lanes, and each
+  // of the others shares one.
   timed("connect 360 roads of 255 lanes each way at one junction",
-        [&] { assert(network.connections_at(0).size() == 360 * (255 + 358)); });
+        [&] { assert(network.connections_at(0).size() == 360 * (255 + 300)); });
 }
 
 int main() {
