@@ -87,6 +87,8 @@ pub fn connections_from(map: RoadMap, exceptions: Exceptions, way: Way) -> List<
   generated = generate(map, end.junction, arm_of(map, way), arms_at(map, end.junction), changes)
   connections =
     generated.filter(found => not is_overridden(found, changes)) + set_by_hand(map, changes)
+
+  // Why no lane is left out: a generated connection is kept, replaced by hand or disconnected.
   prove every found in generated {
     link = Link { from: found.from, to: found.to }
     connections.has(found) or shows(connections, link) or exceptions.has(:disconnected(link))

@@ -61,6 +61,7 @@ pub fn pair_lanes(lanes_in: u8, exits: [Exit]) -> List<Pairing> {
         any pair in pairs { pair.from == lane }
       }
 
+      // This exit's lanes are paired in order, and no earlier exit has one to their right.
       invariant every pair in pairs {
         if pair.exit == at {
           first <= pair.from < first + step and pair.to == exit.lane_for(pair.from - first, count)
