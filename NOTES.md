@@ -6,6 +6,7 @@ SPEC.md leaves these open. Each has the answer that the library gives today.
 - **Where does a truck start?** At a depot that the caller names. Only the way there is checked, so ask from the other depot for the way back.
 - **May a truck change lanes?** Yes, on any road, since the editor sends no lengths. It never reverses, and doesn't use a depot on the way to turn round.
 - **What if a hand-set connection's lanes both exist, but no longer meet?** It's suspended: kept, listed, and back in force once they meet again.
+- **Should a designer be warned of a lane whose only turn is too tight for any truck?** There's no warning. Only the angle limits what's generated, so between wide roads a turn of 150 degrees or a little less can have a radius of 0 and still take a lane. That lane isn't listed as leading nowhere.
 - **Are the estimates right for the game's trucks?** The lane width, the default corner and the turning radius for a length are guesses from European norms. Nobody has compared them with the game.
 
 ## Rules that must always hold

@@ -55,7 +55,7 @@ network.add_exception(lanes::connected({lanes::forward(1), 0}, {lanes::forward(2
 ## What's proved
 - Generated connections from one approach never cross: a lane never ends up to the right of one that began on its right.
 - No generated connection turns by more than 150 degrees.
-- No lane is lost to a sharper turn: if an approach has a generated connection, each of its lanes has a connection too, unless a designer disconnected it.
+- If an approach has a generated connection, each of its lanes has a connection too, unless a designer disconnected it.
 - Every connection runs from a lane that arrives at a junction to a lane that leaves it, and both lanes exist.
 - An exception survives every edit that leaves both its lanes, until the designer removes or replaces it. A split keeps it at the same road ends.
 - `connections_from` shows a connection as set by hand exactly when a designer set it and its lanes meet.
