@@ -31,6 +31,14 @@ test "a ramp joins a motorway on its own side" {
   expect turns_from(from_left, 3) == "0 straight 1.0"
 }
 
+test "a hundredth of a degree decides which exit is on the left" {
+  left = spoke(3, 15, 0, 2)
+  var right = spoke(2, 15, 0, 1)
+  right.end.bearing += 1
+  network = network_of([spoke(1, 180, 3, 0), right, left])
+  expect turns_from(network, 1) == "0 straight 3.0, 1 straight 3.1, 2 straight 2.0"
+}
+
 test "a loop leads back into itself" {
   ring = Road { ..spoke(1, 0, 1, 0), start: end_at(0, 180) }
   expect network_of([ring]).connections_at(hub).map(found => found.to) == [lane_in(1)]

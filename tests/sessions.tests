@@ -2,13 +2,15 @@
 // NOTES.md. What the designer has drawn is kept here too, in plain lists.
 
 import random
-import ../core/exceptions { Exception }
+import ../core/exceptions { Exception, Link }
 import ../core/junction { Connection }
+import ../core/problem { Problem }
 import ../core/reach { Depot, Truck }
 import ../core/road { DepotId, Direction, JunctionId, Lane, Road, RoadEnd, RoadId, Way }
 import ../core/split { Split }
 import ../lanes { Network }
-import ./maps { banned, connected, disconnected, network_of }
+import ./maps { banned, connected, disconnected, lane_in, network_of }
+import ./plain { all_lanes, has_lane, has_lanes, head, is_too_sharp, lanes_after, lanes_of, tail }
 
 const trucks: List<Truck> =
   [0, 300, 975, 1_300, 3_000, 1_000_000].map(radius => Truck { turn_radius_cm: u32(radius) })
@@ -17,107 +19,223 @@ type Session {
   rng: random.Rng,
   network: Network = Network.new(),
   roads: List<Road> = [],
+  corners_cm: Map<JunctionId, u16> = Map(),
   depots: List<Depot> = [],
-  by_hand: List<(Lane, Lane)> = [],
+  exceptions: List<Exception> = [],
 }
 
 fn Session.pick<T: Copy>(edit self, choices: [T]) -> T { choices[@rng.below(choices.size)] }
 
+// Most ends are on a coarse grid, so that they tie and meet limits exactly. A few are just off it.
 fn Session.any_end(edit self) -> RoadEnd {
+  bearing = @rng.below(24) * 1_500 + @pick([0, 0, 0, 0, 0, 1])
   RoadEnd {
     junction: JunctionId(u64(@rng.below(6))),
-    bearing: u16(@rng.below(24) * 1_500),
-    height_cm: i32(@pick([0, 0, 0, 0, 200, -200, 600])),
+    bearing: if @rng.below(50) == 0 { 36_000 } else { u16(bearing) },
+    height_cm: i32(@pick([0, 0, 0, 0, 0, 200, 201, -200, 600])),
   }
 }
 
-// Makes an edit, and checks that it changes nothing if it's refused.
-fn Session.edit_once(edit self) {
-  before = copy @network
-  @try_an_edit() catch _ { expect @network == before }
-  @by_hand.retain(((from, to)) => has_lane(@roads, from) and has_lane(@roads, to))
+// Now and then it's a junction that only a split gives a road to.
+fn Session.any_junction(edit self) -> JunctionId {
+  count = @pick([6, 6, 6, 24])
+  JunctionId(u64(@rng.below(count)))
 }
 
-fn Session.try_an_edit(edit self) {
+// Makes an edit, and checks that the network holds just what's drawn.
+fn Session.edit_once(edit self) {
   id = RoadId(u64(@rng.below(12)))
-  match @rng.below(12) {
-    0..=4 => @put_road(id)
-    5 => {
-      _ = @network.remove_road(id)
-      @roads.retain(drawn => drawn.id != id)
-    }
-    6..=9 => @add_exception()
-    10 => {
-      end = @any_end()
-      depot = Depot {
-        id: DepotId(u64(@depots.size)),
-        junction: end.junction,
-        height_cm: end.height_cm,
-      }
-
-      @network.put_depot(depot)
-      @depots.push(depot)
-    }
+  match @rng.below(32) {
+    0..=7 => @put_roads([@any_road(id)])
+    8..=9 => @put_several_roads()
+    10 => @rotate_junction()
+    11..=12 => @remove_road(id)
+    13..=14 => @set_corner()
+    15..=23 => @add_exception()
+    24 => @remove_exception()
+    25..=28 => @put_depot()
+    29 => @remove_depot()
     else => @split(id)
   }
+
+  expect have_same_items(@network.all_exceptions(), @exceptions)
+  for number in 0..24 {
+    other = RoadId(u64(number))
+    expect @network.road(other) == @roads.first_where(drawn => drawn.id == other)
+  }
 }
 
-fn Session.put_road(edit self, id: RoadId) {
+// Checks that an edit is accepted just if it's valid, and that it changes nothing otherwise.
+fn Session.attempt(edit self, is_valid: Bool, change: fn(edit Network) fails Problem) {
+  before = copy @network
+  change(edit @network) catch _ {
+    expect not is_valid and @network == before
+    return
+  }
+
+  expect is_valid
+}
+
+fn have_same_items(a: [Exception], b: [Exception]) -> Bool {
+  a.size == b.size and Set.of(a) == Set.of(b)
+}
+
+fn Session.any_road(edit self, id: RoadId) -> Road {
   start = @any_end()
   end = @any_end()
-  var new = Road {
-    id,
-    start,
-    end,
-    forward_lanes: u8(@rng.below(5)),
-    backward_lanes: u8(@rng.below(3)),
-  }
-
+  new = Road { id, start, end, forward_lanes: u8(@rng.below(5)), backward_lanes: u8(@rng.below(3)) }
   if @roads.first_where(drawn => drawn.id == id) is some(drawn) and @rng.below(3) > 0 {
-    new = Road { ..new, start: drawn.start, end: drawn.end }
+    return Road { ..new, start: drawn.start, end: drawn.end }
   }
 
-  _ = @network.put_roads([new])
+  new
+}
+
+fn Session.put_roads(edit self, batch: [Road]) {
+  roads = @roads.filter(drawn => not batch.any(new => new.id == drawn.id)) + batch
+  is_valid = are_valid(roads)
+  dropped = @exceptions.filter(item => not has_lanes(roads, item))
+  @attempt(is_valid, network => {
+    returned = network.put_roads(batch)
+    expect have_same_items(returned, dropped)
+  })
+
+  if is_valid {
+    @roads = roads
+    @exceptions.retain(item => not dropped.has(item))
+  }
+}
+
+fn are_valid(roads: [Road]) -> Bool {
+  ends = roads.map(drawn => drawn.start) + roads.map(drawn => drawn.end)
+  Set.of(roads.map(drawn => drawn.id)).size == roads.size
+    and roads.all(drawn => drawn.forward_lanes > 0 or drawn.backward_lanes > 0)
+    and ends.all(end => end.bearing < 36_000 and ends.count(other => coincide(end, other)) == 1)
+}
+
+fn coincide(a: RoadEnd, b: RoadEnd) -> Bool {
+  (a.junction, a.bearing) == (b.junction, b.bearing) and (a.height_cm - b.height_cm).abs() <= 400
+}
+
+fn Session.put_several_roads(edit self) {
+  var batch = List<Road>()
+  for _ in 0..@rng.below(5) { batch.push(@any_road(RoadId(u64(@rng.below(12))))) }
+
+  @put_roads(batch)
+}
+
+// A road may move into the place that another one leaves in the same edit.
+fn Session.rotate_junction(edit self) {
+  junction = @any_junction()
+  angle = @rng.below(24) * 1_500
+  var batch = @roads.filter(drawn => [drawn.start.junction, drawn.end.junction].has(junction))
+  for edit drawn in batch {
+    if drawn.start.junction == junction { rotate(edit drawn.start, angle) }
+    if drawn.end.junction == junction { rotate(edit drawn.end, angle) }
+  }
+
+  @put_roads(batch)
+}
+
+fn rotate(edit end: RoadEnd, angle: Int) { end.bearing = u16((end.bearing + angle) % 36_000) }
+
+fn Session.remove_road(edit self, id: RoadId) {
+  is_drawn = @roads.any(drawn => drawn.id == id)
   @roads.retain(drawn => drawn.id != id)
-  @roads.push(new)
+  dropped = @exceptions.filter(item => not has_lanes(@roads, item))
+  @attempt(is_drawn, network => {
+    returned = network.remove_road(id)
+    expect have_same_items(returned, dropped)
+  })
+
+  @exceptions.retain(item => not dropped.has(item))
+}
+
+fn Session.set_corner(edit self) {
+  junction = @any_junction()
+  radius_cm = u16(@pick([0, 300, 1_200, 5_000, 65_535]))
+  @network.set_corner(junction, radius_cm)
+  @corners_cm[junction] = radius_cm
+}
+
+// Its lanes mostly meet, and are often connected already. Now and then one of them isn't there.
+fn Session.any_exception(edit self) -> Exception {
+  lanes = all_lanes(@roads) + [lane_in(u64(@rng.below(12)), 3)]
+  from = @pick(lanes)
+  onward = if has_lane(@roads, from) { lanes_after(@roads, from) } else { [] }
+  joined = @network.connections_from(from.way).filter(found => found.from == from)
+  choices = @pick([lanes, onward, onward, onward, joined.map(found => found.to)])
+  to = @pick(if choices.is_empty() { lanes } else { choices })
+  @pick([connected(from, to), disconnected(from, to), banned(from.way, to.way)])
 }
 
 fn Session.add_exception(edit self) {
-  lanes = all_lanes(@roads)
-  if lanes.is_empty() { return }
-  from = @pick(lanes)
-  onward = lanes_after(@roads, from)
-  to = @pick(if onward.is_empty() { lanes } else { onward })
-  item = @pick([connected(from, to), disconnected(from, to), banned(from.way, to.way)])
-  @network.add_exception(item)
-  if item is :connected(_) { @by_hand.push_unique((from, to)) }
-  if item is :disconnected(_) { @by_hand.retain(pair => pair != (from, to)) }
+  item = @any_exception()
+  Link { from, to } = lanes_of(item)
+  is_restored = @rng.below(4) == 0
+  is_valid = has_lanes(@roads, item) and (is_restored or lanes_after(@roads, from).has(to))
+  @attempt(is_valid, network => {
+    if is_restored { network.restore_exception(item) } else { network.add_exception(item) }
+  })
+
+  if not is_valid { return }
+  if item is :connected(_) { @exceptions.retain(other => other != disconnected(from, to)) }
+  if item is :disconnected(_) { @exceptions.retain(other => other != connected(from, to)) }
+  @exceptions.push_unique(item)
+}
+
+fn Session.remove_exception(edit self) {
+  other = @any_exception()
+  item = @pick(@exceptions + [other])
+  @attempt(@exceptions.has(item), network => network.remove_exception(item))
+  @exceptions.retain(kept => kept != item)
+}
+
+fn Session.put_depot(edit self) {
+  id = DepotId(u64(@rng.below(12)))
+  junction = @any_junction()
+  depot = Depot { id, junction, height_cm: @any_end().height_cm }
+  @network.put_depot(depot)
+  @depots = (@depots.filter(other => other.id != id) + [depot]).sorted_by(other => other.id)
+}
+
+fn Session.remove_depot(edit self) {
+  id = DepotId(u64(@rng.below(12)))
+  @attempt(@depots.any(depot => depot.id == id), network => network.remove_depot(id))
+  @depots.retain(depot => depot.id != id)
 }
 
 // Rule 4.
 fn Session.split(edit self, id: RoadId) {
-  end = @any_end()
   new_road = RoadId(u64(@rng.below(24)))
   junction = JunctionId(u64(@rng.below(24)))
-  before = @all_missed()
-  @network.split_road(Split {
-    road: id,
-    new_road,
-    junction,
-    bearing: end.bearing,
-    height_cm: end.height_cm,
-  })
+  ahead = RoadEnd { ..@any_end(), junction }
+  cut = Split { road: id, new_road, junction, bearing: ahead.bearing, height_cm: ahead.height_cm }
+  is_valid = @roads.any(drawn => drawn.id == id)
+    and @roads.all(drawn => drawn.id != new_road)
+    and @roads.all(drawn => drawn.start.junction != junction and drawn.end.junction != junction)
+    and @depots.all(depot => depot.junction != junction)
+    and cut.bearing < 36_000
 
+  before = @all_missed()
+  @attempt(is_valid, network => network.split_road(cut))
+  if not is_valid { return }
   expect @all_missed() == before
 
-  @roads.retain(drawn => drawn.id != id)
-  for half in [id, new_road] {
-    @roads.push(@network.road(half) else panic("it was just made"))
-  }
+  at = @roads.find_where(drawn => drawn.id == id) else panic("the road is drawn")
+  @roads.push(Road { ..@roads[at], id: new_road, start: ahead })
+  @roads[at].end = ahead
+  rotate(edit @roads[at].end, 18_000)
 
-  for edit pair in @by_hand {
-    if pair.0.way == Way { road: id, direction: :forward } { pair.0.way.road = new_road }
-    if pair.1.way == Way { road: id, direction: :backward } { pair.1.way.road = new_road }
+  for edit item in @exceptions {
+    var link = lanes_of(item)
+    if link.from.way == Way { road: id, direction: :forward } { link.from.way.road = new_road }
+    if link.to.way == Way { road: id, direction: :backward } { link.to.way.road = new_road }
+    item = match item {
+      :connected(_) => :connected(link)
+      :disconnected(_) => :disconnected(link)
+      :banned(_) => banned(link.from.way, link.to.way)
+    }
   }
 }
 
@@ -131,7 +249,7 @@ fn missed_by(network: Network, origin: Depot, truck: Truck) -> List<DepotId> {
 
 fn played(seed: u64) -> Session {
   var session = Session { rng: random.new(seed) }
-  for _ in 0..session.rng.below(70) { session.edit_once() }
+  for _ in 0..session.rng.below(100) { session.edit_once() }
   session
 }
 
@@ -139,48 +257,12 @@ fn all_connections(network: Network) -> List<Connection> {
   network.junctions().flat_map(id => network.connections_at(id))
 }
 
-fn all_lanes(roads: [Road]) -> List<Lane> {
-  var lanes = List<Lane>()
-  for drawn in roads {
-    for index in 0..drawn.forward_lanes {
-      lanes.push(Lane { way: Way { road: drawn.id, direction: :forward }, index })
-    }
-
-    for index in 0..drawn.backward_lanes {
-      lanes.push(Lane { way: Way { road: drawn.id, direction: :backward }, index })
-    }
-  }
-
-  lanes
-}
-
-fn has_lane(roads: [Road], lane: Lane) -> Bool { all_lanes(roads).has(lane) }
-
-// Where a lane ends, and where it begins.
-fn head(roads: [Road], lane: Lane) -> RoadEnd { ends_of(roads, lane).1 }
-fn tail(roads: [Road], lane: Lane) -> RoadEnd { ends_of(roads, lane).0 }
-
-fn ends_of(roads: [Road], lane: Lane) -> (RoadEnd, RoadEnd) {
-  drawn = roads.first_where(other => other.id == lane.way.road) else panic("the road exists")
-  if lane.way.direction is :forward { (drawn.start, drawn.end) } else { (drawn.end, drawn.start) }
-}
-
-// The lanes that leave the junction at which this one arrives.
-fn lanes_after(roads: [Road], from: Lane) -> List<Lane> {
-  all_lanes(roads).filter(lane => tail(roads, lane).junction == head(roads, from).junction)
-}
-
-// A driver turns by more than 150 degrees between road ends that are less than 30 degrees apart.
-fn is_too_sharp(roads: [Road], from: Lane, to: Lane) -> Bool {
-  apart = (Int(head(roads, from).bearing) - tail(roads, to).bearing).abs()
-  min(apart, 36_000 - apart) < 3_000
-}
-
-// Draws a connection as a straight line between two points on a circle round its junction.
+// Draws a connection as a straight line between two points on a circle round its junction. Lanes
+// are drawn so narrow that those of roads 0.01 degrees apart don't mingle.
 fn chord(roads: [Road], found: Connection) -> ((F64, F64), (F64, F64)) {
   // Seen from above, a driver's right is anticlockwise on the way in, and clockwise on the way out.
-  from = F64(head(roads, found.from).bearing) / 100.0 - F64(found.from.index) - 1.0
-  to = F64(tail(roads, found.to).bearing) / 100.0 + F64(found.to.index) + 1.0
+  from = F64(head(roads, found.from).bearing) / 100.0 - F64(found.from.index + 1) / 1_000.0
+  to = F64(tail(roads, found.to).bearing) / 100.0 + F64(found.to.index + 1) / 1_000.0
   (on_circle(from), on_circle(to))
 }
 
@@ -265,6 +347,32 @@ test "an approach is connected to just its level exits that aren't too sharp" (s
   }
 }
 
+test "the generated connections are the plain version's, whatever the exceptions" (seed: u64) {
+  session = played(seed)
+  for way in Set.of(all_lanes(session.roads).map(lane => lane.way)) {
+    expected = plain.generated_links(session.roads, session.exceptions, way).filter(link => {
+      not session.exceptions.has(:disconnected(link))
+        and not session.exceptions.has(:connected(link))
+    })
+
+    generated = session.network.connections_from(way).filter(found => not found.is_by_hand)
+    expect generated.map(found => Link { from: found.from, to: found.to }) == expected
+  }
+}
+
+test "a connection's shape depends only on its two roads and its corner" (seed: u64) {
+  session = played(seed)
+  for found in all_connections(session.network) {
+    ids = [found.from.way.road, found.to.way.road]
+    var alone = network_of(session.roads.filter(drawn => ids.has(drawn.id)))
+    junction = head(session.roads, found.from).junction
+    alone.set_corner(junction, session.corners_cm.get(junction) else 800)
+    alone.add_exception(connected(found.from, found.to))
+    expect alone.connections_from(found.from.way).last() == Connection { ..found, is_by_hand: true }
+    expect found.angle == plain.turn_angle(session.roads, found.from, found.to)
+  }
+}
+
 test "banning the turns that are too sharp changes no connection" (seed: u64) {
   session = played(seed)
   var with_bans = copy session.network
@@ -280,15 +388,16 @@ test "banning the turns that are too sharp changes no connection" (seed: u64) {
 test "each connection that was set by hand is shown or suspended" (seed: u64) {
   session = played(seed)
   shown = all_connections(session.network).filter(found => found.is_by_hand)
-  suspended = session.network.suspended_exceptions().filter(item => item is :connected(_))
-  expect shown.size + suspended.size == session.by_hand.size
-  for (from, to) in session.by_hand {
-    if head(session.roads, from).junction == tail(session.roads, to).junction {
-      expect shown.any(found => found.from == from and found.to == to)
-    } else {
-      expect suspended.has(connected(from, to))
-    }
-  }
+  by_hand = session.exceptions.filter(item => item is :connected(_))
+  apart = session.exceptions.filter(item => {
+    not lanes_after(session.roads, lanes_of(item).from).has(lanes_of(item).to)
+  })
+
+  expect have_same_items(session.network.suspended_exceptions(), apart)
+  expect have_same_items(
+    shown.map(found => connected(found.from, found.to)),
+    by_hand.filter(item => not apart.has(item)),
+  )
 }
 
 test "the unreachable depots are those that a plain search misses" (seed: u64) {
@@ -304,15 +413,14 @@ test "the unreachable depots are those that a plain search misses" (seed: u64) {
 
 test "splitting any road changes no depot's reach" (seed: u64) {
   var session = played(seed)
-  for drawn in copy session.roads {
-    session.split(drawn.id) catch _ {}
-  }
+  for drawn in copy session.roads { session.split(drawn.id) }
 }
 
 test "a map that's loaded in another order gives the same answers" (seed: u64) {
   session = played(seed)
   var loaded = network_of(session.roads.reversed())
   for item in session.network.all_exceptions().reversed() { loaded.restore_exception(item) }
+  for id, radius_cm in session.corners_cm { loaded.set_corner(id, radius_cm) }
   for depot in session.depots.reversed() { loaded.put_depot(depot) }
   expect all_connections(loaded) == all_connections(session.network)
   expect loaded.all_exceptions() == session.network.all_exceptions()

@@ -1,0 +1,141 @@
+// Slow, plain versions of the rules in NOTES.md, which work on lists and call nothing in core/.
+
+import ../core/exceptions { Exception, Link }
+import ../core/road { Lane, Road, RoadEnd, Way }
+import ./maps { banned }
+
+pub fn all_lanes(roads: [Road]) -> List<Lane> {
+  var lanes = List<Lane>()
+  for drawn in roads {
+    for index in 0..drawn.forward_lanes {
+      lanes.push(Lane { way: Way { road: drawn.id, direction: :forward }, index })
+    }
+
+    for index in 0..drawn.backward_lanes {
+      lanes.push(Lane { way: Way { road: drawn.id, direction: :backward }, index })
+    }
+  }
+
+  lanes
+}
+
+pub fn has_lane(roads: [Road], lane: Lane) -> Bool { all_lanes(roads).has(lane) }
+
+pub fn has_lanes(roads: [Road], item: Exception) -> Bool {
+  has_lane(roads, lanes_of(item).from) and has_lane(roads, lanes_of(item).to)
+}
+
+// A way has a lane just if it has lane 0, so that one stands for a ban.
+pub fn lanes_of(item: Exception) -> Link {
+  match item {
+    :connected(link) | :disconnected(link) => link
+    :banned(turn) => Link {
+      from: Lane { way: turn.from, index: 0 },
+      to: Lane { way: turn.to, index: 0 },
+    }
+  }
+}
+
+// Where a lane ends, and where it begins.
+pub fn head(roads: [Road], lane: Lane) -> RoadEnd { ends_of(roads, lane).1 }
+pub fn tail(roads: [Road], lane: Lane) -> RoadEnd { ends_of(roads, lane).0 }
+
+pub fn ends_of(roads: [Road], lane: Lane) -> (RoadEnd, RoadEnd) {
+  drawn = roads.first_where(other => other.id == lane.way.road) else panic("the road exists")
+  if lane.way.direction is :forward { (drawn.start, drawn.end) } else { (drawn.end, drawn.start) }
+}
+
+// The lanes that leave the junction at which this one arrives.
+pub fn lanes_after(roads: [Road], from: Lane) -> List<Lane> {
+  all_lanes(roads).filter(lane => tail(roads, lane).junction == head(roads, from).junction)
+}
+
+// A driver turns by more than 150 degrees between road ends that are less than 30 degrees apart.
+pub fn is_too_sharp(roads: [Road], from: Lane, to: Lane) -> Bool {
+  apart = (Int(head(roads, from).bearing) - tail(roads, to).bearing).abs()
+  min(apart, 36_000 - apart) < 3_000
+}
+
+// How far a driver turns to the right.
+pub fn turn_angle(roads: [Road], from: Lane, to: Lane) -> Int {
+  heading = Int(head(roads, from).bearing) + 18_000
+  var angle = tail(roads, to).bearing - heading
+  while angle < -18_000 { angle += 36_000 }
+
+  angle
+}
+
+fn is_possible(roads: [Road], from: Lane, to: Lane) -> Bool {
+  head(roads, from).junction == tail(roads, to).junction
+    and (head(roads, from).height_cm - tail(roads, to).height_cm).abs() <= 200
+    and not is_too_sharp(roads, from, to)
+}
+
+data Exit { angle: Int, lanes: List<Lane>, share: Int = 0 }
+
+fn is_straight(angle: Int) -> Bool { angle.abs() <= 3_000 }
+
+// What's generated for an approach, from left to right, before any of it is disconnected.
+pub fn generated_links(roads: [Road], exceptions: [Exception], approach: Way) -> List<Link> {
+  lanes = all_lanes(roads)
+  first_lanes = lanes.filter(lane => lane.index == 0)
+  arriving = lanes.filter(lane => lane.way == approach)
+  var exits = List<Exit>()
+  for to in first_lanes {
+    if is_possible(roads, arriving[0], to) and not exceptions.has(banned(approach, to.way)) {
+      angle = turn_angle(roads, arriving[0], to)
+      exits.push(Exit { angle, lanes: lanes.filter(lane => lane.way == to.way) })
+    }
+  }
+
+  exits.sort_by(exit => {
+    (not is_straight(exit.angle), -exit.lanes.size, exit.angle.abs(), exit.angle)
+  })
+
+  main_angle = (exits.first() else return []).angle
+  deal(arriving.size, edit exits)
+
+  var links = List<Link>()
+  for exit in exits.sorted_by(exit => exit.angle) {
+    taken = exits.filter(other => other.angle < exit.angle).sum(other => other.share)
+    var own = copy arriving[taken..taken + exit.share]
+    if own.is_empty() {
+      own.push(arriving[if exit.angle < main_angle { taken } else { taken - 1 }])
+    }
+
+    others = first_lanes.filter(from => is_possible(roads, from, exit.lanes[0]))
+    angles = others.map(from => turn_angle(roads, from, exit.lanes[0]))
+    merges = angles.any(angle => is_straight(angle) and angle < exit.angle)
+    links += if exit.angle > 3_000 or merges {
+      paired_off(own.reversed(), exit.lanes.reversed()).reversed()
+    } else {
+      paired_off(own, exit.lanes)
+    }
+  }
+
+  links
+}
+
+// The main exit comes first.
+fn deal(lane_count: Int, edit exits: List<Exit>) {
+  exits[0].share = if is_straight(exits[0].angle) {
+    min(lane_count, exits[0].lanes.size)
+  } else {
+    1
+  }
+
+  for round in 1..=lane_count {
+    waiting = exits.filter(exit => exit.share < round <= exit.lanes.size).map(exit => exit.angle)
+    spare = lane_count - exits.sum(exit => exit.share)
+    for edit exit in exits {
+      if waiting.sorted().first_items(spare).has(exit.angle) { exit.share += 1 }
+    }
+  }
+
+  exits[0].share += lane_count - exits.sum(exit => exit.share)
+}
+
+// Lanes that are left over merge into the last one.
+fn paired_off(from: [Lane], to: [Lane]) -> List<Link> {
+  List.filled_by(from.size, at => Link { from: from[at], to: to[min(at, to.size - 1)] })
+}
