@@ -39,6 +39,14 @@ export fn Network.road(self, id: RoadId) -> Road? { @map.roads.get(id) }
 // that were dropped because they lost a lane.
 export fn Network.put_roads(edit self, roads: [Road]) -> List<Exception> fails Problem {
   claim if fails { identical(self, old self) }
+  claim succeeds == road_map.can_put(old @map, roads)
+  claim if succeeds {
+    every new in roads { @road(new.id) == new }
+  }
+
+  claim every id: RoadId {
+    roads.any(new => new.id == id) or @road(id) == (old self).road(id)
+  }
 
   loses_lanes = roads.any(new => @map.would_narrow(new))
   @map.put_all(roads)

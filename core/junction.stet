@@ -29,11 +29,12 @@ pub spec fn is_sound(map: RoadMap, found: Connection) -> Bool {
     and found.angle == (Int(exit.bearing) - entry.bearing).floor_mod(36_000) - 18_000
 }
 
-// Whether `a` begins to the left of `b` on the same approach, and ends to the right of it.
+// Whether `a` begins to the left of `b` on the same approach, and ends to the right of it. Two
+// exits at the same angle count as a crossing, since neither would be on the left.
 pub spec fn are_crossing(a: Connection, b: Connection) -> Bool {
   a.from.way == b.from.way
     and a.from.index < b.from.index
-    and (a.angle > b.angle or (a.to.way == b.to.way and a.to.index > b.to.index))
+    and if a.to.way == b.to.way { a.to.index > b.to.index } else { a.angle >= b.angle }
 }
 
 // Nothing turns by more than 150 degrees, unless a designer asked for it.
@@ -183,15 +184,26 @@ fn generate(
   prove are_arms(map, junction, targets)
   targets.sort_by(arm => turns.angle(approach, arm))
   prove are_arms(map, junction, targets)
+
+  // There are no ties, since two arms with one bearing that are level with a third would overlap.
+  prove every arm in targets { can_turn(approach, arm) and arm.end.bearing < 36_000 }
   prove every j in 0..targets.size {
-    every i in 0..j {
-      turns.angle(approach, targets[i]) <= turns.angle(approach, targets[j])
-    }
+    every i in 0..j { targets[i].end.bearing != targets[j].end.bearing }
   }
+
+  prove are_left_to_right(approach, targets)
 
   exits = targets.map(arm => exit_of(approach, arm, arms))
   pairs = pairing.pair_lanes(approach.lanes_in, exits)
   pairs.map(pair => connect(map, approach, pair.from, targets[pair.exit], pair.to))
+}
+
+spec fn are_left_to_right(approach: Arm, arms: [Arm]) -> Bool {
+  every j in 0..arms.size {
+    every i in 0..j {
+      turns.angle(approach, arms[i]) < turns.angle(approach, arms[j])
+    }
+  }
 }
 
 // Angles can't tell whether a sharper turn is meant, so a designer has to connect it.

@@ -14,14 +14,45 @@ pub type RoadMap {
   arrivals: Map<JunctionId, Set<Way>> = Map(),
   corners_cm: Map<JunctionId, u16> = Map(),
 }
+  claim is_indexed(@roads, @arrivals)
   claim every id: RoadId {
-    if @roads.get(id) is some(found) { found.id == id }
+    if @roads.get(id) is some(found) { is_valid(found) }
   }
-  claim every junction: JunctionId {
-    every way: Way {
-      is_listed(@arrivals, junction, way) == arrives_at(@roads, way, junction)
+  claim have_no_overlap(@roads)
+
+spec fn is_indexed(roads: Map<RoadId, Road>, arrivals: Map<JunctionId, Set<Way>>) -> Bool {
+  (every id: RoadId {
+    if roads.get(id) is some(found) { found.id == id }
+  })
+    and every junction: JunctionId {
+      every way: Way {
+        is_listed(arrivals, junction, way) == arrives_at(roads, way, junction)
+      }
+    }
+}
+
+spec fn is_valid(found: Road) -> Bool {
+  found.forward_lanes + found.backward_lanes > 0
+    and found.start.bearing < 36_000
+    and found.end.bearing < 36_000
+}
+
+// Road ends that share a junction and a bearing are more than 4 m apart in height.
+spec fn are_apart(a: RoadEnd, b: RoadEnd) -> Bool {
+  a.junction != b.junction
+    or a.bearing != b.bearing
+    or not (-400 <= a.height_cm - b.height_cm <= 400)
+}
+
+spec fn have_no_overlap(roads: Map<RoadId, Road>) -> Bool {
+  every a: Way {
+    every b: Way {
+      if a != b and roads.get(a.road) is some(first) and roads.get(b.road) is some(second) {
+        are_apart(first.arrival(a.direction), second.arrival(b.direction))
+      }
     }
   }
+}
 
 spec fn is_listed(arrivals: Map<JunctionId, Set<Way>>, junction: JunctionId, way: Way) -> Bool {
   arrivals.get(junction) is some(ways) and ways.has(way)
@@ -76,26 +107,117 @@ pub fn RoadMap.ways_into(self, junction: JunctionId) -> List<Way> {
   ways
 }
 
-// Fails unless the map would be sound with all of these roads put in it.
-fn RoadMap.check(self, batch: [Road]) fails Problem {
+spec fn have_own_ids(batch: [Road]) -> Bool {
+  every j in 0..batch.size {
+    every i in 0..j { batch[i].id != batch[j].id }
+  }
+}
+
+spec fn is_replaced(batch: [Road], id: RoadId) -> Bool {
+  any new in batch { new.id == id }
+}
+
+spec fn is_clear_of(new: Road, end: RoadEnd) -> Bool {
+  are_apart(new.start, end) and are_apart(new.end, end)
+}
+
+// A road of the batch overlaps neither itself, nor an earlier one, nor one that stays on the map.
+spec fn has_room(map: RoadMap, batch: [Road], at: Int) -> Bool {
+  batch.get(at) is some(new)
+    and are_apart(new.start, new.end)
+    and (every i in 0..at {
+      is_clear_of(new, batch[i].start) and is_clear_of(new, batch[i].end)
+    })
+    and every way: Way {
+      if map.arrival(way) is some(end) and not is_replaced(batch, way.road) {
+        is_clear_of(new, end)
+      }
+    }
+}
+
+// The map would be sound with all of these roads put in it.
+pub spec fn can_put(map: RoadMap, batch: [Road]) -> Bool {
+  have_own_ids(batch)
+    and every at in 0..batch.size { is_valid(batch[at]) and has_room(map, batch, at) }
+}
+
+fn checked_ids(batch: [Road]) -> Set<RoadId> fails Problem {
+  claim succeeds == (have_own_ids(batch) and every new in batch { is_valid(new) })
+  claim if succeeds {
+    every id: RoadId { result.has(id) == is_replaced(batch, id) }
+  }
+
   var ids = Set<RoadId>()
-  for new in batch {
+  for at, new in batch {
+    invariant every id: RoadId {
+      ids.has(id) == any i in 0..at { batch[i].id == id }
+    }
+
+    invariant every j in 0..at {
+      is_valid(batch[j]) and every i in 0..j { batch[i].id != batch[j].id }
+    }
+
     if not ids.add(new.id) { fail :repeated_road(new.id) }
     if new.forward_lanes == 0 and new.backward_lanes == 0 { fail :no_lanes(new.id) }
     if max(new.start.bearing, new.end.bearing) >= full_circle { fail :bad_bearing(new.id) }
   }
 
-  var taken = Map<JunctionId, List<RoadEnd>>()
-  for new in batch {
-    for end in [new.start, new.end] {
-      edit ends = taken.get_or_insert_by(end.junction, () => @ends_except(end.junction, ids))
-      if ends.any(other => other.overlaps(end)) { fail :overlapping_road(new.id) }
-      ends.push(end)
+  ids
+}
+
+fn RoadMap.check(self, batch: [Road]) fails Problem {
+  claim succeeds == can_put(self, batch)
+
+  var places = Places { moving: checked_ids(batch) }
+  for at, new in batch {
+    invariant every id: RoadId { places.moving.has(id) == is_replaced(batch, id) }
+    invariant every i in 0..at { has_room(self, batch, i) }
+    invariant every end: RoadEnd {
+      places.has(self, end)
+        == (stays(self, places.moving, end)
+          or any i in 0..at { end == batch[i].start or end == batch[i].end })
+    }
+
+    if not (places.occupy(self, new.start) and places.occupy(self, new.end)) {
+      prove not has_room(self, batch, at)
+      fail :overlapping_road(new.id)
     }
   }
 }
 
+// The road ends that are in place partway through a batch. A junction's are only looked up once the
+// batch touches it.
+type Places { moving: Set<RoadId>, taken: Map<JunctionId, List<RoadEnd>> = Map() }
+
+spec fn Places.has(self, map: RoadMap, end: RoadEnd) -> Bool {
+  if @taken.get(end.junction) is some(ends) { ends.has(end) } else { stays(map, @moving, end) }
+}
+
+// Adds a road end, and returns whether it's clear of the others.
+fn Places.occupy(edit self, map: RoadMap, end: RoadEnd) -> Bool {
+  claim every other: RoadEnd {
+    @has(map, other) == (other == end or (old self).has(map, other))
+  }
+
+  claim result == every other: RoadEnd {
+    if (old self).has(map, other) { are_apart(end, other) }
+  }
+
+  edit ends = @taken.get_or_insert_by(end.junction, () => map.ends_except(end.junction, @moving))
+  is_clear = not ends.any(other => other.overlaps(end))
+  ends.push(end)
+  is_clear
+}
+
+spec fn stays(map: RoadMap, moving: Set<RoadId>, end: RoadEnd) -> Bool {
+  any way: Way { map.arrival(way) == end and not moving.has(way.road) }
+}
+
 fn RoadMap.ends_except(self, junction: JunctionId, ids: Set<RoadId>) -> List<RoadEnd> {
+  claim every end: RoadEnd {
+    result.has(end) == (end.junction == junction and stays(self, ids, end))
+  }
+
   staying = @ways_into(junction).filter(way => not ids.has(way.road))
   staying.map(way => @roads[way.road].arrival(way.direction))
 }
@@ -109,12 +231,29 @@ pub fn RoadMap.would_narrow(self, new: Road) -> Bool {
 // Checks the roads together, so that two of them can trade places, and puts them in.
 pub fn RoadMap.put_all(edit self, batch: [Road]) fails Problem {
   claim if fails { identical(self, old self) }
+  claim succeeds == can_put(old self, batch)
+  claim if succeeds {
+    every new in batch { @roads.get(new.id) == new }
+  }
+
+  claim every id: RoadId {
+    is_replaced(batch, id) or @roads.get(id) == (old @roads).get(id)
+  }
+
   claim if not batch.any(new => (old self).would_narrow(new)) {
     every way: Way { @lane_count(way) >= (old self).lane_count(way) }
   }
 
   @check(batch)
-  for new in batch { @put(new) }
+  for at, new in batch {
+    invariant is_indexed(@roads, @arrivals)
+    invariant every i in 0..at { @roads.get(batch[i].id) == batch[i] }
+    invariant every id: RoadId {
+      is_replaced(batch, id) or @roads.get(id) == (old @roads).get(id)
+    }
+
+    put(edit @roads, edit @arrivals, new)
+  }
 }
 
 pub fn RoadMap.split(edit self, cut: Split) fails Problem {
@@ -136,29 +275,41 @@ pub fn RoadMap.split(edit self, cut: Split) fails Problem {
   if cut.bearing >= full_circle { fail :bad_bearing(cut.road) }
 
   halves = cut.halves(whole)
-  @put(halves[0])
-  @put(halves[1])
-}
-
-// Adds a road, or replaces the one that has its id.
-fn RoadMap.put(edit self, new: Road) {
-  claim every id: RoadId {
-    @roads.get(id) == if id == new.id { new } else { (old @roads).get(id) }
-  }
-
-  @remove(new.id)
-  @roads[new.id] = new
-  attach(edit @arrivals, new.end.junction, Way { road: new.id, direction: :forward })
-  attach(edit @arrivals, new.start.junction, Way { road: new.id, direction: :backward })
+  put(edit @roads, edit @arrivals, halves[0])
+  put(edit @roads, edit @arrivals, halves[1])
 }
 
 pub fn RoadMap.remove(edit self, id: RoadId) {
   claim not @roads.has(id)
   claim every other: RoadId { other == id or @roads.get(other) == (old @roads).get(other) }
 
-  removed = @roads.swap_remove(id) else return
-  detach(edit @arrivals, removed.end.junction, Way { road: id, direction: :forward })
-  detach(edit @arrivals, removed.start.junction, Way { road: id, direction: :backward })
+  take_out(edit @roads, edit @arrivals, id)
+}
+
+// Adds a road, or replaces the one that has its id. It isn't a method, since roads may overlap
+// partway through a batch.
+fn put(edit roads: Map<RoadId, Road>, edit arrivals: Map<JunctionId, Set<Way>>, new: Road) {
+  proved require is_indexed(roads, arrivals)
+  claim is_indexed(roads, arrivals)
+  claim every id: RoadId {
+    roads.get(id) == if id == new.id { new } else { (old roads).get(id) }
+  }
+
+  take_out(edit roads, edit arrivals, new.id)
+  roads[new.id] = new
+  attach(edit arrivals, new.end.junction, Way { road: new.id, direction: :forward })
+  attach(edit arrivals, new.start.junction, Way { road: new.id, direction: :backward })
+}
+
+fn take_out(edit roads: Map<RoadId, Road>, edit arrivals: Map<JunctionId, Set<Way>>, id: RoadId) {
+  proved require is_indexed(roads, arrivals)
+  claim is_indexed(roads, arrivals)
+  claim not roads.has(id)
+  claim every other: RoadId { other == id or roads.get(other) == (old roads).get(other) }
+
+  removed = roads.swap_remove(id) else return
+  detach(edit arrivals, removed.end.junction, Way { road: id, direction: :forward })
+  detach(edit arrivals, removed.start.junction, Way { road: id, direction: :backward })
 }
 
 fn attach(edit arrivals: Map<JunctionId, Set<Way>>, junction: JunctionId, way: Way) {
