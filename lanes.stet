@@ -181,11 +181,25 @@ export fn Network.suspended_exceptions(self) -> List<Exception> {
 // The connections from one approach: the generated ones from left to right, and then those that
 // were set by hand. There are none if its road doesn't exist.
 export fn Network.connections_from(self, approach: Way) -> List<Connection> {
+  spec generated = junction.generate(@map, @exceptions, approach)
+
   claim every found in result { found.from.way == approach and is_sound(@map, found) }
   claim junction.has_no_generated_hairpin(result)
-  claim junction.leaves_no_lane_out(@map, @exceptions, approach, result)
+  claim junction.leaves_no_lane_out(@map, @exceptions, approach, generated, result)
   claim every a in result {
     every b in result { a.is_by_hand or b.is_by_hand or not are_crossing(a, b) }
+  }
+
+  // Just the allowed turns are generated, so a ban takes effect and closes no other exit.
+  claim every exit: Way {
+    junction.is_allowed(@map, @exceptions, approach, exit)
+      == any link in generated { link.to.way == exit }
+  }
+
+  // Disconnecting two lanes, or connecting them by hand, takes away just that generated connection.
+  claim every link: Link {
+    junction.shows_generated(result, link)
+      == (generated.has(link) and not junction.is_decided(@exceptions, link))
   }
 
   claim every link: Link {

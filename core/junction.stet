@@ -3,7 +3,7 @@
 
 import ./exceptions { Exception, Exceptions, Link, Turn }
 import ./pairing { Exit }
-import ./road { JunctionId, Lane, Way, are_level }
+import ./road { JunctionId, Lane, RoadEnd, Way, are_level }
 import ./road_map { RoadMap }
 import ./turns { Arm, TurnKind }
 
@@ -26,7 +26,7 @@ pub spec fn is_sound(map: RoadMap, found: Connection) -> Bool {
     and map.arrival(found.from.way) is some(entry)
     and map.arrival(found.to.way.opposite()) is some(exit)
     and entry.junction == exit.junction
-    and found.angle == (Int(exit.bearing) - entry.bearing).floor_mod(36_000) - 18_000
+    and found.angle == angle_between(entry, exit)
 }
 
 // Whether `a` begins to the left of `b` on the same approach, and ends to the right of it. Two
@@ -42,24 +42,61 @@ pub spec fn has_no_generated_hairpin(connections: [Connection]) -> Bool {
   every found in connections { found.is_by_hand or -15_000 <= found.angle <= 15_000 }
 }
 
-// Whether the approach's lane with this number has a connection.
-spec fn leads_on(connections: [Connection], lane: u8) -> Bool {
-  any found in connections { found.from.index == lane }
+// How far a driver turns between two road ends. Left is negative.
+spec fn angle_between(entry: RoadEnd, exit: RoadEnd) -> Int {
+  (Int(exit.bearing) - entry.bearing).floor_mod(36_000) - 18_000
 }
 
-// If an approach has a generated connection, each of its lanes has a connection too, unless a
-// designer disconnected it.
+// A turn that has to be generated: its ways have lanes and meet within 2 m of each other's height,
+// it's no sharper than 150 degrees, and it isn't banned.
+pub spec fn is_allowed(map: RoadMap, exceptions: Exceptions, from: Way, to: Way) -> Bool {
+  map.lane_count(from) > 0
+    and map.lane_count(to) > 0
+    and map.arrival(from) is some(entry)
+    and map.arrival(to.opposite()) is some(exit)
+    and entry.junction == exit.junction
+    and -200 <= entry.height_cm - exit.height_cm <= 200
+    and -15_000 <= angle_between(entry, exit) <= 15_000
+    and not exceptions.has(:banned(Turn { from, to }))
+}
+
+// If an approach has an allowed exit, each of its lanes has a connection, unless a designer
+// disconnected all that were generated for it.
 pub spec fn leaves_no_lane_out(
   map: RoadMap,
   exceptions: Exceptions,
   approach: Way,
+  generated: [Link],
   connections: [Connection],
 ) -> Bool {
-  (every found in connections { found.is_by_hand }) or every lane in 0..map.lane_count(approach) {
-    leads_on(connections, lane) or any link: Link {
-      link.from.way == approach and link.from.index == lane and exceptions.has(:disconnected(link))
+  (every exit: Way { not is_allowed(map, exceptions, approach, exit) })
+    or every lane in 0..map.lane_count(approach) {
+      (any found in connections { found.from.index == lane })
+        or is_cut_off(exceptions, generated, lane)
     }
+}
+
+spec fn is_cut_off(exceptions: Exceptions, generated: [Link], lane: u8) -> Bool {
+  leads_on(generated, lane) and every link in generated {
+    if link.from.index == lane { exceptions.has(:disconnected(link)) }
   }
+}
+
+// Whether the approach's lane with this number has a link.
+spec fn leads_on(links: [Link], lane: u8) -> Bool {
+  any link in links { link.from.index == lane }
+}
+
+// Whether a generated connection is among these.
+pub spec fn shows_generated(connections: [Connection], link: Link) -> Bool {
+  any found in connections {
+    not found.is_by_hand and found.from == link.from and found.to == link.to
+  }
+}
+
+// Whether a designer has disconnected these two lanes, or connected them by hand.
+pub spec fn is_decided(exceptions: Exceptions, link: Link) -> Bool {
+  exceptions.has(:disconnected(link)) or exceptions.has(:connected(link))
 }
 
 // Whether a connection that was set by hand is among these.
@@ -73,7 +110,12 @@ pub spec fn shows(connections: [Connection], link: Link) -> Bool {
 pub fn connections_from(map: RoadMap, exceptions: Exceptions, way: Way) -> List<Connection> {
   claim every found in result { found.from.way == way and is_sound(map, found) }
   claim has_no_generated_hairpin(result)
-  claim leaves_no_lane_out(map, exceptions, way, result)
+  claim every link: Link {
+    shows_generated(result, link)
+      == (generate(map, exceptions, way).has(link) and not is_decided(exceptions, link))
+  }
+
+  claim leaves_no_lane_out(map, exceptions, way, generate(map, exceptions, way), result)
   claim every a in result {
     every b in result { a.is_by_hand or b.is_by_hand or not are_crossing(a, b) }
   }
@@ -83,23 +125,51 @@ pub fn connections_from(map: RoadMap, exceptions: Exceptions, way: Way) -> List<
       == (link.from.way == way and exceptions.has(:connected(link)) and is_drivable(map, link))
   }
 
-  end = map.arrival(way) else return []
   changes = exceptions.of(way)
-  generated = generate(map, end.junction, arm_of(map, way), arms_at(map, end.junction), changes)
-  connections =
-    generated.filter(found => not is_overridden(found, changes)) + set_by_hand(map, changes)
+  var links = generate(map, exceptions, way)
+  spec generated = links
+  links.retain(link => not is_overridden(link, changes))
+  prove every link: Link {
+    links.has(link) == (generated.has(link) and not is_decided(exceptions, link))
+  }
+
+  prove every link in links { generated.has(link) }
+  var connections = connect_all(map, way, links)
+  prove has_no_generated_hairpin(connections)
+  connections += set_by_hand(map, changes)
+  prove every link: Link { shows_generated(connections, link) == links.has(link) }
 
   // Why no lane is left out: a generated connection is kept, replaced by hand or disconnected.
-  prove every found in generated {
-    link = Link { from: found.from, to: found.to }
-    connections.has(found) or shows(connections, link) or exceptions.has(:disconnected(link))
+  prove every link in generated {
+    shows_generated(connections, link)
+      or shows(connections, link)
+      or exceptions.has(:disconnected(link))
   }
 
   connections
 }
 
-fn is_overridden(found: Connection, changes: [Exception]) -> Bool {
-  link = Link { from: found.from, to: found.to }
+fn connect_all(map: RoadMap, way: Way, links: [Link]) -> List<Connection> {
+  proved require every link in links { link.from.way == way and is_drivable(map, link) }
+  proved require keep_their_order(map, links)
+  claim every found in result {
+    is_sound(map, found)
+      and not found.is_by_hand
+      and links.has(Link { from: found.from, to: found.to })
+  }
+
+  claim every link in links { shows_generated(result, link) }
+  claim every a in result {
+    every b in result { not are_crossing(a, b) }
+  }
+
+  if links.is_empty() { return [] }
+  approach = arm_of(map, way)
+  corner_cm = map.corner_cm(approach.end.junction)
+  links.map(link => connect(link, approach, arm_of(map, link.to.way.opposite()), corner_cm))
+}
+
+fn is_overridden(link: Link, changes: [Exception]) -> Bool {
   changes.has(:disconnected(link)) or changes.has(:connected(link))
 }
 
@@ -123,10 +193,8 @@ fn set_by_hand(map: RoadMap, changes: [Exception]) -> List<Connection> {
     if change is :connected(link) and is_drivable(map, link) {
       approach = arm_of(map, link.from.way)
       exit = arm_of(map, link.to.way.opposite())
-      connections.push(Connection {
-        ..connect(map, approach, link.from.index, exit, link.to.index),
-        is_by_hand: true,
-      })
+      corner_cm = map.corner_cm(approach.end.junction)
+      connections.push(Connection { ..connect(link, approach, exit, corner_cm), is_by_hand: true })
     }
   }
 
@@ -156,34 +224,84 @@ fn arm_of(map: RoadMap, way_in: Way) -> Arm {
 
 fn arms_at(map: RoadMap, junction: JunctionId) -> List<Arm> {
   claim are_arms(map, junction, result)
+  claim every arm: Arm {
+    if is_arm(map, junction, arm) { result.has(arm) }
+  }
 
-  map.ways_into(junction).map(way_in => arm_of(map, way_in))
+  map.unsorted_ways_into(junction).map(way_in => arm_of(map, way_in))
 }
 
-fn generate(
-  map: RoadMap,
-  junction: JunctionId,
-  approach: Arm,
-  arms: [Arm],
-  changes: [Exception],
-) -> List<Connection> {
-  proved require is_arm(map, junction, approach), are_arms(map, junction, arms)
-  claim every found in result {
-    found.from.way == approach.way_in and is_sound(map, found) and not found.is_by_hand
+spec fn is_in_order(map: RoadMap, left: Link, right: Link) -> Bool {
+  if left.to.way == right.to.way { return left.to.index <= right.to.index }
+  map.arrival(left.from.way) is some(entry)
+    and map.arrival(left.to.way.opposite()) is some(first)
+    and map.arrival(right.to.way.opposite()) is some(second)
+    and angle_between(entry, first) < angle_between(entry, second)
+}
+
+// A lane never ends up to the right of one that began on its right.
+spec fn keep_their_order(map: RoadMap, links: [Link]) -> Bool {
+  every a in links {
+    every b in links { a.from.index >= b.from.index or is_in_order(map, a, b) }
+  }
+}
+
+// The lanes that are paired for an approach, from left to right. Bans are heeded here, and the
+// other exceptions apply afterward.
+pub fn generate(map: RoadMap, exceptions: Exceptions, way: Way) -> List<Link> {
+  claim every link in result {
+    link.from.way == way
+      and is_drivable(map, link)
+      and is_allowed(map, exceptions, way, link.to.way)
   }
 
-  claim has_no_generated_hairpin(result)
-  claim result.is_empty() or every lane in 0..approach.lanes_in { leads_on(result, lane) }
-
-  claim every a in result {
-    every b in result { not are_crossing(a, b) }
+  claim every exit: Way {
+    if is_allowed(map, exceptions, way, exit) {
+      any link in result { link.to.way == exit }
+    }
   }
 
+  claim result.is_empty() or every lane in 0..map.lane_count(way) { leads_on(result, lane) }
+  claim keep_their_order(map, result)
+
+  end = map.arrival(way) else return []
+  approach = arm_of(map, way)
+  arms = arms_at(map, end.junction)
+  targets = targets_of(map, exceptions, approach, arms)
+  exits = targets.map(arm => exit_of(approach, arm, arms))
+  pairs = pairing.pair_lanes(approach.lanes_in, exits)
+  links = pairs.map(pair => Link {
+    from: Lane { way, index: pair.from },
+    to: Lane { way: targets[pair.exit].way_in.opposite(), index: pair.to },
+  })
+
+  prove every exit: Way {
+    if is_allowed(map, exceptions, way, exit) { targets.has(arm_of(map, exit.opposite())) }
+  }
+
+  prove every at in 0..targets.size {
+    any link in links { link.to.way == targets[at].way_in.opposite() }
+  }
+
+  links
+}
+
+// The arms that an approach's lanes are shared among.
+fn targets_of(map: RoadMap, exceptions: Exceptions, approach: Arm, arms: [Arm]) -> List<Arm> {
+  proved require is_arm(map, approach.end.junction, approach),
+    are_arms(map, approach.end.junction, arms)
+  claim are_arms(map, approach.end.junction, result) and are_left_to_right(approach, result)
+  claim every arm: Arm {
+    result.has(arm)
+      == (arms.has(arm) and is_allowed(map, exceptions, approach.way_in, arm.way_in.opposite()))
+  }
+
+  changes = exceptions.of(approach.way_in)
   var targets =
     arms.filter(arm => can_turn(approach, arm) and not is_banned(approach, arm, changes))
-  prove are_arms(map, junction, targets)
+  prove are_arms(map, approach.end.junction, targets)
   targets.sort_by(arm => turns.angle(approach, arm))
-  prove are_arms(map, junction, targets)
+  prove are_arms(map, approach.end.junction, targets)
 
   // There are no ties, since two arms with one bearing that are level with a third would overlap.
   prove every arm in targets { can_turn(approach, arm) and arm.end.bearing < 36_000 }
@@ -191,11 +309,7 @@ fn generate(
     every i in 0..j { targets[i].end.bearing != targets[j].end.bearing }
   }
 
-  prove are_left_to_right(approach, targets)
-
-  exits = targets.map(arm => exit_of(approach, arm, arms))
-  pairs = pairing.pair_lanes(approach.lanes_in, exits)
-  pairs.map(pair => connect(map, approach, pair.from, targets[pair.exit], pair.to))
+  targets
 }
 
 spec fn are_left_to_right(approach: Arm, arms: [Arm]) -> Bool {
@@ -239,14 +353,14 @@ fn goes_straight(approach: Arm, exit: Arm) -> Bool {
   can_turn(approach, exit) and turns.kind_of(turns.angle(approach, exit)) is :straight
 }
 
-fn connect(map: RoadMap, approach: Arm, from: u8, exit: Arm, to: u8) -> Connection {
+fn connect(link: Link, approach: Arm, exit: Arm, corner_cm: u16) -> Connection {
   angle = turns.angle(approach, exit)
   Connection {
-    from: Lane { way: approach.way_in, index: from },
-    to: Lane { way: exit.way_in.opposite(), index: to },
+    from: link.from,
+    to: link.to,
     kind: turns.kind_of(angle),
     angle,
-    radius_cm: turns.radius_cm(approach, from, exit, to, map.corner_cm(approach.end.junction)),
+    radius_cm: turns.radius_cm(approach, link.from.index, exit, link.to.index, corner_cm),
     is_by_hand: false,
   }
 }

@@ -21,6 +21,10 @@ pub spec fn keeps_order(pairs: [Pairing]) -> Bool {
   }
 }
 
+pub spec fn serves(pairs: [Pairing], exit: Int) -> Bool {
+  any pair in pairs { pair.exit == exit }
+}
+
 // The exits have to be in order from left to right. Each gets a run of neighboring lanes, and two
 // runs have at most one lane in common.
 pub fn pair_lanes(lanes_in: u8, exits: [Exit]) -> List<Pairing> {
@@ -34,6 +38,9 @@ pub fn pair_lanes(lanes_in: u8, exits: [Exit]) -> List<Pairing> {
     any pair in result { pair.from == lane }
   }
 
+  // Every exit is served.
+  claim lanes_in == 0 or every at in 0..exits.size { serves(result, at) }
+
   claim keeps_order(result)
 
   var pairs = List<Pairing>()
@@ -44,6 +51,7 @@ pub fn pair_lanes(lanes_in: u8, exits: [Exit]) -> List<Pairing> {
   var next_lane = 0
   for at, exit in exits {
     invariant next_lane == shares[..at].sum()
+    invariant every done in 0..at { serves(pairs, done) }
     invariant every lane in 0..next_lane {
       any pair in pairs { pair.from == lane }
     }
@@ -57,6 +65,8 @@ pub fn pair_lanes(lanes_in: u8, exits: [Exit]) -> List<Pairing> {
     first = if shares[at] == 0 and at > main { next_lane - 1 } else { next_lane }
     count = max(shares[at], 1)
     for step in 0..count {
+      invariant every done in 0..at { serves(pairs, done) }
+      invariant step == 0 or serves(pairs, at)
       invariant every lane in 0..first + step {
         any pair in pairs { pair.from == lane }
       }

@@ -91,14 +91,24 @@ pub fn RoadMap.set_corner(edit self, junction: JunctionId, radius_cm: u16) {
 // In order of their ids.
 pub fn RoadMap.junctions(self) -> List<JunctionId> { @arrivals.keys().sorted() }
 
-// A way for each road end at a junction, clockwise from north, and then from the lowest.
+// A way for each road end at a junction, in an order that depends on how the map was built.
+pub fn RoadMap.unsorted_ways_into(self, junction: JunctionId) -> List<Way> {
+  claim every way: Way { result.has(way) == arrives_at(@roads, way, junction) }
+  claim every j in 0..result.size {
+    every i in 0..j { result[i] != result[j] }
+  }
+
+  (@arrivals.get(junction) else return []).keys()
+}
+
+// The same, clockwise from north, and then from the lowest.
 pub fn RoadMap.ways_into(self, junction: JunctionId) -> List<Way> {
   claim every way: Way { result.has(way) == arrives_at(@roads, way, junction) }
   claim every j in 0..result.size {
     every i in 0..j { result[i] != result[j] }
   }
 
-  var ways = (@arrivals.get(junction) else return []).keys()
+  var ways = @unsorted_ways_into(junction)
   ways.sort_by(way => {
     end = @roads[way.road].arrival(way.direction)
     (end.bearing, end.height_cm)
