@@ -185,6 +185,7 @@ export fn Network.connections_from(self, approach: Way) -> List<Connection> {
 
   claim every found in result { found.from.way == approach and is_sound(@map, found) }
   claim junction.has_no_generated_hairpin(result)
+  claim junction.are_complete(@map, @exceptions, approach, result)
   claim junction.leaves_no_lane_out(@map, @exceptions, approach, generated, result)
   claim every a in result {
     every b in result { a.is_by_hand or b.is_by_hand or not are_crossing(a, b) }
@@ -228,20 +229,71 @@ export fn Network.junctions(self) -> List<JunctionId> { @map.junctions() }
 
 // The lanes that arrive at a junction and have no connection or depot there, junction by junction.
 export fn Network.lanes_to_nowhere(self) -> List<Lane> {
-  to_depots = Set.of(@depots.values().flat_map(depot => reach.gates(@map, depot)))
+  claim every lane: Lane {
+    result.has(lane) == (@is_unconnected(lane) and not @ends_at_depot(lane.way))
+  }
+
+  to_depots = @ways_to_depots()
   var stranded = List<Lane>()
-  for id in @junctions() {
-    for way in @map.ways_into(id) {
-      if to_depots.has(way) { continue }
-      connections = @connections_from(way)
-      for index in 0..@map.lane_count(way) {
-        lane = Lane { way, index }
-        if not connections.any(found => found.from == lane) { stranded.push(lane) }
+  junctions = @junctions()
+  for done, id in junctions {
+    invariant every lane: Lane {
+      stranded.has(lane)
+        == (@is_unconnected(lane)
+          and not to_depots.has(lane.way)
+          and @map.arrival(lane.way) is some(end)
+          and junctions[..done].has(end.junction))
+    }
+
+    spec earlier = stranded
+    ways = @map.ways_into(id)
+    for at, way in ways {
+      invariant every lane: Lane {
+        stranded.has(lane)
+          == (earlier.has(lane)
+            or (@is_unconnected(lane) and not to_depots.has(lane.way) and ways[..at].has(lane.way)))
       }
+
+      if not to_depots.has(way) { stranded += @unconnected_lanes(way) }
     }
   }
 
   stranded
+}
+
+spec fn Network.is_unconnected(self, lane: Lane) -> Bool {
+  @map.has_lane(lane) and every to: Lane {
+    not junction.is_connected(@map, @exceptions, Link { from: lane, to })
+  }
+}
+
+spec fn Network.ends_at_depot(self, way: Way) -> Bool {
+  any _, depot in @depots { reach.is_gate(@map, depot, way) }
+}
+
+fn Network.ways_to_depots(self) -> Set<Way> {
+  claim every way: Way { result.has(way) == @ends_at_depot(way) }
+
+  Set.of(@depots.values().flat_map(depot => reach.gates(@map, depot)))
+}
+
+fn Network.unconnected_lanes(self, way: Way) -> List<Lane> {
+  claim every lane: Lane {
+    result.has(lane) == (lane.way == way and @is_unconnected(lane))
+  }
+
+  connections = @connections_from(way)
+  var lanes = List<Lane>()
+  for index in 0..@map.lane_count(way) {
+    invariant every other: Lane {
+      lanes.has(other) == (other.way == way and other.index < index and @is_unconnected(other))
+    }
+
+    lane = Lane { way, index }
+    if not connections.any(found => found.from == lane) { lanes.push(lane) }
+  }
+
+  lanes
 }
 
 // ## Depots

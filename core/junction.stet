@@ -106,6 +106,25 @@ pub spec fn shows(connections: [Connection], link: Link) -> Bool {
   }
 }
 
+// Whether traffic can go from one lane to another.
+pub spec fn is_connected(map: RoadMap, exceptions: Exceptions, link: Link) -> Bool {
+  if exceptions.has(:connected(link)) { return is_drivable(map, link) }
+  generate(map, exceptions, link.from.way).has(link) and not exceptions.has(:disconnected(link))
+}
+
+// These are all of an approach's connections, and nothing else.
+pub spec fn are_complete(
+  map: RoadMap,
+  exceptions: Exceptions,
+  approach: Way,
+  connections: [Connection],
+) -> Bool {
+  every link: Link {
+    (link.from.way == approach and is_connected(map, exceptions, link))
+      == any found in connections { found.from == link.from and found.to == link.to }
+  }
+}
+
 // The generated connections from left to right, and then those that were set by hand.
 pub fn connections_from(map: RoadMap, exceptions: Exceptions, way: Way) -> List<Connection> {
   claim every found in result { found.from.way == way and is_sound(map, found) }
@@ -115,6 +134,7 @@ pub fn connections_from(map: RoadMap, exceptions: Exceptions, way: Way) -> List<
       == (generate(map, exceptions, way).has(link) and not is_decided(exceptions, link))
   }
 
+  claim are_complete(map, exceptions, way, result)
   claim leaves_no_lane_out(map, exceptions, way, generate(map, exceptions, way), result)
   claim every a in result {
     every b in result { a.is_by_hand or b.is_by_hand or not are_crossing(a, b) }
@@ -249,6 +269,8 @@ spec fn keep_their_order(map: RoadMap, links: [Link]) -> Bool {
 // The lanes that are paired for an approach, from left to right. Bans are heeded here, and the
 // other exceptions apply afterward.
 pub fn generate(map: RoadMap, exceptions: Exceptions, way: Way) -> List<Link> {
+  claim never panics
+  claim terminates
   claim every link in result {
     link.from.way == way
       and is_drivable(map, link)

@@ -42,8 +42,17 @@ fn are_neighbors(a: Depot, b: Depot) -> Bool {
   a.junction == b.junction and are_level(a.height_cm, b.height_cm)
 }
 
+// A way ends at a depot's junction, within 2 m of its height.
+pub spec fn is_gate(map: RoadMap, depot: Depot, way: Way) -> Bool {
+  map.arrival(way) is some(end)
+    and end.junction == depot.junction
+    and -200 <= end.height_cm - depot.height_cm <= 200
+}
+
 // The ways that arrive at a depot.
 pub fn gates(map: RoadMap, depot: Depot) -> List<Way> {
+  claim every way: Way { result.has(way) == is_gate(map, depot, way) }
+
   map.ways_into(depot.junction).filter(way => {
     map.arrival(way) is some(end) and are_level(end.height_cm, depot.height_cm)
   })

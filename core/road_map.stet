@@ -89,7 +89,13 @@ pub fn RoadMap.set_corner(edit self, junction: JunctionId, radius_cm: u16) {
 }
 
 // In order of their ids.
-pub fn RoadMap.junctions(self) -> List<JunctionId> { @arrivals.keys().sorted() }
+pub fn RoadMap.junctions(self) -> List<JunctionId> {
+  claim every way: Way {
+    if @arrival(way) is some(end) { result.has(end.junction) }
+  }
+
+  @arrivals.keys().sorted()
+}
 
 // A way for each road end at a junction, in an order that depends on how the map was built.
 pub fn RoadMap.unsorted_ways_into(self, junction: JunctionId) -> List<Way> {
