@@ -6,7 +6,7 @@ must only panic explicitly
 import ./core/exceptions { Exception, Exceptions, Link }
 import ./core/junction { Connection, are_crossing, is_sound, shows }
 import ./core/problem { Problem }
-import ./core/reach { Depot, Truck }
+import ./core/reach { Depot, Trip, Truck }
 import ./core/road { DepotId, JunctionId, Lane, Road, RoadId, Way }
 import ./core/road_map { RoadMap }
 import ./core/split { Split }
@@ -15,6 +15,7 @@ pub type Network { map: RoadMap, exceptions: Exceptions, depots: Map<DepotId, De
   claim every item: Exception {
     if @exceptions.has(item) { has_lanes(@map, item) }
   }
+  claim every id, depot in @depots { depot.id == id }
   // An exception survives every edit that leaves both its lanes, unless the designer takes it back.
   // A split renames lanes, so it has a claim of its own.
   claim every method except [add_exception, restore_exception, remove_exception, split_road] {
@@ -311,6 +312,18 @@ export fn Network.remove_depot(edit self, id: DepotId) fails Problem {
 // The depots that a truck can't get to from the given one, in order of their ids.
 export fn Network.unreachable_depots(self, from: DepotId, truck: Truck) -> List<DepotId>
     fails Problem {
+  claim succeeds == @depots.has(from)
+  claim if succeeds {
+    every id: DepotId { result.has(id) == @is_unreachable(from, id, truck) }
+  }
+
   origin = @depots.get(from) else fail :unknown_depot(from)
   reach.unreachable_depots(@map, @exceptions, @depots.values(), origin, truck)
+}
+
+// Both depots exist, and no route that the truck can drive leads from the first to the second.
+spec fn Network.is_unreachable(self, from: DepotId, to: DepotId, truck: Truck) -> Bool {
+  @depots.get(from) is some(origin)
+    and @depots.get(to) is some(depot)
+    and not Trip { map: @map, exceptions: @exceptions, origin, truck }.reaches(depot)
 }

@@ -125,6 +125,18 @@ pub spec fn are_complete(
   }
 }
 
+// The radius that's estimated from a link's own two roads, and the corner of their junction.
+pub spec fn has_radius(map: RoadMap, link: Link, radius_cm: Int?) -> Bool {
+  from = map.roads.get(link.from.way.road) else return false
+  to = map.roads.get(link.to.way.road) else return false
+  approach = Arm.of(from, link.from.way.direction)
+  exit = Arm.of(to, link.to.way.opposite().direction)
+  corner_cm = map.corner_cm(approach.end.junction)
+  turns.is_radius(approach, link.from.index, exit, link.to.index, corner_cm, radius_cm)
+}
+
+pub spec fn Connection.link(self) -> Link { Link { from: @from, to: @to } }
+
 // The generated connections from left to right, and then those that were set by hand.
 pub fn connections_from(map: RoadMap, exceptions: Exceptions, way: Way) -> List<Connection> {
   claim every found in result { found.from.way == way and is_sound(map, found) }
@@ -134,6 +146,7 @@ pub fn connections_from(map: RoadMap, exceptions: Exceptions, way: Way) -> List<
       == (generate(map, exceptions, way).has(link) and not is_decided(exceptions, link))
   }
 
+  claim every found in result { has_radius(map, found.link(), found.radius_cm) }
   claim are_complete(map, exceptions, way, result)
   claim leaves_no_lane_out(map, exceptions, way, generate(map, exceptions, way), result)
   claim every a in result {
@@ -173,11 +186,10 @@ fn connect_all(map: RoadMap, way: Way, links: [Link]) -> List<Connection> {
   proved require every link in links { link.from.way == way and is_drivable(map, link) }
   proved require keep_their_order(map, links)
   claim every found in result {
-    is_sound(map, found)
-      and not found.is_by_hand
-      and links.has(Link { from: found.from, to: found.to })
+    is_sound(map, found) and not found.is_by_hand and links.has(found.link())
   }
 
+  claim every found in result { has_radius(map, found.link(), found.radius_cm) }
   claim every link in links { shows_generated(result, link) }
   claim every a in result {
     every b in result { not are_crossing(a, b) }
@@ -198,10 +210,9 @@ pub fn is_drivable(map: RoadMap, link: Link) -> Bool {
 }
 
 fn set_by_hand(map: RoadMap, changes: [Exception]) -> List<Connection> {
+  claim every found in result { has_radius(map, found.link(), found.radius_cm) }
   claim every found in result {
-    found.is_by_hand
-      and is_sound(map, found)
-      and changes.has(:connected(Link { from: found.from, to: found.to }))
+    found.is_by_hand and is_sound(map, found) and changes.has(:connected(found.link()))
   }
 
   claim every link: Link {
@@ -376,6 +387,8 @@ fn goes_straight(approach: Arm, exit: Arm) -> Bool {
 }
 
 fn connect(link: Link, approach: Arm, exit: Arm, corner_cm: u16) -> Connection {
+  claim turns.is_radius(approach, link.from.index, exit, link.to.index, corner_cm, result.radius_cm)
+
   angle = turns.angle(approach, exit)
   Connection {
     from: link.from,

@@ -1,6 +1,8 @@
 // Finds where a truck can drive. It may change lanes on any road, so the search is over ways.
 
-import ./exceptions { Exceptions }
+part proofs/reach
+
+import ./exceptions { Exceptions, Link }
 import ./junction { Connection }
 import ./road { DepotId, JunctionId, Way, are_level }
 import ./road_map { RoadMap }
@@ -21,6 +23,47 @@ fn Truck.can_drive(self, connection: Connection) -> Bool {
   if connection.radius_cm is some(radius) { radius >= @turn_radius_cm } else { true }
 }
 
+// A truck that sets out from a depot. Its methods say where it can go, without any search.
+pub spec data Trip { map: RoadMap, exceptions: Exceptions, origin: Depot, truck: Truck }
+
+// A number of connections, with no upper limit.
+spec data Steps { count: Int }
+
+spec fn Trip.starts_on(self, way: Way) -> Bool {
+  is_gate(@map, @origin, way.opposite()) and @map.lane_count(way) > 0
+}
+
+spec fn Trip.can_take(self, link: Link) -> Bool {
+  junction.is_connected(@map, @exceptions, link) and any radius_cm: Int? {
+    junction.has_radius(@map, link, radius_cm)
+      and if radius_cm is some(radius) { radius >= @truck.turn_radius_cm }
+  }
+}
+
+spec fn Trip.can_turn(self, from: Way, to: Way) -> Bool {
+  opaque
+  any link: Link {
+    link.from.way == from and link.to.way == to and @can_take(link)
+  }
+}
+
+spec fn Trip.reaches_within(self, way: Way, steps: Int) -> Bool {
+  decreases steps
+
+  @starts_on(way)
+    or (steps > 0 and any last: Way { @can_turn(last, way) and @reaches_within(last, steps - 1) })
+}
+
+spec fn Trip.reaches_way(self, way: Way) -> Bool {
+  any steps: Steps { @reaches_within(way, steps.count) }
+}
+
+// The depot is beside the origin, or some route leads to it.
+pub spec fn Trip.reaches(self, depot: Depot) -> Bool {
+  (depot.junction == @origin.junction and -200 <= depot.height_cm - @origin.height_cm <= 200)
+    or any way: Way { is_gate(@map, depot, way) and @reaches_way(way) }
+}
+
 // The depots that a truck can't get to from `origin`, in order of their ids.
 pub fn unreachable_depots(
   map: RoadMap,
@@ -29,8 +72,13 @@ pub fn unreachable_depots(
   origin: Depot,
   truck: Truck,
 ) -> List<DepotId> {
-  departures = gates(map, origin).map(way => way.opposite()).filter(way => map.lane_count(way) > 0)
-  reached = ways_reached(map, exceptions, departures, truck)
+  spec trip = Trip { map, exceptions, origin, truck }
+
+  claim every id: DepotId {
+    result.has(id) == any depot in depots { depot.id == id and not trip.reaches(depot) }
+  }
+
+  reached = ways_reached(map, exceptions, origin, truck)
   missed = depots.filter(depot => {
     not are_neighbors(origin, depot) and not gates(map, depot).any(way => reached.has(way))
   })
@@ -58,55 +106,42 @@ pub fn gates(map: RoadMap, depot: Depot) -> List<Way> {
   })
 }
 
-spec fn is_explored(
-  map: RoadMap,
-  exceptions: Exceptions,
-  truck: Truck,
-  reached: Set<Way>,
-  way: Way,
-) -> Bool {
-  every found in junction.connections_from(map, exceptions, way) {
-    not truck.can_drive(found) or reached.has(found.to.way)
+// The ways that leave a depot.
+fn departures(map: RoadMap, depot: Depot) -> List<Way> {
+  claim every way: Way {
+    result.has(way) == (is_gate(map, depot, way.opposite()) and map.lane_count(way) > 0)
+  }
+
+  gates(map, depot).map(way => way.opposite()).filter(way => map.lane_count(way) > 0)
+}
+
+spec fn Trip.is_explored(self, reached: Set<Way>, way: Way) -> Bool {
+  every onward: Way {
+    if @can_turn(way, onward) { reached.has(onward) }
   }
 }
 
-spec fn has_routes(
-  map: RoadMap,
-  exceptions: Exceptions,
-  truck: Truck,
-  starts: [Way],
-  reached: Set<Way>,
-) -> Bool {
-  every i in 0..reached.size {
-    starts.has(reached.key_at(i)) or any j in 0..i {
-      any found in junction.connections_from(map, exceptions, reached.key_at(j)) {
-        truck.can_drive(found) and found.to.way == reached.key_at(i)
-      }
-    }
-  }
-}
+fn ways_reached(map: RoadMap, exceptions: Exceptions, origin: Depot, truck: Truck) -> Set<Way> {
+  spec trip = Trip { map, exceptions, origin, truck }
 
-fn ways_reached(map: RoadMap, exceptions: Exceptions, starts: [Way], truck: Truck) -> Set<Way> {
-  // Nothing that the truck can get to is missed.
-  claim every way in starts { result.has(way) }
-  claim every way in result { is_explored(map, exceptions, truck, result, way) }
-
-  // Nothing else is included: each way is a start, or is entered from one that was found earlier.
-  claim has_routes(map, exceptions, truck, starts, result)
+  claim every way: Way { result.has(way) == trip.reaches_way(way) }
 
   // A Set keeps its order, so the ways from `next` on are the queue.
-  var reached = Set.of(starts), next = 0
+  var reached = Set.of(departures(map, origin)), next = 0
+  prove every way in reached { trip.reaches_way(way) } by { reaches_start(trip, way) }
   while next < reached.size {
     invariant 0 <= next <= reached.size
-    invariant every way in starts { reached.has(way) }
-    invariant every i in 0..next {
-      is_explored(map, exceptions, truck, reached, reached.key_at(i))
+    invariant every way: Way {
+      if trip.starts_on(way) { reached.has(way) }
     }
 
-    invariant has_routes(map, exceptions, truck, starts, reached)
+    invariant every i in 0..next { trip.is_explored(reached, reached.key_at(i)) }
+    invariant every way in reached { trip.reaches_way(way) }
 
     spec before = reached
+    spec from = reached.key_at(next)
     connections = junction.connections_from(map, exceptions, reached.key_at(next))
+    proof turns_are_listed(trip, from, connections)
     for at, connection in connections {
       invariant reached.size >= before.size
       invariant every i in 0..before.size { reached.key_at(i) == before.key_at(i) }
@@ -115,15 +150,17 @@ fn ways_reached(map: RoadMap, exceptions: Exceptions, starts: [Way], truck: Truc
         not truck.can_drive(done) or reached.has(done.to.way)
       }
 
-      invariant every i in before.size..reached.size {
-        any found in connections { truck.can_drive(found) and found.to.way == reached.key_at(i) }
-      }
+      invariant every way in reached { trip.reaches_way(way) }
 
-      if truck.can_drive(connection) { reached.add(connection.to.way) }
+      if truck.can_drive(connection) {
+        proof reaches_next(trip, from, connection.to.way)
+        reached.add(connection.to.way)
+      }
     }
 
     next += 1
   }
 
+  proof nothing_is_missed(trip, reached)
   reached
 }

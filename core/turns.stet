@@ -67,6 +67,19 @@ pub fn radius_cm(approach: Arm, from: u8, exit: Arm, to: u8, corner_cm: u16) -> 
   best.round().to_int() else panic("a turn of 0.01 degrees or more has a finite radius")
 }
 
+pub spec fn is_radius(
+  approach: Arm,
+  from: u8,
+  exit: Arm,
+  to: u8,
+  corner_cm: u16,
+  radius: Int?,
+) -> Bool {
+  opaque
+  radius_cm(approach, from, exit, to, corner_cm) returns _
+    and radius_cm(approach, from, exit, to, corner_cm) == radius
+}
+
 data Gap { ahead: F64, aside: F64, half_turn: F64 }
 
 // The radius of one arc, with a straight before or after it. It's negative if none fits.
