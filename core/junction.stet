@@ -1,6 +1,8 @@
 // Works out the connections at a junction from the roads that meet there. Nothing is cached, so an
 // answer is never out of date.
 
+part proofs/junction
+
 import ./exceptions { Exception, Exceptions, Link, Turn }
 import ./pairing { Exit }
 import ./road { JunctionId, Lane, RoadEnd, Way, are_level }
