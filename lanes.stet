@@ -193,9 +193,17 @@ export fn Network.connections_from(self, approach: Way) -> List<Connection> {
   }
 
   // Just the allowed turns are generated, so a ban takes effect and closes no other exit.
+  claim every found in result {
+    found.is_by_hand or junction.is_allowed(@map, @exceptions, approach, found.to.way)
+  }
+
   claim every exit: Way {
-    junction.is_allowed(@map, @exceptions, approach, exit)
-      == any link in generated { link.to.way == exit }
+    if junction.is_allowed(@map, @exceptions, approach, exit) {
+      any link in generated {
+        link.to.way == exit
+          and (junction.shows_generated(result, link) or junction.is_decided(@exceptions, link))
+      }
+    }
   }
 
   // Disconnecting two lanes, or connecting them by hand, takes away just that generated connection.

@@ -1,12 +1,13 @@
 // Works out the connections at a junction from the roads that meet there. Nothing is cached, so an
 // answer is never out of date.
 
-part proofs/junction
+part proofs/junction, proofs/split_links
 
 import ./exceptions { Exception, Exceptions, Link, Turn }
-import ./pairing { Exit }
+import ./pairing { Exit, Pairing }
 import ./road { JunctionId, Lane, RoadEnd, Way, are_level }
 import ./road_map { RoadMap }
+import ./split { Split }
 import ./turns { Arm, TurnKind }
 
 pub data Connection {
@@ -303,12 +304,9 @@ pub fn generate(map: RoadMap, exceptions: Exceptions, way: Way) -> List<Link> {
   approach = arm_of(map, way)
   arms = arms_at(map, end.junction)
   targets = targets_of(map, exceptions, approach, arms)
-  exits = targets.map(arm => exit_of(approach, arm, arms))
+  exits = exits_of(approach, targets, arms)
   pairs = pairing.pair_lanes(approach.lanes_in, exits)
-  links = pairs.map(pair => Link {
-    from: Lane { way, index: pair.from },
-    to: Lane { way: targets[pair.exit].way_in.opposite(), index: pair.to },
-  })
+  links = links_of(way, targets, pairs)
 
   prove every exit: Way {
     if is_allowed(map, exceptions, way, exit) { targets.has(arm_of(map, exit.opposite())) }
@@ -319,6 +317,15 @@ pub fn generate(map: RoadMap, exceptions: Exceptions, way: Way) -> List<Link> {
   }
 
   links
+}
+
+fn links_of(approach: Way, targets: [Arm], pairs: [Pairing]) -> List<Link> {
+  proved require every pair in pairs { pair.exit < targets.size }
+
+  pairs.map(pair => Link {
+    from: Lane { way: approach, index: pair.from },
+    to: Lane { way: targets[pair.exit].way_in.opposite(), index: pair.to },
+  })
 }
 
 // The arms that an approach's lanes are shared among.
@@ -368,6 +375,12 @@ fn can_turn(approach: Arm, exit: Arm) -> Bool {
 
 fn is_banned(approach: Arm, exit: Arm, changes: [Exception]) -> Bool {
   changes.has(:banned(Turn { from: approach.way_in, to: exit.way_in.opposite() }))
+}
+
+fn exits_of(approach: Arm, targets: [Arm], arms: [Arm]) -> List<Exit> {
+  proved require every arm in targets { arm.lanes_out > 0 }
+
+  targets.map(arm => exit_of(approach, arm, arms))
 }
 
 // Traffic keeps right if it turns right, or if it merges with straight traffic from its left.

@@ -28,6 +28,8 @@ pub spec fn serves(pairs: [Pairing], exit: Int) -> Bool {
 // The exits have to be in order from left to right. Each gets a run of neighboring lanes, and two
 // runs have at most one lane in common.
 pub fn pair_lanes(lanes_in: u8, exits: [Exit]) -> List<Pairing> {
+  require exits.size <= 1 << 32  // A junction's ways are in a Set, which can't hold more.
+
   // Every lane that's used exists.
   claim every pair in result {
     pair.from < lanes_in and pair.exit < exits.size and pair.to < exits[pair.exit].lanes
@@ -41,6 +43,11 @@ pub fn pair_lanes(lanes_in: u8, exits: [Exit]) -> List<Pairing> {
   // Every exit is served.
   claim lanes_in == 0 or every at in 0..exits.size { serves(result, at) }
 
+  // Where a road just carries on, each lane does too.
+  claim if exits.size == 1 and exits[0].lanes == lanes_in {
+    every pair in result { pair.to == pair.from }
+  }
+
   claim keeps_order(result)
 
   var pairs = List<Pairing>()
@@ -51,6 +58,7 @@ pub fn pair_lanes(lanes_in: u8, exits: [Exit]) -> List<Pairing> {
   var next_lane = 0
   for at, exit in exits {
     invariant next_lane == shares[..at].sum()
+    invariant pairs.size <= next_lane + at
     invariant every done in 0..at { serves(pairs, done) }
     invariant every lane in 0..next_lane {
       any pair in pairs { pair.from == lane }
@@ -65,6 +73,7 @@ pub fn pair_lanes(lanes_in: u8, exits: [Exit]) -> List<Pairing> {
     first = if shares[at] == 0 and at > main { next_lane - 1 } else { next_lane }
     count = max(shares[at], 1)
     for step in 0..count {
+      invariant pairs.size <= next_lane + at + step
       invariant every done in 0..at { serves(pairs, done) }
       invariant step == 0 or serves(pairs, at)
       invariant every lane in 0..first + step {

@@ -272,18 +272,21 @@ pub fn RoadMap.put_all(edit self, batch: [Road]) fails Problem {
   }
 }
 
-pub fn RoadMap.split(edit self, cut: Split) fails Problem {
-  claim if fails { identical(self, old self) }
-  claim if succeeds {
-    not (old @roads).has(cut.new_road)
-      and (old @roads).get(cut.road) is some(whole)
-      and @roads.get(cut.road) == cut.halves(whole)[0]
-      and @roads.get(cut.new_road) == cut.halves(whole)[1]
-  }
+// One road has become two that meet at an unused junction, and nothing else has changed.
+pub spec fn is_split(before: RoadMap, after: RoadMap, cut: Split) -> Bool {
+  not before.roads.has(cut.new_road)
+    and before.roads.get(cut.road) is some(whole)
+    and after.roads.get(cut.road) == cut.halves(whole)[0]
+    and after.roads.get(cut.new_road) == cut.halves(whole)[1]
+    and identical(after.corners_cm, before.corners_cm)
+    and (every way: Way { not arrives_at(before.roads, way, cut.junction) })
+    and every id: RoadId {
+      id == cut.road or id == cut.new_road or after.roads.get(id) == before.roads.get(id)
+    }
+}
 
-  claim every id: RoadId {
-    id == cut.road or id == cut.new_road or @roads.get(id) == (old @roads).get(id)
-  }
+pub fn RoadMap.split(edit self, cut: Split) fails Problem {
+  claim if fails { identical(self, old self) } else { is_split(old self, self, cut) }
 
   whole = @roads.get(cut.road) else fail :unknown_road(cut.road)
   if @roads.has(cut.new_road) { fail :road_in_use(cut.new_road) }

@@ -31,15 +31,20 @@ pub fn Split.carry(self, item: Exception) -> Exception {
   }
 }
 
-fn Split.carry_link(self, link: Link) -> Link {
+pub fn Split.carry_link(self, link: Link) -> Link {
   Link {
     from: Lane { ..link.from, way: @carry_approach(link.from.way) },
     to: Lane { ..link.to, way: @carry_exit(link.to.way) },
   }
 }
 
-fn Split.carry_approach(self, way: Way) -> Way {
+pub fn Split.carry_approach(self, way: Way) -> Way {
   if way == Way { road: @road, direction: :forward } { Way { ..way, road: @new_road } } else { way }
 }
 
-fn Split.carry_exit(self, way: Way) -> Way { @carry_approach(way.opposite()).opposite() }
+pub fn Split.carry_exit(self, way: Way) -> Way { @carry_approach(way.opposite()).opposite() }
+
+// The way that this one was part of before the split.
+pub spec fn Split.whole(self, way: Way) -> Way {
+  if way.road == @new_road { Way { ..way, road: @road } } else { way }
+}

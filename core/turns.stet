@@ -92,3 +92,34 @@ fn Gap.two_arcs(self) -> F64 {
   chord = @ahead.hypot(@aside) / (2.0 * (@half_turn / 2.0).cos())
   chord / (2.0 * (@half_turn / 2.0 + @aside.atan2(@ahead)).sin())
 }
+
+pub proof fn radius_ignores_ids(
+  approach: Arm,
+  from: u8,
+  exit: Arm,
+  to: u8,
+  corner_cm: u16,
+  way_in: Way,
+  way_back: Way,
+) {
+  claim every radius: Int? {
+    is_radius(approach, from, exit, to, corner_cm, radius) == is_radius(
+      Arm { ..approach, way_in },
+      from,
+      Arm { ..exit, way_in: way_back },
+      to,
+      corner_cm,
+      radius,
+    )
+  }
+}
+
+pub proof fn lane_in_line_is_straight(approach: Arm, exit: Arm, lane: u8, corner_cm: u16) {
+  require angle(approach, exit) == 0
+  require approach.lanes_in == exit.lanes_out, approach.lanes_out == exit.lanes_in
+  claim is_radius(approach, lane, exit, lane, corner_cm, none)
+
+  prove 0.0 <= approach.half_width() <= 1e6
+  prove approach.offset(lane, approach.lanes_in).abs() <= 1e7
+  prove approach.offset(lane, approach.lanes_in) == exit.offset(lane, exit.lanes_out)
+}

@@ -94,8 +94,45 @@ pub proof fn generates_the_same(
   have_one_order(approach_a, targets_a, targets_b, rename)
 
   exits_are_the_same(approach_a, targets_a, arms_a, arms_b, rename)
-  prove targets_b.map(arm => exit_of(approach_b, arm, arms_b))
-    == targets_a.map(arm => exit_of(approach_a, arm, arms_a))
+  exits = exits_of(approach_a, targets_a, arms_a)
+  prove exits_of(approach_b, targets_b, arms_b) == exits
+
+  pairs = pairing.pair_lanes(approach_a.lanes_in, exits)
+  steps_of_generate(a, exceptions_a, way, targets_a, exits)
+  steps_of_generate(b, exceptions_b, rename(way), targets_b, exits)
+  links_are_renamed(way, targets_a, targets_b, pairs, rename)
+}
+
+proof fn steps_of_generate(
+  map: RoadMap,
+  exceptions: Exceptions,
+  way: Way,
+  targets: [Arm],
+  exits: [Exit],
+) {
+  require map.roads.has(way.road)
+
+  spec approach = arm_of(map, way)
+  spec arms = arms_at(map, approach.end.junction)
+
+  require targets == targets_of(map, exceptions, approach, arms),
+    exits == exits_of(approach, targets, arms)
+
+  claim generate(map, exceptions, way)
+    == links_of(way, targets, pairing.pair_lanes(approach.lanes_in, exits))
+}
+
+proof fn links_are_renamed(
+  way: Way,
+  a: [Arm],
+  b: [Arm],
+  pairs: [Pairing],
+  rename: pure fn(Way) -> Way,
+) {
+  require b == a.map(arm => renamed_arm(arm, rename)), every pair in pairs { pair.exit < a.size }
+  require a.size <= 1 << 48, pairs.size <= 1 << 48
+  claim links_of(rename(way), b, pairs)
+    == links_of(way, a, pairs).map(link => renamed(link, rename))
 }
 
 // The second list has the renamed arms of the first, in any order.

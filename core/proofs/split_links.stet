@@ -1,0 +1,211 @@
+// Why a split keeps every connection and its radius, and only adds straight ones through the cut.
+
+part of junction
+
+// A network before and after a split.
+pub spec data Splitting {
+  cut: Split,
+  old_map: RoadMap,
+  old_exceptions: Exceptions,
+  map: RoadMap,
+  exceptions: Exceptions,
+}
+
+pub spec fn Splitting.is_valid(self) -> Bool {
+  road_map.is_split(@old_map, @map, @cut)
+    and (every item: Exception {
+      if @old_exceptions.has(item) { @is_old(item.link()) and @exceptions.has(@cut.carry(item)) }
+    })
+    and every item: Exception {
+      if @exceptions.has(item) {
+        any was: Exception { @old_exceptions.has(was) and item == @cut.carry(was) }
+      }
+    }
+}
+
+// Both of its roads were there before the split.
+spec fn Splitting.is_old(self, link: Link) -> Bool {
+  @old_map.roads.has(link.from.way.road) and @old_map.roads.has(link.to.way.road)
+}
+
+// The lanes that these were part of before the split.
+pub spec fn Splitting.whole(self, link: Link) -> Link {
+  Link {
+    from: Lane { ..link.from, way: @cut.whole(link.from.way) },
+    to: Lane { ..link.to, way: @cut.whole(link.to.way) },
+  }
+}
+
+// Two lanes were connected, and still are under their new names, with the same radius.
+pub spec fn Splitting.keeps(self, was: Link, now: Link) -> Bool {
+  is_connected(@old_map, @old_exceptions, was)
+    and is_connected(@map, @exceptions, now)
+    and every radius: Int? {
+      has_radius(@old_map, was, radius) == has_radius(@map, now, radius)
+    }
+}
+
+pub proof fn split_loses_no_link(change: Splitting, link: Link) {
+  require change.is_valid(), is_connected(change.old_map, change.old_exceptions, link)
+  claim change.keeps(link, change.cut.carry_link(link))
+
+  prove change.is_old(link)
+
+  link_is_carried(change, link)
+  radius_is_carried(change, link)
+}
+
+// A link that's new goes from one half to the other, in the same direction.
+pub proof fn split_adds_no_turn(change: Splitting, link: Link) {
+  spec was = change.whole(link)
+
+  require change.is_valid(), is_connected(change.map, change.exceptions, link)
+
+  claim was.from.way == was.to.way or change.keeps(was, link)
+
+  prove is_drivable(change.map, link)
+  if road_map.arrives_at(change.map.roads, link.from.way, change.cut.junction) {
+    cut_has_no_exception(change, :connected(link))
+    prove is_allowed(change.map, change.exceptions, link.from.way, link.to.way)
+  } else {
+    prove change.is_old(was) and change.cut.carry_link(was) == link
+    link_is_carried(change, was)
+    radius_is_carried(change, was)
+  }
+}
+
+// From the leftmost lane of a split way's first half to that of its second.
+pub spec fn Splitting.link_through(self, way: Way) -> Link {
+  Link {
+    from: Lane { way: @cut.carry_exit(way), index: 0 },
+    to: Lane { way: @cut.carry_approach(way), index: 0 },
+  }
+}
+
+pub proof fn cut_is_straight(change: Splitting, way: Way) {
+  spec link = change.link_through(way)
+
+  require change.is_valid(), way.road == change.cut.road, change.old_map.lane_count(way) > 0
+
+  claim is_connected(change.map, change.exceptions, link) and has_radius(change.map, link, none)
+
+  Splitting { cut, map, exceptions, .. } = change
+  cut_has_no_exception(change, :disconnected(link))
+  cut_has_no_exception(change, :banned(Turn { from: link.from.way, to: link.to.way }))
+  prove every exit: Way {
+    is_allowed(map, exceptions, link.from.way, exit) == (exit == link.to.way)
+  }
+
+  lanes_carry_on(map, exceptions, link)
+
+  approach = arm_of(map, link.from.way)
+  exit = arm_of(map, link.to.way.opposite())
+  turns.lane_in_line_is_straight(approach, exit, 0, map.corner_cm(cut.junction))
+}
+
+// If an approach's only exit is as wide as it is, each lane leads to the one with its number.
+proof fn lanes_carry_on(map: RoadMap, exceptions: Exceptions, link: Link) {
+  require every exit: Way {
+    is_allowed(map, exceptions, link.from.way, exit) == (exit == link.to.way)
+  }
+
+  require map.lane_count(link.from.way) == map.lane_count(link.to.way)
+  require map.has_lane(link.from), link.from.index == link.to.index
+  claim generate(map, exceptions, link.from.way).has(link)
+
+  prove is_allowed(map, exceptions, link.from.way, link.to.way)
+
+  approach = arm_of(map, link.from.way)
+  targets = targets_of(map, exceptions, approach, arms_at(map, approach.end.junction))
+  exit = arm_of(map, link.to.way.opposite())
+  prove targets.has(exit)
+  prove every arm in targets { arm == exit }
+  prove if targets.size > 1 { targets[0] == targets[1] }
+  prove targets == [exit]
+  prove every other in generate(map, exceptions, link.from.way) {
+    other.from.index == other.to.index
+  }
+
+  prove leads_on(generate(map, exceptions, link.from.way), link.from.index)
+}
+
+proof fn cut_has_no_exception(change: Splitting, item: Exception) {
+  require change.is_valid()
+  require road_map.arrives_at(change.map.roads, item.link().from.way, change.cut.junction)
+  claim not change.exceptions.has(item)
+}
+
+proof fn exception_is_carried(change: Splitting, item: Exception) {
+  require change.is_valid(), change.is_old(item.link())
+  claim change.exceptions.has(change.cut.carry(item)) == change.old_exceptions.has(item)
+}
+
+proof fn arms_are_carried(before: RoadMap, after: RoadMap, cut: Split, junction: JunctionId) {
+  require road_map.is_split(before, after, cut), junction != cut.junction
+  claim have_same_arms(before, after, junction, way => cut.carry_approach(way))
+
+  prove every way: Way {
+    if road_map.arrives_at(after.roads, way, junction) {
+      road_map.arrives_at(before.roads, cut.whole(way), junction)
+        and cut.carry_approach(cut.whole(way)) == way
+    }
+  }
+}
+
+proof fn link_is_carried(change: Splitting, link: Link) {
+  require change.is_valid(), change.is_old(link)
+  claim is_connected(change.map, change.exceptions, change.cut.carry_link(link))
+    == is_connected(change.old_map, change.old_exceptions, link)
+
+  Splitting { cut, old_map, old_exceptions, map, exceptions } = change
+  from = link.from.way
+  junction = arm_of(old_map, from).end.junction
+  exception_is_carried(change, :connected(link))
+  exception_is_carried(change, :disconnected(link))
+  prove every to: Way {
+    if old_map.meet(from, to) {
+      exceptions.has(cut.carry(:banned(Turn { from, to })))
+        == old_exceptions.has(:banned(Turn { from, to }))
+    }
+  } by {
+    exception_is_carried(change, :banned(Turn { from, to }))
+  }
+
+  arms_are_carried(old_map, map, cut, junction)
+  generates_the_same(
+    old_map,
+    old_exceptions,
+    map,
+    exceptions,
+    junction,
+    from,
+    way => cut.carry_approach(way),
+  )
+  prove every other in generate(old_map, old_exceptions, from) {
+    if cut.carry_link(other) == cut.carry_link(link) { other == link }
+  }
+}
+
+proof fn radius_is_carried(change: Splitting, link: Link) {
+  require change.is_valid(), change.is_old(link)
+  claim every radius: Int? {
+    has_radius(change.old_map, link, radius)
+      == has_radius(change.map, change.cut.carry_link(link), radius)
+  }
+
+  now = change.cut.carry_link(link)
+  approach = arm_of(change.old_map, link.from.way)
+  exit = arm_of(change.old_map, link.to.way.opposite())
+  corner_cm = change.old_map.corner_cm(approach.end.junction)
+  prove arm_of(change.map, now.from.way) == Arm { ..approach, way_in: now.from.way }
+  prove arm_of(change.map, now.to.way.opposite()) == Arm { ..exit, way_in: now.to.way.opposite() }
+  turns.radius_ignores_ids(
+    approach,
+    link.from.index,
+    exit,
+    link.to.index,
+    corner_cm,
+    now.from.way,
+    now.to.way.opposite(),
+  )
+}
