@@ -4,9 +4,9 @@
 must only panic explicitly
 
 import ./core/exceptions { Exception, Exceptions, Link }
-import ./core/junction { Connection, are_crossing, is_sound, shows }
+import ./core/junction { Connection, Splitting, are_crossing, is_sound, shows }
 import ./core/problem { Problem }
-import ./core/reach { Depot, Trip, Truck }
+import ./core/reach { Depot, SplitTrip, Trip, Truck }
 import ./core/road { DepotId, JunctionId, Lane, Road, RoadId, Way }
 import ./core/road_map { RoadMap }
 import ./core/split { Split }
@@ -67,6 +67,14 @@ export fn Network.remove_road(edit self, id: RoadId) -> List<Exception> fails Pr
 export fn Network.split_road(edit self, cut: Split) fails Problem {
   claim if fails { identical(self, old self) }
 
+  claim every from: DepotId {
+    every to: DepotId {
+      every truck: Truck {
+        @is_unreachable(from, to, truck) == (old self).is_unreachable(from, to, truck)
+      }
+    }
+  }
+
   // Each exception survives, and joins lanes at the same road ends as before.
   claim if succeeds {
     every item: Exception {
@@ -83,6 +91,26 @@ export fn Network.split_road(edit self, cut: Split) fails Problem {
 
   @map.split(cut)
   carry_exceptions(edit @exceptions, cut)
+
+  spec change = Splitting {
+    cut,
+    old_map: old @map,
+    old_exceptions: old @exceptions,
+    map: @map,
+    exceptions: @exceptions,
+  }
+
+  prove change.is_valid()
+  prove every _, origin in @depots {
+    every _, depot in @depots {
+      every truck: Truck {
+        SplitTrip { change, origin, truck }.after().reaches(depot)
+          == SplitTrip { change, origin, truck }.before().reaches(depot)
+      }
+    }
+  } by {
+    reach.split_keeps_reach(SplitTrip { change, origin, truck }, depot)
+  }
 }
 
 spec fn is_in_same_place(before: RoadMap, was: Exception, after: RoadMap, now: Exception) -> Bool {

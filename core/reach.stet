@@ -1,9 +1,9 @@
 // Finds where a truck can drive. It may change lanes on any road, so the search is over ways.
 
-part proofs/reach
+part proofs/reach, proofs/split_routes
 
 import ./exceptions { Exceptions, Link }
-import ./junction { Connection }
+import ./junction { Connection, Splitting }
 import ./road { DepotId, JunctionId, Way, are_level }
 import ./road_map { RoadMap }
 
