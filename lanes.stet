@@ -41,6 +41,7 @@ export fn Network.road(self, id: RoadId) -> Road? { @map.roads.get(id) }
 export fn Network.put_roads(edit self, roads: [Road]) -> List<Exception> fails Problem {
   claim if fails { identical(self, old self) }
   claim succeeds == road_map.can_put(old @map, roads)
+  claim if succeeds { are_dropped(old @exceptions, @exceptions, result) }
   claim if succeeds {
     every new in roads { @road(new.id) == new }
   }
@@ -57,15 +58,35 @@ export fn Network.put_roads(edit self, roads: [Road]) -> List<Exception> fails P
 // Returns the exceptions that were dropped with the road.
 export fn Network.remove_road(edit self, id: RoadId) -> List<Exception> fails Problem {
   claim if fails { identical(self, old self) }
+  claim succeeds == ((old self).road(id) is not none)
+  claim if succeeds { are_dropped(old @exceptions, @exceptions, result) }
+  claim every other: RoadId {
+    @road(other) == if other == id { none } else { (old self).road(other) }
+  }
 
   if not @map.roads.has(id) { fail :unknown_road(id) }
   @map.remove(id)
   drop_orphans(edit @exceptions, @map)
 }
 
+// No exception was added, and the list has just those that are gone.
+spec fn are_dropped(before: Exceptions, after: Exceptions, dropped: [Exception]) -> Bool {
+  every item: Exception {
+    if before.has(item) {
+      after.has(item) != dropped.has(item)
+    } else {
+      not after.has(item) and not dropped.has(item)
+    }
+  }
+}
+
 // Cuts a road in two at a new junction. That never changes which depots are reachable.
 export fn Network.split_road(edit self, cut: Split) fails Problem {
   claim if fails { identical(self, old self) }
+  claim succeeds
+    == (road_map.can_split(old @map, cut)
+      and every _, depot in @depots { depot.junction != cut.junction })
+  claim if succeeds { road_map.is_split(old @map, @map, cut) }
 
   claim every from: DepotId {
     every to: DepotId {
@@ -185,6 +206,7 @@ fn Network.check_lanes(self, link: Link) fails Problem {
 // Takes back a designer's change.
 export fn Network.remove_exception(edit self, removed: Exception) fails Problem {
   claim if fails { identical(self, old self) }
+  claim succeeds == (old @exceptions).has(removed)
   claim every item: Exception {
     @exceptions.has(item) == (item != removed and (old @exceptions).has(item))
   }
@@ -214,6 +236,7 @@ export fn Network.connections_from(self, approach: Way) -> List<Connection> {
 
   claim every found in result { found.from.way == approach and is_sound(@map, found) }
   claim junction.has_no_generated_hairpin(result)
+  claim every found in result { junction.has_radius(@map, found.link(), found.radius_cm) }
   claim junction.are_complete(@map, @exceptions, approach, result)
   claim junction.leaves_no_lane_out(@map, @exceptions, approach, generated, result)
   claim every a in result {
@@ -252,6 +275,15 @@ export fn Network.connections_from(self, approach: Way) -> List<Connection> {
 
 // The connections of each approach to a junction, clockwise from north.
 export fn Network.connections_at(self, id: JunctionId) -> List<Connection> {
+  claim every found in result {
+    road_map.arrives_at(@map.roads, found.from.way, id)
+      and @connections_from(found.from.way).has(found)
+  }
+
+  claim every approach in @map.ways_into(id) {
+    every found in @connections_from(approach) { result.has(found) }
+  }
+
   claim every found in result { is_sound(@map, found) }
   claim junction.has_no_generated_hairpin(result)
   claim every a in result {
@@ -340,6 +372,7 @@ export fn Network.put_depot(edit self, depot: Depot) { @depots[depot.id] = depot
 
 export fn Network.remove_depot(edit self, id: DepotId) fails Problem {
   claim if fails { identical(self, old self) }
+  claim succeeds == (old @depots).has(id)
 
   if not @depots.has(id) { fail :unknown_depot(id) }
   @depots.swap_remove(id)

@@ -21,14 +21,19 @@ pub type RoadMap {
   claim have_no_overlap(@roads)
 
 spec fn is_indexed(roads: Map<RoadId, Road>, arrivals: Map<JunctionId, Set<Way>>) -> Bool {
-  (every id: RoadId {
+  has_right_ids = every id: RoadId {
     if roads.get(id) is some(found) { found.id == id }
-  })
-    and every junction: JunctionId {
-      every way: Way {
-        is_listed(arrivals, junction, way) == arrives_at(roads, way, junction)
-      }
+  }
+
+  has_no_empty_junction = every junction: JunctionId {
+    if arrivals.get(junction) is some(ways) { not ways.is_empty() }
+  }
+
+  has_right_ids and has_no_empty_junction and every junction: JunctionId {
+    every way: Way {
+      is_listed(arrivals, junction, way) == arrives_at(roads, way, junction)
     }
+  }
 }
 
 spec fn is_valid(found: Road) -> Bool {
@@ -88,12 +93,15 @@ pub fn RoadMap.set_corner(edit self, junction: JunctionId, radius_cm: u16) {
   @corners_cm[junction] = radius_cm
 }
 
+pub spec fn RoadMap.has_road_at(self, junction: JunctionId) -> Bool {
+  any way: Way { arrives_at(@roads, way, junction) }
+}
+
 // In order of their ids.
 pub fn RoadMap.junctions(self) -> List<JunctionId> {
-  claim every way: Way {
-    if @arrival(way) is some(end) { result.has(end.junction) }
-  }
+  claim every junction: JunctionId { result.has(junction) == @has_road_at(junction) }
 
+  prove every junction, ways in @arrivals { is_listed(@arrivals, junction, ways.key_at(0)) }
   @arrivals.keys().sorted()
 }
 
@@ -285,8 +293,20 @@ pub spec fn is_split(before: RoadMap, after: RoadMap, cut: Split) -> Bool {
     }
 }
 
+pub spec fn can_split(map: RoadMap, cut: Split) -> Bool {
+  map.roads.has(cut.road)
+    and not map.roads.has(cut.new_road)
+    and not map.has_road_at(cut.junction)
+    and cut.bearing < 36_000
+}
+
 pub fn RoadMap.split(edit self, cut: Split) fails Problem {
   claim if fails { identical(self, old self) } else { is_split(old self, self, cut) }
+  claim succeeds == can_split(old self, cut)
+
+  prove if @arrivals.get(cut.junction) is some(ways) {
+    is_listed(@arrivals, cut.junction, ways.key_at(0))
+  }
 
   whole = @roads.get(cut.road) else fail :unknown_road(cut.road)
   if @roads.has(cut.new_road) { fail :road_in_use(cut.new_road) }

@@ -49,3 +49,13 @@ test "a sharper turn between like roads is never wider" {
 test "any two lanes have a radius" (approach: Arm, from: u8, exit: Arm, to: u8, corner_cm: u16) {
   expect (radius_cm(approach, from, exit, to, corner_cm) else 0) >= 0
 }
+
+test "the widest roads have a radius at every angle" {
+  corner_cm = u16(each(0, 65_535))
+  (from, to) = (u8(each(0, 254)), u8(each(0, 254)))
+  var exit = arm(0, u8(each(0, 255)), 255)
+  for bearing in 0..full_circle {
+    exit.end.bearing = u16(bearing)
+    expect (radius_cm(arm(180, 255, 255), from, exit, to, corner_cm) else 0) >= 0
+  }
+}
