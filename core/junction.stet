@@ -169,11 +169,8 @@ pub fn connections_from(map: RoadMap, exceptions: Exceptions, way: Way) -> List<
     links.has(link) == (generated.has(link) and not is_decided(exceptions, link))
   }
 
-  prove every link in links { generated.has(link) }
   var connections = connect_all(map, way, links)
-  prove has_no_generated_hairpin(connections)
   connections += set_by_hand(map, changes)
-  prove every link: Link { shows_generated(connections, link) == links.has(link) }
 
   // Why no lane is left out: a generated connection is kept, replaced by hand or disconnected.
   prove every link in generated {

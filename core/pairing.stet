@@ -58,7 +58,9 @@ pub fn pair_lanes(lanes_in: u8, exits: [Exit]) -> List<Pairing> {
   var next_lane = 0
   for at, exit in exits {
     invariant next_lane == shares[..at].sum()
-    invariant pairs.size <= next_lane + at
+    invariant pairs.size <= next_lane + at  // So the list can't fill up, and the call returns.
+
+    // No exit or lane has been passed over.
     invariant every done in 0..at { serves(pairs, done) }
     invariant every lane in 0..next_lane {
       any pair in pairs { pair.from == lane }
@@ -73,8 +75,6 @@ pub fn pair_lanes(lanes_in: u8, exits: [Exit]) -> List<Pairing> {
     first = if shares[at] == 0 and at > main { next_lane - 1 } else { next_lane }
     count = max(shares[at], 1)
     for step in 0..count {
-      invariant pairs.size <= next_lane + at + step
-      invariant every done in 0..at { serves(pairs, done) }
       invariant step == 0 or serves(pairs, at)
       invariant every lane in 0..first + step {
         any pair in pairs { pair.from == lane }

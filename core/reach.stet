@@ -79,11 +79,21 @@ pub fn unreachable_depots(
   }
 
   reached = ways_reached(map, exceptions, origin, truck)
-  missed = depots.filter(depot => {
-    not are_neighbors(origin, depot) and not gates(map, depot).any(way => reached.has(way))
-  })
+  missed = depots.filter(depot => not is_reached(map, origin, reached, depot))
+  prove every depot in depots {
+    is_reached(map, origin, reached, depot) == trip.reaches(depot)
+  }
 
+  prove every depot in missed { depots.has(depot) and not trip.reaches(depot) }
   missed.map(depot => depot.id).sorted()
+}
+
+fn is_reached(map: RoadMap, origin: Depot, reached: Set<Way>, depot: Depot) -> Bool {
+  claim result
+    == (are_neighbors(origin, depot)
+      or any way: Way { is_gate(map, depot, way) and reached.has(way) })
+
+  are_neighbors(origin, depot) or gates(map, depot).any(way => reached.has(way))
 }
 
 fn are_neighbors(a: Depot, b: Depot) -> Bool {
@@ -128,14 +138,15 @@ fn ways_reached(map: RoadMap, exceptions: Exceptions, origin: Depot, truck: Truc
 
   // A Set keeps its order, so the ways from `next` on are the queue.
   var reached = Set.of(departures(map, origin)), next = 0
-  prove every way in reached { trip.reaches_way(way) } by { reaches_start(trip, way) }
+  prove every way in reached { trip.reaches_way(way) }
   while next < reached.size {
-    invariant 0 <= next <= reached.size
     invariant every way: Way {
       if trip.starts_on(way) { reached.has(way) }
     }
 
     invariant every i in 0..next { trip.is_explored(reached, reached.key_at(i)) }
+
+    // Nothing is included unless a route leads to it.
     invariant every way in reached { trip.reaches_way(way) }
 
     spec before = reached

@@ -177,10 +177,6 @@ fn checked_ids(batch: [Road]) -> Set<RoadId> fails Problem {
       ids.has(id) == any i in 0..at { batch[i].id == id }
     }
 
-    invariant every j in 0..at {
-      is_valid(batch[j]) and every i in 0..j { batch[i].id != batch[j].id }
-    }
-
     if not ids.add(new.id) { fail :repeated_road(new.id) }
     if new.forward_lanes == 0 and new.backward_lanes == 0 { fail :no_lanes(new.id) }
     if max(new.start.bearing, new.end.bearing) >= full_circle { fail :bad_bearing(new.id) }

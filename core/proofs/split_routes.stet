@@ -31,7 +31,6 @@ pub proof fn split_keeps_reach(trips: SplitTrip, depot: Depot) {
     }
   } by {
     route_is_kept(trips, way, steps.count)
-    prove is_gate(map, depot, cut.carry_approach(way))
   }
 
   prove every way: Way {
@@ -42,7 +41,6 @@ pub proof fn split_keeps_reach(trips: SplitTrip, depot: Depot) {
     }
   } by {
     route_is_not_new(trips, way, steps.count)
-    prove is_gate(old_map, depot, cut.whole(way))
   }
 }
 
@@ -56,6 +54,7 @@ proof fn route_is_kept(trips: SplitTrip, way: Way, steps: Int) {
   after = trips.after()
   cut = trips.change.cut
   if before.starts_on(way) {
+    // It now starts on the half that's nearer to the origin.
     reaches_start(after, cut.carry_exit(way))
     drives_through_cut(trips, way)
   } else {
@@ -99,7 +98,6 @@ proof fn drives_through_cut(trips: SplitTrip, way: Way) {
 
   if way.road == cut.road {
     junction.cut_is_straight(trips.change, way)
-    prove trips.after().can_take(trips.change.link_through(way))
     reaches_next(trips.after(), cut.carry_exit(way), cut.carry_approach(way))
   }
 }
@@ -113,6 +111,7 @@ proof fn route_is_not_new(trips: SplitTrip, way: Way, steps: Int) {
   after = trips.after()
   cut = trips.change.cut
   if after.starts_on(way) {
+    // The origin isn't at the cut, so this half begins where the whole road did.
     reaches_start(before, cut.whole(way))
   } else {
     prove every last: Way {
