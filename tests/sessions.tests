@@ -416,6 +416,24 @@ test "splitting any road changes no depot's reach" (seed: u64) {
   for drawn in copy session.roads { session.split(drawn.id) }
 }
 
+test "answers go junction by junction, and clockwise from north, with no repeats" (seed: u64) {
+  session = played(seed)
+  ends = session.roads.map(drawn => drawn.start) + session.roads.map(drawn => drawn.end)
+  expect session.network.junctions() == Set.of(ends.map(end => end.junction)).keys().sorted()
+
+  lanes = all_lanes(session.roads).sorted_by(lane => {
+    end = head(session.roads, lane)
+    (end.junction, end.bearing, end.height_cm, lane.index)
+  })
+
+  stranded = session.network.lanes_to_nowhere()
+  expect stranded == lanes.filter(lane => stranded.has(lane))
+
+  approaches = lanes.filter(lane => lane.index == 0).map(lane => lane.way)
+  expect all_connections(session.network)
+    == approaches.flat_map(way => session.network.connections_from(way))
+}
+
 test "a map that's loaded in another order gives the same answers" (seed: u64) {
   session = played(seed)
   var loaded = network_of(session.roads.reversed())
