@@ -7,6 +7,7 @@ SPEC.md leaves these open. Each has the answer that the library gives today.
 - **May a truck change lanes?** Yes, on any road, since the editor sends no lengths. It never reverses, and doesn't use a depot on the way to turn round.
 - **What if a hand-set connection's lanes both exist, but no longer meet?** It's suspended: kept, listed, and back in force once they meet again.
 - **Should a designer be warned of a lane whose only turn is too tight for any truck?** There's no warning. Only the angle limits what's generated, so between wide roads a turn of 150 degrees or a little less can have a radius of 0 and still take a lane. That lane isn't listed as leading nowhere.
+- **Should roads that leave a junction almost together be refused?** Only equal bearings are. Roads 0.01 degrees apart are accepted, and their bearings say which is on the left, though their lanes would overlap on the ground.
 - **Are the estimates right for the game's trucks?** The lane width, the default corner and the turning radius for a length are guesses from European norms. Nobody has compared them with the game.
 
 ## Rules that must always hold
@@ -22,7 +23,7 @@ SPEC.md leaves these open. Each has the answer that the library gives today.
 
 ## Other rules
 **Roads**
-- A road has 0 to 255 lanes each way, and at least one in all.
+- A road has 0 to 255 lanes each way, and at least one in all. A bearing is less than 360 degrees, and a batch can't name a road twice.
 - Two road ends at one junction can't have the same bearing unless they're more than 4 m apart in height, since nothing would say which is on the left. `put_roads` judges a batch as a whole, so a junction can be rotated in one call.
 - A split needs an unused road id, and a junction with no road or depot. The first half keeps the road's id.
 - A junction's corner is 8 m until it's set. The setting outlasts its roads.
@@ -31,12 +32,13 @@ SPEC.md leaves these open. Each has the answer that the library gives today.
 - A turn of up to 30 degrees is straight.
 - Nothing is generated between road ends more than 2 m apart in height.
 - The lanes of an approach with no exit to take, as at a dead end, lead nowhere unless a depot is there.
-- The main exit is a straight one if there is one, then the widest, the straightest and the leftmost. A straight main exit gets as many lanes as it has room for. Spare lanes are dealt evenly to the exits from the left, and any still left merge into the main exit.
+- The main exit is a straight one if there is one, then the widest, the straightest and the leftmost. A straight main exit gets as many lanes as it has room for, and any other starts with one. Spare lanes are dealt evenly to the exits from the left, and any still left merge into the main exit.
 - An exit with no lane of its own shares the nearest one on the main exit's side.
-- Traffic enters an exit's left lanes, unless it turns right or merges with straight traffic from its left.
+- Traffic enters an exit's left lanes, unless it turns right or merges with straight traffic from its left. That traffic counts even if its turn is banned, so a ban never moves another approach's connections.
 - Lanes are 3.5 m wide. A radius depends only on the two roads and the corner, and is 0 if the lanes overlap.
 
 **Exceptions**
+- `add_exception` needs two lanes that meet. `restore_exception` only needs them to exist.
 - A connection set by hand may cross others, make a U-turn or any other sharp turn, change level or go through a ban. It doesn't move the generated ones.
 - Of connecting and disconnecting the same two lanes, the later one holds.
 - A ban covers every lane of a turn, and lasts while both its ways have a lane. The other exits share out its lanes.

@@ -53,23 +53,40 @@ network.add_exception(lanes::connected({lanes::forward(1), 0}, {lanes::forward(2
 ```
 
 ## What's proved
-- Generated connections from one approach never cross: a lane never ends up to the right of one that began on its right.
-- No generated connection turns by more than 150 degrees.
-- If an approach has a generated connection, each of its lanes has a connection too, unless a designer disconnected it.
+Most of the claims are on the calls in lanes.stet, and the longer proofs are in core/proofs/.
+
+**Connections**
+- Generated connections from one approach never cross: a lane never ends up to the right of one that began on its right. No two exits that are generated for it are at the same angle.
 - Every connection runs from a lane that arrives at a junction to a lane that leaves it, and both lanes exist.
+- A turn is generated exactly when it's allowed: both its ways have lanes, their ends meet within 2 m in height, it turns by 150 degrees or less, and it isn't banned.
+- Disconnecting two lanes, or connecting them by hand, takes away that generated connection and no other. The pairing of lanes depends only on the roads and the approach's own bans, and not on the order in which they were added.
+- If an approach has an allowed turn, each of its lanes has a connection, unless a designer disconnected all that were generated for that lane.
+- `connections_from` shows a connection as set by hand exactly when a designer set it and its lanes meet. `connections_at` has just the connections of its junction's approaches.
+- `lanes_to_nowhere` lists exactly the lanes that have no connection and don't end at a depot.
+
+**Depots**
+- `unreachable_depots` lists a depot exactly when it isn't beside the origin and no route leads to it. A route leaves the origin, takes connections whose estimated radius is at least the truck's, and ends at the depot's junction and level.
+- Splitting a road never changes which depots are reachable, from any depot and for any truck.
+
+**Edits**
 - An exception survives every edit that leaves both its lanes, until the designer removes or replaces it. A split keeps it at the same road ends.
-- `connections_from` shows a connection as set by hand exactly when a designer set it and its lanes meet.
-- From the roads that it starts on, the depot search finds exactly those that the truck can drive to, given the connections and their radii.
-- An edit that's refused changes nothing.
-- No index or sum goes out of range. That a turn's radius is finite is checked at run time instead.
+- `put_roads` and `remove_road` change just the roads that they're given, and return just the exceptions that they dropped.
+- Two road ends with the same junction and bearing are always more than 4 m apart in height.
+- An edit is refused only if it breaks a rule in NOTES.md or names something that isn't there, and then it changes nothing.
+- No index or sum goes out of range.
+
+## Where the proofs stop
+- They cover calls that return. That a turn's radius is finite is checked at run time, and that the depot search ends is only tested. They assume that Stet's own lists, maps and sets work as documented.
+- They take a radius as the formula gives it. They show that the formula is given the right roads, lanes and corner, but not that its answer is a good estimate.
+- They share the code's small definitions of which end a way arrives at, how many lanes it has, and whether two ways meet. The tests have their own.
+- Crossing is judged by the order of lanes and bearings, and not by the width of the roads.
 
 ## What's only tested
-- Splitting a road never changes which depots are reachable. Random editing sessions check that at every split, from every depot and for six trucks.
-- Every allowed exit gets a generated connection, and the choice of lanes is the one in NOTES.md.
-- Lanes are shared out exactly as if the turns of more than 150 degrees were banned.
-- The kinds of turn, the radii, and whether a truck fits one.
-- Which end of its road a lane arrives at. The proofs use the same small definitions as the code.
-- Bans and disconnections take effect.
-- Which roads a depot opens onto, and so the final list of depots. It's compared with a plain search.
-- The lanes that lead nowhere, and that the order of loading doesn't matter.
+Random sessions make every kind of edit on small, crowded maps. They predict each refusal, and compare the answers with plain versions (tests/sessions.tests and tests/plain.tests).
+- The choice of lanes is the one in NOTES.md, with any exceptions in force, and lanes are shared out exactly as if the turns of more than 150 degrees were banned.
+- The kinds of turn, and the radii.
+- Setting a corner, and putting or removing a depot, take effect.
+- The list of suspended exceptions.
+- Lists are in their stated order, have no repeats, and are the same in whatever order the map was loaded.
+- Which reason a refusal gives, in fixed examples.
 - The C++ wrapper, by hosts/cpp/tests.cpp. test/hosts.sh runs all the C++ programs.
