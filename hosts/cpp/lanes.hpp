@@ -158,6 +158,7 @@ class Network {
   template <class List>
   static std::vector<Item<List>> take(List list, void (*drop)(List *)) {
     std::unique_ptr<List, void (*)(List *)> owner(&list, drop);
+    if (list.size == 0) return {};  // Otherwise GCC 12 may warn of a bad delete at -O2.
     return std::vector<Item<List>>(list.data, list.data + list.size);
   }
 
