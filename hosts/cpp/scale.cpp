@@ -9,11 +9,19 @@
 using namespace lanes;
 
 template <class Job>
-static void timed(const char *name, Job job) {
+static double milliseconds(Job job) {
   auto start = std::chrono::steady_clock::now();
   job();
   std::chrono::duration<double, std::milli> took = std::chrono::steady_clock::now() - start;
-  std::printf("%9.1f ms  %s\n", took.count(), name);
+  return took.count();
+}
+
+template <class Job>
+static double timed(const char *name, Job job) {
+  double took = milliseconds(job);
+  std::printf("%9.1f ms  %s\n", took, name);
+  std::fflush(stdout);
+  return took;
 }
 
 // Junction j has road 2j to its east, and road 2j + 1 to its north.
@@ -37,7 +45,7 @@ static void a_continent() {
     }
     for (uint64_t j = 0; j < junctions; j += 100) network.put_depot({j, j, 0});
   });
-  timed("list every connection", [&] {
+  double listing = timed("list every connection", [&] {
     size_t count = 0;
     for (uint64_t junction : network.junctions()) count += network.connections_at(junction).size();
     assert(count > 15 * junctions);
@@ -62,6 +70,16 @@ static void a_continent() {
   timed("remove 100 roads", [&] {
     for (size_t i = 200; i < 300; i++) assert(network.remove_road(roads[i].id).size() == (i % 10 == 0));
   });
+
+  // Editing the whole map, a road at a time, takes about as long as reading it.
+  double editing = timed("split and remove all the other roads", [&] {
+    for (uint64_t i = 300; i < roads.size(); i++) {
+      network.split_road({roads[i].id, unused + i, unused + i, 0, 0});
+      assert(network.remove_road(roads[i].id).empty());
+      assert(network.remove_road(unused + i).size() == (i % 10 == 0));
+    }
+  });
+  assert(editing < 20 * listing);
 }
 
 static void an_absurd_junction() {
