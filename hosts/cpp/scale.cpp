@@ -1,8 +1,11 @@
 // Runs each call on a very large map, checks its answer and prints how long it took.
 #undef NDEBUG
+#include <algorithm>
 #include <cassert>
 #include <chrono>
 #include <cstdio>
+#include <map>
+#include <string>
 
 #include "lanes.hpp"
 
@@ -82,6 +85,61 @@ static void a_continent() {
   assert(editing < 20 * listing);
 }
 
+// Makes each call that's about one road or junction in many places, on a map with an exception on
+// every road. Returns each call's median time, which a busy machine hardly changes.
+static std::map<std::string, double> typical_times(uint64_t side) {
+  std::vector<Road> roads = grid(side);
+  Network network;
+  network.put_roads(roads);
+  for (const Road &road : roads) {
+    network.add_exception(connected({forward(road.id), 1}, {backward(road.id), 1}));
+  }
+  for (uint64_t j = 0; j < side * side; j += 100) network.put_depot({j, j, 0});
+
+  std::map<std::string, std::vector<double>> times;
+  auto time = [&](const char *name, auto call) { times[name].push_back(milliseconds(call)); };
+  for (size_t i = 0; i < 200; i++) {
+    Road road = roads[i];
+    const uint64_t id = road.id, junction = road.end.junction, unused = 10 * side * side + i;
+    const Exception ban = banned(forward(id), backward(id));
+    time("road", [&] { network.road(id); });
+    time("connections_from", [&] { network.connections_from(forward(id)); });
+    time("connections_at", [&] { network.connections_at(junction); });
+    time("set_corner", [&] { network.set_corner(junction, 900); });
+    time("put_depot", [&] { network.put_depot({unused, junction, 0}); });
+    time("remove_depot", [&] { network.remove_depot(unused); });
+    time("add_exception", [&] { network.add_exception(ban); });
+    time("remove_exception", [&] { network.remove_exception(ban); });
+    time("restore_exception", [&] { network.restore_exception(ban); });
+    road.forward_lanes = 3;
+    time("put_roads, widening", [&] { network.put_roads({road}); });
+    road.forward_lanes = 1;
+    time("put_roads, narrowing", [&] { assert(network.put_roads({road}).size() == 1); });
+    time("split_road", [&] { network.split_road({id, unused, unused, 0, 0}); });
+    time("remove_road", [&] { assert(network.remove_road(unused).size() == 1); });
+  }
+
+  std::map<std::string, double> medians;
+  for (auto &[name, all] : times) {
+    std::sort(all.begin(), all.end());
+    medians[name] = all[all.size() / 2];
+  }
+  return medians;
+}
+
+// A call about one place takes about as long on a map that's 270 times as large. The margin is for
+// cache misses and the clock's resolution.
+static void local_calls_stay_fast() {
+  std::map<std::string, double> small = typical_times(20), large = typical_times(320);
+  bool are_fast = true;
+  for (auto &[name, took] : large) {
+    std::printf("%9.4f ms  %s (%.4f ms on a small map)\n", took, name.c_str(), small[name]);
+    are_fast &= took < 20 * small[name] + 0.002;
+  }
+  std::fflush(stdout);
+  assert(are_fast);
+}
+
 static void an_absurd_junction() {
   std::vector<Road> roads;
   for (uint64_t id = 1; id <= 360; id++) {
@@ -96,6 +154,7 @@ static void an_absurd_junction() {
 }
 
 int main() {
+  local_calls_stay_fast();
   a_continent();
   an_absurd_junction();
 }
