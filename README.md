@@ -41,7 +41,7 @@ Ids are the editor's own. Lengths are in centimeters. A bearing is the direction
 
 dist/c/lanes.h documents each call, and [NOTES.md](NOTES.md) has the rules for pairing lanes. A refused call throws `lanes::Refused`. Running out of memory ends the process, and so does a direction or a kind that isn't one of the header's constants.
 
-On a map of 200,000 roads and 20,000 exceptions, an edit takes under a millisecond, and a question about the whole map takes about 0.3 s (hosts/cpp/scale.cpp).
+On a map of 200,000 roads and 20,000 exceptions, an edit to one road takes a few microseconds, and a question about the whole map takes 0.3 to 0.5 s (hosts/cpp/scale.cpp).
 
 ## Sharp turns
 A turn of more than 150 degrees, left or right, is never generated, whatever the corner. The approach's lanes are shared among its other exits, as if that turn were banned. With no other exit they lead nowhere, as at a dead end.

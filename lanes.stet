@@ -50,9 +50,8 @@ export fn Network.put_roads(edit self, roads: [Road]) -> List<Exception> fails P
     roads.any(new => new.id == id) or @road(id) == (old self).road(id)
   }
 
-  loses_lanes = roads.any(new => @map.would_narrow(new))
   @map.put_all(roads)
-  if loses_lanes { drop_orphans(edit @exceptions, @map) } else { [] }
+  drop_orphans(edit @exceptions, @map, roads.map(new => new.id))
 }
 
 // Returns the exceptions that were dropped with the road.
@@ -66,7 +65,7 @@ export fn Network.remove_road(edit self, id: RoadId) -> List<Exception> fails Pr
 
   if not @map.roads.has(id) { fail :unknown_road(id) }
   @map.remove(id)
-  drop_orphans(edit @exceptions, @map)
+  drop_orphans(edit @exceptions, @map, [id])
 }
 
 // No exception was added, and the list has just those that are gone.
@@ -154,7 +153,7 @@ fn carry_exceptions(edit all: Exceptions, cut: Split) {
     }
   }
 
-  moving = all.extract(item => cut.carry(item) != item)
+  moving = all.extract([cut.road], item => cut.carry(item) != item)
   for item in moving { all.add(cut.carry(item)) }
 }
 
@@ -163,8 +162,8 @@ export fn Network.set_corner(edit self, id: JunctionId, radius_cm: u16) {
   @map.set_corner(id, radius_cm)
 }
 
-fn drop_orphans(edit all: Exceptions, map: RoadMap) -> List<Exception> {
-  all.extract(item => not has_lanes(map, item))
+fn drop_orphans(edit all: Exceptions, map: RoadMap, edited: [RoadId]) -> List<Exception> {
+  all.extract(edited, item => not has_lanes(map, item))
 }
 
 // ## Exceptions

@@ -24,6 +24,10 @@ pub fn Exception.link(self) -> Link {
   }
 }
 
+pub spec fn Exception.is_on(self, id: RoadId) -> Bool {
+  @link().from.way.road == id or @link().to.way.road == id
+}
+
 // The exception that can't hold together with this one.
 pub fn Exception.contrary(self) -> Exception? {
   match self {
@@ -38,19 +42,45 @@ fn Exception.sort_key(self) -> ((RoadId, Int, u8), (RoadId, Int, u8), Bool) {
   (@link().from.sort_key(), @link().to.sort_key(), self is :banned(_))
 }
 
-pub type Exceptions { by_approach: Map<Way, Set<Exception>> }
-  claim every way, group in @by_approach {
-    every item in group { item.link().from.way == way }
+// Each exception is listed under both of its roads, so that an edit finds the ones that it affects
+// without a search. The roads may be far apart, if the exception is suspended.
+pub type Exceptions { by_road: Map<RoadId, Set<Exception>> }
+  claim every id: RoadId {
+    every item: Exception {
+      is_listed(@by_road, id, item)
+        == (item.is_on(id) and is_listed(@by_road, item.link().from.way.road, item))
+    }
   }
+
+fn is_listed(by_road: Map<RoadId, Set<Exception>>, id: RoadId, item: Exception) -> Bool {
+  by_road.get(id) is some(group) and group.has(item)
+}
 
 pub fn Exceptions.new() -> Exceptions {
   claim every item: Exception { not result.has(item) }
 
-  Exceptions { by_approach: Map() }
+  Exceptions { by_road: Map() }
 }
 
 pub fn Exceptions.has(self, item: Exception) -> Bool {
-  @by_approach.get(item.link().from.way) is some(group) and group.has(item)
+  is_listed(@by_road, item.link().from.way.road, item)
+}
+
+fn Exceptions.on_road(self, id: RoadId) -> List<Exception> {
+  claim every item: Exception { result.has(item) == (@has(item) and item.is_on(id)) }
+
+  (@by_road.get(id) else return []).keys()
+}
+
+// In order, and with no repeats.
+fn Exceptions.on_roads(self, ids: [RoadId]) -> List<Exception> {
+  claim every item: Exception {
+    result.has(item) == (@has(item) and any id in ids { item.is_on(id) })
+  }
+
+  var found = Set<Exception>()
+  for id in ids { found.extend(@on_road(id)) }
+  found.keys().sorted_by(item => item.sort_key())
 }
 
 // The exceptions of one approach, in order.
@@ -59,7 +89,10 @@ pub fn Exceptions.of(self, approach: Way) -> List<Exception> {
     result.has(item) == (@has(item) and item.link().from.way == approach)
   }
 
-  (@by_approach.get(approach) else return []).keys().sorted_by(item => item.sort_key())
+  var found = @on_road(approach.road)
+  found.retain(item => item.link().from.way == approach)
+  found.sort_by(item => item.sort_key())
+  found
 }
 
 // Every exception that passes a test, in order.
@@ -67,20 +100,13 @@ pub fn Exceptions.matching(self, passes: pure fn(Exception) -> Bool) -> List<Exc
   claim every item: Exception { result.has(item) == (@has(item) and passes(item)) }
 
   var found = List<Exception>()
-  for _, group in @by_approach {
+  for id, group in @by_road {
     invariant every other: Exception {
-      found.has(other) == (@has(other) and passes(other) and not _rest.has(other.link().from.way))
+      found.has(other)
+        == (@has(other) and passes(other) and not _rest.has(other.link().from.way.road))
     }
 
-    spec earlier = found
-    for item in group {
-      invariant every other: Exception {
-        found.has(other)
-          == (earlier.has(other) or (group.has(other) and passes(other) and not _rest.has(other)))
-      }
-
-      if passes(item) { found.push(item) }
-    }
+    found += group.keys().filter(item => item.link().from.way.road == id and passes(item))
   }
 
   found.sort_by(item => item.sort_key())
@@ -90,24 +116,39 @@ pub fn Exceptions.matching(self, passes: pure fn(Exception) -> Bool) -> List<Exc
 pub fn Exceptions.add(edit self, added: Exception) {
   claim every item: Exception { @has(item) == (item == added or (old self).has(item)) }
 
-  @by_approach.get_or_insert(added.link().from.way, Set()).add(added)
+  @by_road.get_or_insert(added.link().from.way.road, Set()).add(added)
+  @by_road.get_or_insert(added.link().to.way.road, Set()).add(added)
 }
 
 pub fn Exceptions.remove(edit self, removed: Exception) {
   claim every item: Exception { @has(item) == (item != removed and (old self).has(item)) }
 
-  approach = removed.link().from.way
-  edit group = @by_approach.get(approach) else return
-  group.swap_remove(removed)
-  if group.is_empty() { @by_approach.swap_remove(approach) }
+  unlist(edit @by_road, removed.link().from.way.road, removed)
+  unlist(edit @by_road, removed.link().to.way.road, removed)
 }
 
-// Removes and returns every exception that passes a test.
-pub fn Exceptions.extract(edit self, passes: pure fn(Exception) -> Bool) -> List<Exception> {
-  claim every item: Exception { result.has(item) == ((old self).has(item) and passes(item)) }
-  claim every item: Exception { @has(item) == ((old self).has(item) and not passes(item)) }
+fn unlist(edit by_road: Map<RoadId, Set<Exception>>, id: RoadId, item: Exception) {
+  edit group = by_road.get(id) else return
+  group.swap_remove(item)
+  if group.is_empty() { by_road.swap_remove(id) }
+}
 
-  found = @matching(passes)
+// Removes the exceptions on these roads that pass a test, and returns them in order.
+pub fn Exceptions.extract(
+  edit self,
+  roads: [RoadId],
+  passes: pure fn(Exception) -> Bool,
+) -> List<Exception> {
+  claim every item: Exception {
+    result.has(item)
+      == ((old self).has(item) and passes(item) and any id in roads { item.is_on(id) })
+  }
+
+  claim every item: Exception {
+    @has(item) == ((old self).has(item) and not result.has(item))
+  }
+
+  found = @on_roads(roads).filter(item => passes(item))
   for item in found { @remove(item) }
   found
 }

@@ -242,12 +242,6 @@ fn RoadMap.ends_except(self, junction: JunctionId, ids: Set<RoadId>) -> List<Roa
   staying.map(way => @roads[way.road].arrival(way.direction))
 }
 
-// Whether putting this road in would take a lane away.
-pub fn RoadMap.would_narrow(self, new: Road) -> Bool {
-  @roads.get(new.id) is some(found)
-    and (new.forward_lanes < found.forward_lanes or new.backward_lanes < found.backward_lanes)
-}
-
 // Checks the roads together, so that two of them can trade places, and puts them in.
 pub fn RoadMap.put_all(edit self, batch: [Road]) fails Problem {
   claim if fails { identical(self, old self) }
@@ -258,10 +252,6 @@ pub fn RoadMap.put_all(edit self, batch: [Road]) fails Problem {
 
   claim every id: RoadId {
     is_replaced(batch, id) or @roads.get(id) == (old @roads).get(id)
-  }
-
-  claim if not batch.any(new => (old self).would_narrow(new)) {
-    every way: Way { @lane_count(way) >= (old self).lane_count(way) }
   }
 
   @check(batch)

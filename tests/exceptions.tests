@@ -68,3 +68,17 @@ test "a connection is suspended while its roads are apart, and can be saved like
   expect turns_from(loaded, 3) == "0 left 4.0 by hand"
   expect loaded.suspended_exceptions() == []
 }
+
+test "an edit returns what it dropped in order and once, wherever the other road is" {
+  var network = crossroads(2)
+  for id in [4, 3, 2] {
+    network.add_exception(connected(lane_in(u64(id), 1), lane_out(4, 1)))
+    network.add_exception(connected(lane_in(4, 1), lane_out(u64(id), 1)))
+  }
+
+  _ = network.put_roads([Road { ..spoke(2, 90, 2, 2), end: end_at(9, 90) }])
+  all = network.all_exceptions()
+  expect all.size == 5 and network.suspended_exceptions().size == 2
+  expect network.put_roads([spoke(4, 270), spoke(3, 180)]) == all
+  expect network.all_exceptions() == []
+}
