@@ -80,6 +80,14 @@ static void exceptions_are_kept_and_handed_back() {
   assert(network.connections_from(forward(3)).size() == 3);
 }
 
+static void a_damaged_saved_exception_is_refused() {
+  Network network = crossroads();
+  Exception saved = banned(forward(3), backward(4));
+  saved.kind = 3;
+  assert(refusal([&] { network.restore_exception(saved); }) == "a direction or a kind isn't valid");
+  assert(network.all_exceptions().empty() && network.connections_at(0).size() == 12);
+}
+
 static void a_long_truck_misses_a_depot() {
   Network network = crossroads();
   for (uint64_t id : {1, 2, 3, 4}) network.put_depot({id, id, 0});
@@ -106,6 +114,7 @@ int main() {
   bad_input_is_an_exception();
   a_crossroads_is_connected();
   exceptions_are_kept_and_handed_back();
+  a_damaged_saved_exception_is_refused();
   a_long_truck_misses_a_depot();
   a_split_moves_an_exception_to_the_new_half();
 }
