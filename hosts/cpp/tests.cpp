@@ -1,6 +1,7 @@
 // Checks that each call works from C++. The rules themselves are tested in Stet.
 #undef NDEBUG
 #include <cassert>
+#include <functional>
 
 #include "lanes.hpp"
 
@@ -88,6 +89,40 @@ static void a_damaged_saved_exception_is_refused() {
   assert(network.all_exceptions().empty() && network.connections_at(0).size() == 12);
 }
 
+// Whatever is in one byte of an argument, the call returns or is refused. It changes nothing if it's
+// refused, and only a direction or a kind that isn't one of the header's is refused as not valid.
+template <class Value, class Call>
+static void damage_each_byte(const Value &sound, size_t bad_values, Call call) {
+  size_t refused_as_invalid = 0;
+  for (size_t at = 0; at < sizeof sound; at++) {
+    for (int byte = 0; byte < 256; byte++) {
+      Value damaged = sound;
+      reinterpret_cast<unsigned char *>(&damaged)[at] = byte;
+      Network network = crossroads();
+      std::string answer = refusal([&] { call(network, damaged); });
+      refused_as_invalid += answer == "a direction or a kind isn't valid";
+      if (answer == "accepted") continue;
+      assert(network.all_exceptions().empty() && network.connections_at(0).size() == 12);
+    }
+  }
+  assert(refused_as_invalid == bad_values);
+}
+
+static void no_argument_ends_the_process() {
+  const size_t bad_directions = 256 - 2, bad_kinds = 256 - 3;
+  const Lane from{forward(3), 0}, to{backward(4), 0};
+  for (Exception sound : {connected(from, to), disconnected(from, to), banned(from.way, to.way)}) {
+    for (auto call :
+         {&Network::add_exception, &Network::restore_exception, &Network::remove_exception}) {
+      damage_each_byte(sound, bad_kinds + 2 * bad_directions, std::mem_fn(call));
+    }
+  }
+  damage_each_byte(from.way, bad_directions, std::mem_fn(&Network::connections_from));
+  damage_each_byte(Split{3, 30, 31, 0, 0}, 0, std::mem_fn(&Network::split_road));
+  damage_each_byte(Depot{1, 1, 0}, 0, std::mem_fn(&Network::put_depot));
+  damage_each_byte(spoke(5, 45), 0, [](Network &network, Road road) { network.put_roads({road}); });
+}
+
 static void a_long_truck_misses_a_depot() {
   Network network = crossroads();
   for (uint64_t id : {1, 2, 3, 4}) network.put_depot({id, id, 0});
@@ -114,6 +149,7 @@ int main() {
   bad_input_is_an_exception();
   a_crossroads_is_connected();
   exceptions_are_kept_and_handed_back();
+  no_argument_ends_the_process();
   a_damaged_saved_exception_is_refused();
   a_long_truck_misses_a_depot();
   a_split_moves_an_exception_to_the_new_half();
