@@ -39,7 +39,7 @@ Ids are the editor's own. Lengths are in centimeters. A bearing is the direction
 | Check depots | `put_depot`, `remove_depot`, `unreachable_depots` |
 | Save and load | Save `all_exceptions` with your roads, corners and depots. Load the roads, and then `restore_exception` each. |
 
-dist/c/lanes.h documents each call, and [NOTES.md](NOTES.md) has the rules for pairing lanes. A refused call throws `lanes::Refused`. Running out of memory ends the process, and so does a direction or a kind that isn't one of the header's constants.
+dist/c/lanes.h documents each call, and [NOTES.md](NOTES.md) has the rules for pairing lanes. A refused call throws `lanes::Refused`. Running out of memory ends the process. So does a direction or a kind that isn't one of the header's constants, if you call lanes.h directly. lanes.hpp refuses those.
 
 On a map of 200,000 roads and 20,000 exceptions, an edit to one road takes a few microseconds, and a question about the whole map takes 0.3 to 0.5 s (hosts/cpp/scale.cpp).
 

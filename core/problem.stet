@@ -13,6 +13,9 @@ pub type Problem =
   | lanes_apart
   | unknown_exception
   | unknown_depot(DepotId)
+  // A direction or a kind isn't one of the header's constants. lanes.hpp refuses such a call, since
+  // passing it on would end the process.
+  | bad_constant
 
 // A message to show the designer.
 export fn describe(problem: Problem) -> Text {
@@ -28,5 +31,6 @@ export fn describe(problem: Problem) -> Text {
     :lanes_apart => "the second lane doesn't begin where the first one ends"
     :unknown_exception => "there's no such exception"
     :unknown_depot(id) => "there's no depot {id}"
+    :bad_constant => "a direction or a kind isn't valid"
   }
 }

@@ -106,15 +106,15 @@ class Network {
   }
 
   void add_exception(const Exception &added) {
-    check(lanes_Network_add_exception(&handle_, &added));
+    check(lanes_Network_add_exception(&handle_, checked(added)));
   }
 
   void restore_exception(const Exception &added) {
-    check(lanes_Network_restore_exception(&handle_, &added));
+    check(lanes_Network_restore_exception(&handle_, checked(added)));
   }
 
   void remove_exception(const Exception &removed) {
-    check(lanes_Network_remove_exception(&handle_, &removed));
+    check(lanes_Network_remove_exception(&handle_, checked(removed)));
   }
 
   std::vector<Exception> all_exceptions() const {
@@ -130,7 +130,8 @@ class Network {
   }
 
   std::vector<Connection> connections_from(Way approach) const {
-    return take(lanes_Network_connections_from(&handle_, &approach), lanes_drop_ConnectionList);
+    return take(lanes_Network_connections_from(&handle_, checked(approach)),
+                lanes_drop_ConnectionList);
   }
 
   std::vector<Connection> connections_at(uint64_t junction) const {
@@ -164,6 +165,33 @@ class Network {
 
   static void check(const lanes_NothingOrProblem &result) {
     if (result.kind != lanes_NothingOrProblem_ok) throw Refused(result.failed);
+  }
+
+  static bool is_valid(const Way &way) {
+    return way.direction == lanes_Direction_forward || way.direction == lanes_Direction_backward;
+  }
+
+  static bool is_valid(const Exception &item) {
+    switch (item.kind) {
+      case lanes_Exception_connected:
+        return is_valid(item.connected.from.way) && is_valid(item.connected.to.way);
+      case lanes_Exception_disconnected:
+        return is_valid(item.disconnected.from.way) && is_valid(item.disconnected.to.way);
+      case lanes_Exception_banned:
+        return is_valid(item.banned.from) && is_valid(item.banned.to);
+      default:
+        return false;
+    }
+  }
+
+  // The C calls end the process if a direction or a kind isn't one of their constants, and one that
+  // comes from a damaged file may not be.
+  template <class Value>
+  static const Value *checked(const Value &value) {
+    if (is_valid(value)) return &value;
+    lanes_Problem problem{};
+    problem.kind = lanes_Problem_bad_constant;
+    throw Refused(problem);
   }
 
   lanes_Network handle_;

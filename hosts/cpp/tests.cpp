@@ -112,9 +112,11 @@ static void no_argument_ends_the_process() {
   const size_t bad_directions = 256 - 2, bad_kinds = 256 - 3;
   const Lane from{forward(3), 0}, to{backward(4), 0};
   for (Exception sound : {connected(from, to), disconnected(from, to), banned(from.way, to.way)}) {
+    // If two lanes are read as a ban, the second road's id lies where a direction should be.
+    const size_t misread = sound.kind != lanes_Exception_banned;
     for (auto call :
          {&Network::add_exception, &Network::restore_exception, &Network::remove_exception}) {
-      damage_each_byte(sound, bad_kinds + 2 * bad_directions, std::mem_fn(call));
+      damage_each_byte(sound, bad_kinds + 2 * bad_directions + misread, std::mem_fn(call));
     }
   }
   damage_each_byte(from.way, bad_directions, std::mem_fn(&Network::connections_from));
