@@ -69,8 +69,9 @@ Most of the claims are on the calls in lanes.stet, and the longer proofs are in 
 - Splitting a road never changes which depots are reachable, from any depot and for any truck.
 
 **Edits**
-- An exception survives every edit that leaves both its lanes, until the designer removes or replaces it. A split keeps it at the same road ends.
+- An exception survives every edit that leaves both its lanes, until the designer removes it or sets the opposite for the same two lanes. A split keeps it at the same road ends.
 - `put_roads` and `remove_road` change just the roads that they're given, and return just the exceptions that they dropped.
+- `set_corner`, `put_depot` and `remove_depot` change just the corner or depot that they name, and no other call changes one.
 - Two road ends with the same junction and bearing are always more than 4 m apart in height.
 - An edit is refused only if it breaks a rule in NOTES.md or names something that isn't there, and then it changes nothing.
 - No index or sum goes out of range.
@@ -85,7 +86,6 @@ Most of the claims are on the calls in lanes.stet, and the longer proofs are in 
 Random sessions make every kind of edit on small, crowded maps. They predict each refusal, and compare the answers with plain versions (tests/sessions.tests and tests/plain.tests).
 - The choice of lanes is the one in NOTES.md, with any exceptions in force, and lanes are shared out exactly as if the turns of more than 150 degrees were banned.
 - The kinds of turn, and the radii.
-- Setting a corner, and putting or removing a depot, take effect.
 - The list of suspended exceptions.
 - Lists are in their stated order, have no repeats, and are the same in whatever order the map was loaded.
 - Which reason a refusal gives, in fixed examples.

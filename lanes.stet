@@ -23,6 +23,14 @@ pub type Network { map: RoadMap, exceptions: Exceptions, depots: Map<DepotId, De
       if (old @exceptions).has(item) and has_lanes(@map, item) { @exceptions.has(item) }
     }
   }
+  // Roads, corners and depots are each left alone by all but their own edits.
+  claim every method except [put_roads, remove_road, split_road] {
+    identical(@map.roads, (old @map).roads)
+  }
+  claim every method except [set_corner] {
+    every at: JunctionId { @map.corner_cm(at) == (old @map).corner_cm(at) }
+  }
+  claim every method except [put_depot, remove_depot] { identical(@depots, old @depots) }
 
 fn has_lanes(map: RoadMap, item: Exception) -> Bool {
   map.has_lane(item.link().from) and map.has_lane(item.link().to)
@@ -159,6 +167,10 @@ fn carry_exceptions(edit all: Exceptions, cut: Split) {
 
 // Sets the radius of a junction's curbs. A larger one makes its turns wider.
 export fn Network.set_corner(edit self, id: JunctionId, radius_cm: u16) {
+  claim every other: JunctionId {
+    @map.corner_cm(other) == if other == id { radius_cm } else { (old @map).corner_cm(other) }
+  }
+
   @map.set_corner(id, radius_cm)
 }
 
@@ -193,8 +205,14 @@ export fn Network.restore_exception(edit self, added: Exception) fails Problem {
 spec fn is_added(before: Network, after: Network, added: Exception) -> Bool {
   identical(after.map, before.map) and every item: Exception {
     after.exceptions.has(item)
-      == (item == added or (before.exceptions.has(item) and added.contrary() != item))
+      == (item == added or (before.exceptions.has(item) and not replaces(added, item)))
   }
+}
+
+// One connects the two lanes that the other disconnects.
+spec fn replaces(added: Exception, item: Exception) -> Bool {
+  (added is :connected(link) and item == :disconnected(link))
+    or (added is :disconnected(link) and item == :connected(link))
 }
 
 fn Network.check_lanes(self, link: Link) fails Problem {
@@ -367,11 +385,20 @@ fn Network.unconnected_lanes(self, way: Way) -> List<Lane> {
 // ## Depots
 
 // Adds a depot, or replaces the one that has its id. Its junction needn't have roads yet.
-export fn Network.put_depot(edit self, depot: Depot) { @depots[depot.id] = depot }
+export fn Network.put_depot(edit self, depot: Depot) {
+  claim every id: DepotId {
+    @depots.get(id) == if id == depot.id { depot } else { (old @depots).get(id) }
+  }
+
+  @depots[depot.id] = depot
+}
 
 export fn Network.remove_depot(edit self, id: DepotId) fails Problem {
   claim if fails { identical(self, old self) }
   claim succeeds == (old @depots).has(id)
+  claim every other: DepotId {
+    @depots.get(other) == if other == id { none } else { (old @depots).get(other) }
+  }
 
   if not @depots.has(id) { fail :unknown_depot(id) }
   @depots.swap_remove(id)
