@@ -6,8 +6,13 @@ SPEC.md leaves these open. Each has the answer that the library gives today.
 - **Where does a truck start?** At a depot that the caller names. Only the way there is checked, so ask from the other depot for the way back.
 - **May a truck change lanes?** Yes, on any road, since the editor sends no lengths. It never reverses, and doesn't use a depot on the way to turn round.
 - **What if a hand-set connection's lanes both exist, but no longer meet?** It's suspended: kept, listed, and back in force once they meet again.
-- **Should a designer be warned of a lane whose only turn is too tight for any truck?** There's no warning. Only the angle limits what's generated, so between wide roads a turn of 150 degrees or a little less can have a radius of 0 and still take a lane. That lane isn't listed as leading nowhere.
+- **Should a turn that no truck can drive take a lane, or be reported?** It takes one, with no warning, since only the angle limits what's generated. Between roads with two lanes each way, a right turn of 142 degrees or more has a radius of 0, and with three it's from 130. A lane may have only that turn, and isn't listed as leading nowhere. Where a dual carriageway's halves end 30 degrees apart, the overtaking lane only turns back, at 1.33 m. Such lanes could be listed, or such turns left out.
+- **Should a disconnection keep a turn closed when its lanes are paired anew?** It doesn't. If a designer disconnects a right turn's one connection and then widens its exit, the turn comes back into the new lane. The disconnection is kept, has no effect, and isn't listed as suspended. A ban keeps the turn closed.
+- **Should a hand-set connection be suspended when one of its roads is raised?** It stays in force at any height, so a truck can reach a depot by an 8 m step onto a bridge. Suspending it would also stop designers from joining two levels on purpose.
+- **Should exceptions follow a road whose start and end are swapped?** They stay with its forward and backward lanes. So most are suspended, and a hand-set U-turn moves to the road's other end with no warning. A call to reverse a road could carry them, as a split does.
 - **Should roads that leave a junction almost together be refused?** Only equal bearings are. Roads 0.01 degrees apart are accepted, and their bearings say which is on the left, though their lanes would overlap on the ground.
+- **Should a banned merge still move straight traffic to the right?** It does, so the exit's left lane can be left with nothing entering it. Otherwise a ban would move another approach's connections.
+- **Should a larger corner widen every turn?** A U-turn's radius comes from the lanes alone, and is 5.25 m between the outer lanes of a four-lane road. Between roads of unlike widths, a very sharp turn can even get tighter: 1.94 m with the default corner, and 1.74 m with one of 11 m. With up to four lanes each way, that's only been seen for radii under 6 m.
 - **Are the estimates right for the game's trucks?** The lane width, the default corner and the turning radius for a length are guesses from European norms. Nobody has compared them with the game.
 
 ## Rules that must always hold

@@ -46,7 +46,7 @@ On a map of 200,000 roads and 20,000 exceptions, an edit to one road takes a few
 ## Sharp turns
 A turn of more than 150 degrees, left or right, is never generated, whatever the corner. The approach's lanes are shared among its other exits, as if that turn were banned. With no other exit they lead nowhere, as at a dead end.
 
-To get a sharper turn, connect its lanes by hand. It has a kind and a radius like any other, and a truck that fits can drive it. If it's too tight, try a larger corner with `set_corner`.
+To get a sharper turn, connect its lanes by hand. It has a kind and a radius like any other, and a truck that fits can drive it. If it's too tight, try a larger corner with `set_corner`. That helps less the sharper the turn is, and doesn't widen a U-turn at all, so give a dead end a loop of road for trucks to turn round on.
 ```cpp
 // From lane 0 of road 1, which ends at the junction, to lane 0 of road 2, which starts there.
 network.add_exception(lanes::connected({lanes::forward(1), 0}, {lanes::forward(2), 0}));
@@ -65,7 +65,7 @@ Most of the claims are on the calls in lanes.stet, and the longer proofs are in 
 - `lanes_to_nowhere` lists exactly the lanes that have no connection and don't end at a depot.
 
 **Depots**
-- `unreachable_depots` lists a depot exactly when it isn't beside the origin and no route leads to it. A route leaves the origin, takes connections whose estimated radius is at least the truck's, and ends at the depot's junction and level.
+- `unreachable_depots` lists a depot exactly when it isn't beside the origin and no route leads to it. A route leaves the origin, takes connections whose estimated radius is at least the truck's, changes lanes freely between them, and ends at the depot's junction and level.
 - Splitting a road never changes which depots are reachable, from any depot and for any truck.
 
 **Edits**
@@ -90,3 +90,4 @@ Random sessions make every kind of edit on small, crowded maps. They predict eac
 - Lists are in their stated order, have no repeats, and are the same in whatever order the map was loaded.
 - Which reason a refusal gives, in fixed examples.
 - The C++ wrapper, by hosts/cpp/tests.cpp. test/hosts.sh runs all the C++ programs.
+- A call about one road or junction stays fast as the map grows, by hosts/cpp/scale.cpp.

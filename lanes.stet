@@ -165,7 +165,8 @@ fn carry_exceptions(edit all: Exceptions, cut: Split) {
   for item in moving { all.add(cut.carry(item)) }
 }
 
-// Sets the radius of a junction's curbs. A larger one makes its turns wider.
+// Sets the radius of a junction's curbs. A larger one makes most turns wider, but not a U-turn, and
+// it can make a very tight turn's estimate a little smaller.
 export fn Network.set_corner(edit self, id: JunctionId, radius_cm: u16) {
   claim every other: JunctionId {
     @map.corner_cm(other) == if other == id { radius_cm } else { (old @map).corner_cm(other) }
