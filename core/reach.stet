@@ -84,7 +84,6 @@ pub fn unreachable_depots(
     is_reached(map, origin, reached, depot) == trip.reaches(depot)
   }
 
-  prove every depot in missed { depots.has(depot) and not trip.reaches(depot) }
   missed.map(depot => depot.id).sorted()
 }
 

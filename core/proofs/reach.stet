@@ -6,6 +6,7 @@ proof fn reaches_start(trip: Trip, way: Way) {
   require trip.starts_on(way)
   claim trip.reaches_way(way)
 
+  // The route takes no connections.
   reaches_in(trip, way, Steps { count: 0 })
 }
 

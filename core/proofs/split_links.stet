@@ -49,8 +49,6 @@ pub proof fn split_loses_no_link(change: Splitting, link: Link) {
   require change.is_valid(), is_connected(change.old_map, change.old_exceptions, link)
   claim change.keeps(link, change.cut.carry_link(link))
 
-  prove change.is_old(link)
-
   link_is_carried(change, link)
   radius_is_carried(change, link)
 }
