@@ -10,6 +10,7 @@ import ./core/reach { Depot, SplitTrip, Trip, Truck }
 import ./core/road { DepotId, JunctionId, Lane, Road, RoadId, Way }
 import ./core/road_map { RoadMap }
 import ./core/split { Split }
+import ./core/warnings
 
 pub type Network { map: RoadMap, exceptions: Exceptions, depots: Map<DepotId, Depot> }
   claim every item: Exception {
@@ -320,32 +321,21 @@ export fn Network.lanes_to_nowhere(self) -> List<Lane> {
     result.has(lane) == (@is_unconnected(lane) and not @ends_at_depot(lane.way))
   }
 
+  @find_lanes(way => @unconnected_lanes(way))
+}
+
+// Gathers the lanes that are picked from each way that doesn't end at a depot. It goes junction by
+// junction, and clockwise from north.
+fn Network.find_lanes(self, pick: fn(Way) -> List<Lane>) -> List<Lane> {
   to_depots = @ways_to_depots()
-  var stranded = List<Lane>()
-  junctions = @junctions()
-  for done, id in junctions {
-    invariant every lane: Lane {
-      stranded.has(lane)
-        == (@is_unconnected(lane)
-          and not to_depots.has(lane.way)
-          and @map.arrival(lane.way) is some(end)
-          and junctions[..done].has(end.junction))
-    }
-
-    spec earlier = stranded
-    ways = @map.ways_into(id)
-    for at, way in ways {
-      invariant every lane: Lane {
-        stranded.has(lane)
-          == (earlier.has(lane)
-            or (@is_unconnected(lane) and not to_depots.has(lane.way) and ways[..at].has(lane.way)))
-      }
-
-      if not to_depots.has(way) { stranded += @unconnected_lanes(way) }
+  var found = List<Lane>()
+  for id in @junctions() {
+    for way in @map.ways_into(id) {
+      if not to_depots.has(way) { found += pick(way) }
     }
   }
 
-  stranded
+  found
 }
 
 spec fn Network.is_unconnected(self, lane: Lane) -> Bool {
@@ -381,6 +371,14 @@ fn Network.unconnected_lanes(self, way: Way) -> List<Lane> {
   }
 
   lanes
+}
+
+// ## Warnings
+
+// The lanes that have a connection, but none that this truck can take, in the order of
+// `lanes_to_nowhere`. Each is judged alone, and those that end at a depot are left out.
+export fn Network.tight_lanes(self, truck: Truck) -> List<Lane> {
+  @find_lanes(way => warnings.tight_lanes(@map, @exceptions, way, truck))
 }
 
 // ## Depots

@@ -19,7 +19,7 @@ export fn Truck.of_length(length_cm: u32) -> Truck {
   Truck { turn_radius_cm: length_cm / 2 + length_cm % 2 }
 }
 
-fn Truck.can_drive(self, connection: Connection) -> Bool {
+pub fn Truck.can_drive(self, connection: Connection) -> Bool {
   if connection.radius_cm is some(radius) { radius >= @turn_radius_cm } else { true }
 }
 

@@ -205,7 +205,7 @@ fn Session.remove_depot(edit self) {
   @depots.retain(depot => depot.id != id)
 }
 
-// Rule 4.
+// Rules 4 and 11.
 fn Session.split(edit self, id: RoadId) {
   new_road = RoadId(u64(@rng.below(24)))
   junction = JunctionId(u64(@rng.below(24)))
@@ -218,9 +218,11 @@ fn Session.split(edit self, id: RoadId) {
     and cut.bearing < 36_000
 
   before = @all_missed()
+  warned = @lane_warnings()
   @attempt(is_valid, network => network.split_road(cut))
   if not is_valid { return }
   expect @all_missed() == before
+  expect @lane_warnings() == warned.map(lanes => lanes.map(lane => last_half(lane, cut)))
 
   at = @roads.find_where(drawn => drawn.id == id) else panic("the road is drawn")
   @roads.push(Road { ..@roads[at], id: new_road, start: ahead })
@@ -237,6 +239,16 @@ fn Session.split(edit self, id: RoadId) {
       :banned(_) => banned(link.from.way, link.to.way)
     }
   }
+}
+
+// The part of a lane that still ends where the whole of it did.
+fn last_half(lane: Lane, cut: Split) -> Lane {
+  if lane.way != Way { road: cut.road, direction: :forward } { return lane }
+  Lane { ..lane, way: Way { road: cut.new_road, direction: :forward } }
+}
+
+fn Session.lane_warnings(self) -> List<List<Lane>> {
+  trucks.map(truck => @network.tight_lanes(truck)) + [@network.lanes_to_nowhere()]
 }
 
 fn Session.all_missed(self) -> List<List<DepotId>> {
@@ -279,6 +291,13 @@ fn separates(a: ((F64, F64), (F64, F64)), b: ((F64, F64), (F64, F64))) -> Bool {
 
 fn is_at(end: RoadEnd, depot: Depot) -> Bool {
   end.junction == depot.junction and (end.height_cm - depot.height_cm).abs() <= 200
+}
+
+fn lanes_in_order(roads: [Road]) -> List<Lane> {
+  all_lanes(roads).sorted_by(lane => {
+    end = head(roads, lane)
+    (end.junction, end.bearing, end.height_cm, lane.index)
+  })
 }
 
 // Spreads out lane by lane until nothing changes.
@@ -411,6 +430,24 @@ test "the unreachable depots are those that a plain search misses" (seed: u64) {
   }
 }
 
+// Rule 10.
+test "a lane with no depot has a way out for a truck, is tight, or leads nowhere" (seed: u64) {
+  session = played(seed)
+  connections = all_connections(session.network)
+  stranded = session.network.lanes_to_nowhere()
+  lanes = lanes_in_order(session.roads).filter(lane => {
+    not session.depots.any(depot => is_at(head(session.roads, lane), depot))
+  })
+
+  for truck in trucks {
+    wide =
+      connections.filter(found => (found.radius_cm else Int.max_value()) >= truck.turn_radius_cm)
+    stuck = lanes.filter(lane => not wide.any(found => found.from == lane))
+    expect stranded.all(lane => stuck.has(lane))
+    expect session.network.tight_lanes(truck) == stuck.filter(lane => not stranded.has(lane))
+  }
+}
+
 test "splitting any road changes no depot's reach" (seed: u64) {
   var session = played(seed)
   for drawn in copy session.roads { session.split(drawn.id) }
@@ -421,11 +458,7 @@ test "answers go junction by junction, and clockwise from north, with no repeats
   ends = session.roads.map(drawn => drawn.start) + session.roads.map(drawn => drawn.end)
   expect session.network.junctions() == Set.of(ends.map(end => end.junction)).keys().sorted()
 
-  lanes = all_lanes(session.roads).sorted_by(lane => {
-    end = head(session.roads, lane)
-    (end.junction, end.bearing, end.height_cm, lane.index)
-  })
-
+  lanes = lanes_in_order(session.roads)
   stranded = session.network.lanes_to_nowhere()
   expect stranded == lanes.filter(lane => stranded.has(lane))
 
@@ -443,5 +476,6 @@ test "a map that's loaded in another order gives the same answers" (seed: u64) {
   expect all_connections(loaded) == all_connections(session.network)
   expect loaded.all_exceptions() == session.network.all_exceptions()
   expect loaded.lanes_to_nowhere() == session.network.lanes_to_nowhere()
+  expect trucks.all(truck => loaded.tight_lanes(truck) == session.network.tight_lanes(truck))
   expect Session { ..session, network: loaded }.all_missed() == session.all_missed()
 }

@@ -142,6 +142,10 @@ class Network {
     return take(lanes_Network_lanes_to_nowhere(&handle_), lanes_drop_LaneList);
   }
 
+  std::vector<Lane> tight_lanes(const Truck &truck) const {
+    return take(lanes_Network_tight_lanes(&handle_, &truck), lanes_drop_LaneList);
+  }
+
   void put_depot(const Depot &depot) { lanes_Network_put_depot(&handle_, &depot); }
   void remove_depot(uint64_t id) { check(lanes_Network_remove_depot(&handle_, id)); }
 

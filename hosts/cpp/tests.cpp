@@ -137,6 +137,18 @@ static void a_long_truck_misses_a_depot() {
   assert(refusal([&] { network.unreachable_depots(3, Truck{0}); }) == "there's no depot 3");
 }
 
+static void a_lane_is_too_tight_for_a_truck() {
+  Network network;
+  assert(network.tight_lanes(Truck{825}).empty());
+  network.put_roads({spoke(1, 180, 2), spoke(2, 0), spoke(3, 145, 2)});
+  assert(network.tight_lanes(Truck{0}).empty());
+
+  std::vector<Lane> tight = network.tight_lanes(Truck{825});
+  assert(tight.size() == 2);
+  assert(tight[0].way.road == 3 && tight[0].index == 0);
+  assert(tight[1].way.road == 1 && tight[1].index == 1);
+}
+
 static void a_split_moves_an_exception_to_the_new_half() {
   Network network = crossroads();
   network.add_exception(banned(forward(3), backward(4)));
@@ -154,5 +166,6 @@ int main() {
   no_argument_ends_the_process();
   a_damaged_saved_exception_is_refused();
   a_long_truck_misses_a_depot();
+  a_lane_is_too_tight_for_a_truck();
   a_split_moves_an_exception_to_the_new_half();
 }
