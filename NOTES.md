@@ -1,6 +1,6 @@
 # Notes
 ## Open questions
-- **Should a closed turn be reported if it reopens while its disconnected lanes are still paired?** It isn't. Disconnect a right turn's one connection, and widen its *approach*: the new lane takes the turn, and nothing is doubtful. That map is the same as one where a designer closed one lane of two on purpose, so by rule 7 both would have to be listed. A ban keeps the turn closed.
+- **Should a closed turn be reported if it reopens while its disconnected lanes are still paired?** It isn't. Disconnect the one connection round a bend, and widen its *approach*: the new lane takes the turn too, and nothing is doubtful. That map is the same as one where a designer closed one lane of two on purpose, so by rule 7 both would have to be listed. A ban keeps the turn closed.
 
 ## Rules that must always hold
 1. Generated connections from one approach never cross each other.

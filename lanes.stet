@@ -381,6 +381,15 @@ export fn Network.tight_lanes(self, truck: Truck) -> List<Lane> {
   @find_lanes(way => warnings.tight_lanes(@map, @exceptions, way, truck))
 }
 
+// The exceptions that an edit may have spoiled, in the order of `all_exceptions`. They are each
+// disconnection whose lanes wouldn't be paired anyway, while a generated connection makes the same
+// turn, and each connection set by hand that's in force between road ends more than 2 m apart in
+// height.
+export fn Network.doubtful_exceptions(self) -> List<Exception> {
+  // An approach's lanes are paired just once, however many exceptions it has.
+  @exceptions.ways().flat_map(way => warnings.doubtful_exceptions(@map, @exceptions, way))
+}
+
 // ## Depots
 
 // Adds a depot, or replaces the one that has its id. Its junction needn't have roads yet.

@@ -83,6 +83,17 @@ fn Exceptions.on_roads(self, ids: [RoadId]) -> List<Exception> {
   found.keys().sorted_by(item => item.sort_key())
 }
 
+// Both ways of each road that has an exception, in the order of their exceptions.
+pub fn Exceptions.ways(self) -> List<Way> {
+  var ways = List<Way>()
+  for id in @by_road.keys().sorted() {
+    ways.push(Way { road: id, direction: :forward })
+    ways.push(Way { road: id, direction: :backward })
+  }
+
+  ways
+}
+
 // The exceptions of one approach, in order.
 pub fn Exceptions.of(self, approach: Way) -> List<Exception> {
   claim every item: Exception {

@@ -201,7 +201,7 @@ fn connect_all(map: RoadMap, way: Way, links: [Link]) -> List<Connection> {
   links.map(link => connect(link, approach, arm_of(map, link.to.way.opposite()), corner_cm))
 }
 
-fn is_overridden(link: Link, changes: [Exception]) -> Bool {
+pub fn is_overridden(link: Link, changes: [Exception]) -> Bool {
   changes.has(:disconnected(link)) or changes.has(:connected(link))
 }
 

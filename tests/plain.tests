@@ -139,3 +139,20 @@ fn deal(lane_count: Int, edit exits: List<Exit>) {
 fn paired_off(from: [Lane], to: [Lane]) -> List<Link> {
   List.filled_by(from.size, at => Link { from: from[at], to: to[min(at, to.size - 1)] })
 }
+
+// How far apart in height the end of one lane and the start of another are.
+pub fn step_cm(roads: [Road], from: Lane, to: Lane) -> Int {
+  (Int(head(roads, from).height_cm) - tail(roads, to).height_cm).abs()
+}
+
+pub fn is_doubtful(roads: [Road], exceptions: [Exception], item: Exception) -> Bool {
+  Link { from, to } = lanes_of(item)
+  if item is :banned(_) or not lanes_after(roads, from).has(to) { return false }
+  if item is :connected(_) { return step_cm(roads, from, to) > 200 }
+
+  turn = generated_links(roads, exceptions, from.way).filter(link => link.to.way == to.way)
+  not turn.has(Link { from, to })
+    and turn.any(
+      link => not exceptions.has(:disconnected(link)) and not exceptions.has(:connected(link))
+    )
+}

@@ -219,6 +219,7 @@ fn Session.split(edit self, id: RoadId) {
 
   before = @all_missed()
   warned = @lane_warnings()
+  doubts = @doubts()
   @attempt(is_valid, network => network.split_road(cut))
   if not is_valid { return }
   expect @all_missed() == before
@@ -239,6 +240,14 @@ fn Session.split(edit self, id: RoadId) {
       :banned(_) => banned(link.from.way, link.to.way)
     }
   }
+
+  expect @doubts() == doubts
+}
+
+// Whether each exception that's drawn is listed as doubtful.
+fn Session.doubts(self) -> List<Bool> {
+  doubtful = @network.doubtful_exceptions()
+  @exceptions.map(item => doubtful.has(item))
 }
 
 // The part of a lane that still ends where the whole of it did.
@@ -262,6 +271,24 @@ fn missed_by(network: Network, origin: Depot, truck: Truck) -> List<DepotId> {
 fn played(seed: u64) -> Session {
   var session = Session { rng: random.new(seed) }
   for _ in 0..session.rng.below(100) { session.edit_once() }
+  session
+}
+
+// Few sessions reopen a turn by themselves, so this one closes many and then widens some roads.
+fn spoiled(seed: u64) -> Session {
+  var session = played(seed)
+  for found in all_connections(session.network) {
+    if not found.is_by_hand and session.rng.below(2) == 0 {
+      session.network.add_exception(disconnected(found.from, found.to))
+      session.exceptions.push(disconnected(found.from, found.to))
+    }
+  }
+
+  for drawn in copy session.roads {
+    added = u8(session.rng.below(2))
+    session.put_roads([Road { ..drawn, forward_lanes: drawn.forward_lanes + added }])
+  }
+
   session
 }
 
@@ -448,8 +475,28 @@ test "a lane with no depot has a way out for a truck, is tight, or leads nowhere
   }
 }
 
+test "the doubtful exceptions are the plain version's, in the order of all of them" (seed: u64) {
+  session = spoiled(seed)
+  expect session.network.doubtful_exceptions() == session.network.all_exceptions()
+    .filter(item => { plain.is_doubtful(session.roads, session.exceptions, item) })
+}
+
+test "removing the doubtful exceptions takes away just the connections between levels" (seed: u64) {
+  session = spoiled(seed)
+  var mended = copy session.network
+  for item in session.network.doubtful_exceptions() { mended.remove_exception(item) }
+  expect mended.doubtful_exceptions() == []
+  expect all_connections(mended) == all_connections(session.network)
+    .filter(found => { plain.step_cm(session.roads, found.from, found.to) <= 200 })
+}
+
 test "splitting any road changes no depot's reach" (seed: u64) {
   var session = played(seed)
+  for drawn in copy session.roads { session.split(drawn.id) }
+}
+
+test "splitting any road neither adds nor removes a warning" (seed: u64) {
+  var session = spoiled(seed)
   for drawn in copy session.roads { session.split(drawn.id) }
 }
 
@@ -475,6 +522,7 @@ test "a map that's loaded in another order gives the same answers" (seed: u64) {
   for depot in session.depots.reversed() { loaded.put_depot(depot) }
   expect all_connections(loaded) == all_connections(session.network)
   expect loaded.all_exceptions() == session.network.all_exceptions()
+  expect loaded.doubtful_exceptions() == session.network.doubtful_exceptions()
   expect loaded.lanes_to_nowhere() == session.network.lanes_to_nowhere()
   expect trucks.all(truck => loaded.tight_lanes(truck) == session.network.tight_lanes(truck))
   expect Session { ..session, network: loaded }.all_missed() == session.all_missed()

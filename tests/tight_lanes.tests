@@ -64,7 +64,7 @@ test "a lane that only turns back is tight, until that turn is banned" {
   expect tight(network, 825) == [lane_in(3)] and radii_from(network, lane_in(3)) == [133]
 
   network.add_exception(banned(inward(3), outward(2)))
-  expect tight(network, 825) == []
+  expect tight(network, 825) == [] and network.doubtful_exceptions() == []
 }
 
 test "a lane with no connection leads nowhere, and isn't tight" {

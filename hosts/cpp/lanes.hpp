@@ -125,6 +125,10 @@ class Network {
     return take(lanes_Network_suspended_exceptions(&handle_), lanes_drop_ExceptionList);
   }
 
+  std::vector<Exception> doubtful_exceptions() const {
+    return take(lanes_Network_doubtful_exceptions(&handle_), lanes_drop_ExceptionList);
+  }
+
   std::vector<uint64_t> junctions() const {
     return take(lanes_Network_junctions(&handle_), lanes_drop_U64List);
   }

@@ -149,6 +149,23 @@ static void a_lane_is_too_tight_for_a_truck() {
   assert(tight[1].way.road == 1 && tight[1].index == 1);
 }
 
+static void edits_make_exceptions_doubtful() {
+  Network network = crossroads();
+  network.add_exception(disconnected({forward(3), 0}, {backward(2), 0}));
+  network.add_exception(connected({forward(3), 0}, {backward(1), 0}));
+  assert(network.doubtful_exceptions().empty());
+
+  Road bridge = spoke(1, 0);
+  bridge.end.height_cm = 800;
+  network.put_roads({bridge, spoke(2, 90, 2)});
+  std::vector<Exception> doubtful = network.doubtful_exceptions();
+  assert(doubtful.size() == 2);
+  assert(doubtful[0].kind == lanes_Exception_connected && doubtful[0].connected.to.way.road == 1);
+  assert(doubtful[1].kind == lanes_Exception_disconnected);
+  for (const Exception &item : doubtful) network.remove_exception(item);
+  assert(network.doubtful_exceptions().empty());
+}
+
 static void a_split_moves_an_exception_to_the_new_half() {
   Network network = crossroads();
   network.add_exception(banned(forward(3), backward(4)));
@@ -167,5 +184,6 @@ int main() {
   a_damaged_saved_exception_is_refused();
   a_long_truck_misses_a_depot();
   a_lane_is_too_tight_for_a_truck();
+  edits_make_exceptions_doubtful();
   a_split_moves_an_exception_to_the_new_half();
 }
