@@ -37,6 +37,22 @@ static std::vector<Road> grid(uint64_t side) {
   return roads;
 }
 
+// Neither list of warnings takes much longer than the lanes to nowhere. Each gets three tries, since
+// a busy machine can slow any one call.
+static void time_warnings(const Network &network, Truck truck, size_t tight, size_t doubtful) {
+  auto keeps_up = [&](const char *name, auto job) {
+    for (int tries = 0; tries < 3; tries++) {
+      double stranded = milliseconds([&] { network.lanes_to_nowhere(); });
+      if (timed(name, job) < 2 * stranded) return true;
+    }
+    return false;
+  };
+  auto list_tight = [&] { assert(network.tight_lanes(truck).size() == tight); };
+  auto list_doubtful = [&] { assert(network.doubtful_exceptions().size() == doubtful); };
+  assert(keeps_up("list the tight lanes", list_tight));
+  assert(keeps_up("list the doubtful exceptions", list_doubtful));
+}
+
 static void a_continent() {
   const uint64_t side = 320, junctions = side * side, unused = 10 * junctions;
   std::vector<Road> roads = grid(side);
@@ -57,6 +73,9 @@ static void a_continent() {
   timed("list the unreachable depots",
         [&] { assert(network.unreachable_depots(0, truck_of_length(1650)).empty()); });
   timed("list the exceptions", [&] { assert(network.all_exceptions().size() == 20416); });
+  // Only the four lanes into each corner of the map can't go straight on, along with the two into
+  // each other junction on its edge. Depots are at one corner and 69 of the others.
+  time_warnings(network, Truck{5000}, 3 * 4 + (4 * (side - 2) - 69) * 2, 0);
 
   std::vector<uint64_t> missed = network.unreachable_depots(0, Truck{5000});
   assert(!missed.empty());
@@ -83,6 +102,26 @@ static void a_continent() {
     }
   });
   assert(editing < 20 * listing);
+}
+
+// Every connection is disconnected, and then every road is widened.
+static void a_continent_of_closed_turns() {
+  const uint64_t side = 320;
+  std::vector<Road> roads = grid(side);
+  Network network;
+  network.put_roads(roads);
+  size_t right_turns = 0;
+  for (uint64_t junction : network.junctions()) {
+    for (const Connection &turn : network.connections_at(junction)) {
+      network.add_exception(disconnected(turn.from, turn.to));
+      right_turns += turn.kind == lanes_TurnKind_right;
+    }
+  }
+  for (Road &road : roads) road.forward_lanes = road.backward_lanes = 3;
+  timed("widen every road, with 1.6 million exceptions", [&] { network.put_roads(roads); });
+
+  // Each right turn moves to the new lanes, apart from the two at each corner of the map.
+  time_warnings(network, Truck{0}, 0, right_turns - 4 * 2);
 }
 
 // Makes each call that's about one road or junction in many places, on a map with an exception on
@@ -156,5 +195,6 @@ static void an_absurd_junction() {
 int main() {
   local_calls_stay_fast();
   a_continent();
+  a_continent_of_closed_turns();
   an_absurd_junction();
 }
