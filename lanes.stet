@@ -10,7 +10,7 @@ import ./core/reach { Depot, SplitTrip, Trip, Truck }
 import ./core/road { DepotId, JunctionId, Lane, Road, RoadId, Way }
 import ./core/road_map { RoadMap }
 import ./core/split { Split }
-import ./core/warnings
+import ./core/warnings { Flaw }
 
 pub type Network { map: RoadMap, exceptions: Exceptions, depots: Map<DepotId, Depot> }
   claim every item: Exception {
@@ -321,21 +321,46 @@ export fn Network.lanes_to_nowhere(self) -> List<Lane> {
     result.has(lane) == (@is_unconnected(lane) and not @ends_at_depot(lane.way))
   }
 
-  @find_lanes(way => @unconnected_lanes(way))
+  @flawed_lanes(:unconnected)
 }
 
-// Gathers the lanes that are picked from each way that doesn't end at a depot. It goes junction by
-// junction, and clockwise from north.
-fn Network.find_lanes(self, pick: fn(Way) -> List<Lane>) -> List<Lane> {
+fn Network.flawed_lanes(self, flaw: Flaw) -> List<Lane> {
+  claim every lane: Lane {
+    result.has(lane) == (@has_flaw(lane, flaw) and not @ends_at_depot(lane.way))
+  }
+
   to_depots = @ways_to_depots()
-  var found = List<Lane>()
-  for id in @junctions() {
-    for way in @map.ways_into(id) {
-      if not to_depots.has(way) { found += pick(way) }
+  var stranded = List<Lane>()
+  junctions = @junctions()
+  for done, id in junctions {
+    invariant every lane: Lane {
+      stranded.has(lane)
+        == (@has_flaw(lane, flaw)
+          and not to_depots.has(lane.way)
+          and @map.arrival(lane.way) is some(end)
+          and junctions[..done].has(end.junction))
+    }
+
+    spec earlier = stranded
+    ways = @map.ways_into(id)
+    for at, way in ways {
+      invariant every lane: Lane {
+        stranded.has(lane)
+          == (earlier.has(lane)
+            or (@has_flaw(lane, flaw) and not to_depots.has(lane.way) and ways[..at].has(lane.way)))
+      }
+
+      if not to_depots.has(way) {
+        stranded += warnings.flawed_lanes(@map, @exceptions, way, flaw)
+      }
     }
   }
 
-  found
+  stranded
+}
+
+spec fn Network.has_flaw(self, lane: Lane, flaw: Flaw) -> Bool {
+  warnings.has_flaw(@map, @exceptions, lane, flaw)
 }
 
 spec fn Network.is_unconnected(self, lane: Lane) -> Bool {
@@ -354,31 +379,32 @@ fn Network.ways_to_depots(self) -> Set<Way> {
   Set.of(@depots.values().flat_map(depot => reach.gates(@map, depot)))
 }
 
-fn Network.unconnected_lanes(self, way: Way) -> List<Lane> {
-  claim every lane: Lane {
-    result.has(lane) == (lane.way == way and @is_unconnected(lane))
-  }
-
-  connections = @connections_from(way)
-  var lanes = List<Lane>()
-  for index in 0..@map.lane_count(way) {
-    invariant every other: Lane {
-      lanes.has(other) == (other.way == way and other.index < index and @is_unconnected(other))
-    }
-
-    lane = Lane { way, index }
-    if not connections.any(found => found.from == lane) { lanes.push(lane) }
-  }
-
-  lanes
-}
-
 // ## Warnings
 
 // The lanes that have a connection, but none that this truck can take, in the order of
 // `lanes_to_nowhere`. Each is judged alone, and those that end at a depot are left out.
 export fn Network.tight_lanes(self, truck: Truck) -> List<Lane> {
-  @find_lanes(way => warnings.tight_lanes(@map, @exceptions, way, truck))
+  claim every lane: Lane { result.has(lane) == @is_tight(lane, truck) }
+
+  @flawed_lanes(:tight(truck))
+}
+
+spec fn Network.is_tight(self, lane: Lane, truck: Truck) -> Bool {
+  @has_flaw(lane, :tight(truck)) and not @ends_at_depot(lane.way)
+}
+
+// A lane with no depot has a way out for the truck or is on one of the two lists, and never two of
+// those. So no truck is stuck in a lane without a warning.
+pub proof fn each_lane_is_accounted_for(network: Network, truck: Truck, lane: Lane) {
+  require network.map.has_lane(lane), not network.ends_at_depot(lane.way)
+  claim if network.tight_lanes(truck) returns tight
+      and network.lanes_to_nowhere() returns stranded {
+    if warnings.can_leave(network.map, network.exceptions, lane, truck) {
+      not tight.has(lane) and not stranded.has(lane)
+    } else {
+      tight.has(lane) != stranded.has(lane)
+    }
+  }
 }
 
 // The exceptions that an edit may have spoiled, in the order of `all_exceptions`. They are each
@@ -386,8 +412,21 @@ export fn Network.tight_lanes(self, truck: Truck) -> List<Lane> {
 // turn, and each connection set by hand that's in force between road ends more than 2 m apart in
 // height.
 export fn Network.doubtful_exceptions(self) -> List<Exception> {
+  claim every item: Exception { result.has(item) == @is_doubtful(item) }
+
+  // No truck climbs onto a bridge unnoticed.
+  claim every link: Link {
+    if junction.is_connected(@map, @exceptions, link) and warnings.is_steep(@map, link) {
+      result.has(:connected(link))
+    }
+  }
+
   // An approach's lanes are paired just once, however many exceptions it has.
   @exceptions.ways().flat_map(way => warnings.doubtful_exceptions(@map, @exceptions, way))
+}
+
+spec fn Network.is_doubtful(self, item: Exception) -> Bool {
+  warnings.is_doubtful(@map, @exceptions, item)
 }
 
 // ## Depots

@@ -1,6 +1,6 @@
 // What designers have changed by hand.
 
-import ./road { Lane, RoadId, Way }
+import ./road { Direction, Lane, RoadId, Way }
 
 pub data Link { from: Lane, to: Lane }
 pub data Turn { from: Way, to: Way }
@@ -85,13 +85,13 @@ fn Exceptions.on_roads(self, ids: [RoadId]) -> List<Exception> {
 
 // Both ways of each road that has an exception, in the order of their exceptions.
 pub fn Exceptions.ways(self) -> List<Way> {
-  var ways = List<Way>()
-  for id in @by_road.keys().sorted() {
-    ways.push(Way { road: id, direction: :forward })
-    ways.push(Way { road: id, direction: :backward })
+  claim every item: Exception {
+    if @has(item) { result.has(item.link().from.way) }
   }
 
-  ways
+  @by_road.keys()
+    .sorted()
+    .flat_map(id => Direction.all.map(direction => Way { road: id, direction }))
 }
 
 // The exceptions of one approach, in order.

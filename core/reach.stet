@@ -23,6 +23,14 @@ pub fn Truck.can_drive(self, connection: Connection) -> Bool {
   if connection.radius_cm is some(radius) { radius >= @turn_radius_cm } else { true }
 }
 
+// The lanes are connected, and the turn between them is wide enough.
+pub spec fn Truck.can_take(self, map: RoadMap, exceptions: Exceptions, link: Link) -> Bool {
+  junction.is_connected(map, exceptions, link) and any radius_cm: Int? {
+    junction.has_radius(map, link, radius_cm)
+      and if radius_cm is some(radius) { radius >= @turn_radius_cm }
+  }
+}
+
 // A truck that sets out from a depot. Its methods say where it can go, without any search.
 pub spec data Trip { map: RoadMap, exceptions: Exceptions, origin: Depot, truck: Truck }
 
@@ -33,12 +41,7 @@ spec fn Trip.starts_on(self, way: Way) -> Bool {
   is_gate(@map, @origin, way.opposite()) and @map.lane_count(way) > 0
 }
 
-spec fn Trip.can_take(self, link: Link) -> Bool {
-  junction.is_connected(@map, @exceptions, link) and any radius_cm: Int? {
-    junction.has_radius(@map, link, radius_cm)
-      and if radius_cm is some(radius) { radius >= @truck.turn_radius_cm }
-  }
-}
+spec fn Trip.can_take(self, link: Link) -> Bool { @truck.can_take(@map, @exceptions, link) }
 
 spec fn Trip.can_turn(self, from: Way, to: Way) -> Bool {
   opaque
