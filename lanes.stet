@@ -88,7 +88,8 @@ spec fn are_dropped(before: Exceptions, after: Exceptions, dropped: [Exception])
   }
 }
 
-// Cuts a road in two at a new junction. That never changes which depots are reachable.
+// Cuts a road in two at a new junction. That never changes which depots are reachable, and neither
+// adds nor removes a warning.
 export fn Network.split_road(edit self, cut: Split) fails Problem {
   claim if fails { identical(self, old self) }
   claim succeeds
@@ -110,6 +111,24 @@ export fn Network.split_road(edit self, cut: Split) fails Problem {
       if (old @exceptions).has(item) {
         @exceptions.has(cut.carry(item)) and is_in_same_place(old @map, item, @map, cut.carry(item))
       }
+    }
+  }
+
+  // The warnings are the old ones, under their new names.
+  claim if succeeds {
+    every flaw: Flaw {
+      every lane: Lane {
+        @warns_of(lane, flaw) == any was: Lane {
+          lane == cut.carry_lane(was) and (old self).warns_of(was, flaw)
+        }
+      }
+    }
+  }
+
+  claim if succeeds {
+    every item: Exception {
+      @is_doubtful(item)
+        == any was: Exception { item == cut.carry(was) and (old self).is_doubtful(was) }
     }
   }
 
@@ -139,6 +158,30 @@ export fn Network.split_road(edit self, cut: Split) fails Problem {
     }
   } by {
     reach.split_keeps_reach(SplitTrip { change, origin, truck }, depot)
+  }
+
+  proof warnings.split_keeps_doubts(change)
+  proof split_keeps_lane_warnings(old self, self, change)
+}
+
+proof fn split_keeps_lane_warnings(before: Network, after: Network, change: Splitting) {
+  require change.is_valid(), identical(after.depots, before.depots)
+  require identical(change.old_map, before.map), identical(change.old_exceptions, before.exceptions)
+  require identical(change.map, after.map), identical(change.exceptions, after.exceptions)
+  claim every flaw: Flaw {
+    every lane: Lane {
+      after.warns_of(lane, flaw) == any was: Lane {
+        lane == change.cut.carry_lane(was) and before.warns_of(was, flaw)
+      }
+    }
+  } by {
+    warnings.split_keeps_flaws(change, flaw)
+  }
+
+  prove every was: Lane {
+    if before.map.has_lane(was) {
+      after.ends_at_depot(change.cut.carry_lane(was).way) == before.ends_at_depot(was.way)
+    }
   }
 }
 
@@ -325,9 +368,7 @@ export fn Network.lanes_to_nowhere(self) -> List<Lane> {
 }
 
 fn Network.flawed_lanes(self, flaw: Flaw) -> List<Lane> {
-  claim every lane: Lane {
-    result.has(lane) == (@has_flaw(lane, flaw) and not @ends_at_depot(lane.way))
-  }
+  claim every lane: Lane { result.has(lane) == @warns_of(lane, flaw) }
 
   to_depots = @ways_to_depots()
   var stranded = List<Lane>()
@@ -359,6 +400,10 @@ fn Network.flawed_lanes(self, flaw: Flaw) -> List<Lane> {
   stranded
 }
 
+spec fn Network.warns_of(self, lane: Lane, flaw: Flaw) -> Bool {
+  @has_flaw(lane, flaw) and not @ends_at_depot(lane.way)
+}
+
 spec fn Network.has_flaw(self, lane: Lane, flaw: Flaw) -> Bool {
   warnings.has_flaw(@map, @exceptions, lane, flaw)
 }
@@ -384,13 +429,9 @@ fn Network.ways_to_depots(self) -> Set<Way> {
 // The lanes that have a connection, but none that this truck can take, in the order of
 // `lanes_to_nowhere`. Each is judged alone, and those that end at a depot are left out.
 export fn Network.tight_lanes(self, truck: Truck) -> List<Lane> {
-  claim every lane: Lane { result.has(lane) == @is_tight(lane, truck) }
+  claim every lane: Lane { result.has(lane) == @warns_of(lane, :tight(truck)) }
 
   @flawed_lanes(:tight(truck))
-}
-
-spec fn Network.is_tight(self, lane: Lane, truck: Truck) -> Bool {
-  @has_flaw(lane, :tight(truck)) and not @ends_at_depot(lane.way)
 }
 
 // A lane with no depot has a way out for the truck or is on one of the two lists, and never two of

@@ -4,7 +4,7 @@ part proofs/reach, proofs/split_routes
 
 import ./exceptions { Exceptions, Link }
 import ./junction { Connection, Splitting }
-import ./road { DepotId, JunctionId, Way, are_level }
+import ./road { DepotId, JunctionId, Lane, Way, are_level }
 import ./road_map { RoadMap }
 
 // A depot opens onto the roads of its junction that are level with it. To have the turn into its

@@ -44,6 +44,11 @@ pub fn Split.carry_approach(self, way: Way) -> Way {
 
 pub fn Split.carry_exit(self, way: Way) -> Way { @carry_approach(way.opposite()).opposite() }
 
+// The part of a lane that still ends where the whole of it did.
+pub spec fn Split.carry_lane(self, lane: Lane) -> Lane {
+  Lane { ..lane, way: @carry_approach(lane.way) }
+}
+
 // The way that this one was part of before the split.
 pub spec fn Split.whole(self, way: Way) -> Way {
   if way.road == @new_road { Way { ..way, road: @road } } else { way }

@@ -1,9 +1,9 @@
 // Finds what a designer should look at again. A warning never changes a connection.
 
-part proofs/warnings
+part proofs/warnings, proofs/split_warnings
 
 import ./exceptions { Exception, Exceptions, Link }
-import ./junction { Connection }
+import ./junction { Connection, Splitting }
 import ./reach { Truck }
 import ./road { Lane, Way, are_level }
 import ./road_map { RoadMap }

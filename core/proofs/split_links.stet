@@ -66,24 +66,54 @@ pub proof fn split_adds_no_turn(change: Splitting, link: Link) {
     cut_has_no_exception(change, :connected(link))
     prove is_allowed(change.map, change.exceptions, link.from.way, link.to.way)
   } else {
-    prove change.is_old(was) and change.cut.carry_link(was) == link
-    link_is_carried(change, was)
-    radius_is_carried(change, was)
+    link_is_not_new(change, link)
   }
 }
 
-// From the leftmost lane of a split way's first half to that of its second.
-pub spec fn Splitting.link_through(self, way: Way) -> Link {
-  Link {
-    from: Lane { way: @cut.carry_exit(way), index: 0 },
-    to: Lane { way: @cut.carry_approach(way), index: 0 },
+proof fn link_is_not_new(change: Splitting, link: Link) {
+  spec was = change.whole(link)
+
+  require change.is_valid(), is_connected(change.map, change.exceptions, link)
+  require not road_map.arrives_at(change.map.roads, link.from.way, change.cut.junction)
+
+  claim change.keeps(was, link)
+
+  prove is_drivable(change.map, link)
+  prove change.is_old(was) and change.cut.carry_link(was) == link
+  link_is_carried(change, was)
+  radius_is_carried(change, was)
+}
+
+// A lane has the same connections at its far end as before.
+pub proof fn lane_keeps_its_links(change: Splitting, from: Lane) {
+  require change.is_valid(), change.old_map.has_lane(from)
+  claim every was: Link {
+    if was.from == from and is_connected(change.old_map, change.old_exceptions, was) {
+      change.keeps(was, change.cut.carry_link(was))
+    }
+  } by {
+    split_loses_no_link(change, was)
+  }
+
+  claim every now: Link {
+    if now.from == change.cut.carry_lane(from)
+        and is_connected(change.map, change.exceptions, now) {
+      change.whole(now).from == from and change.keeps(change.whole(now), now)
+    }
+  } by {
+    link_is_not_new(change, now)
   }
 }
 
-pub proof fn cut_is_straight(change: Splitting, way: Way) {
-  spec link = change.link_through(way)
+// From a split lane's first half to its second.
+pub spec fn Splitting.link_through(self, lane: Lane) -> Link {
+  Link { from: Lane { ..lane, way: @cut.carry_exit(lane.way) }, to: @cut.carry_lane(lane) }
+}
 
-  require change.is_valid(), way.road == change.cut.road, change.old_map.lane_count(way) > 0
+pub proof fn cut_is_straight(change: Splitting, lane: Lane) {
+  spec link = change.link_through(lane)
+
+  require change.is_valid(), lane.way.road == change.cut.road, change.old_map.has_lane(lane)
 
   claim is_connected(change.map, change.exceptions, link) and has_radius(change.map, link, none)
 
@@ -98,7 +128,7 @@ pub proof fn cut_is_straight(change: Splitting, way: Way) {
 
   approach = arm_of(map, link.from.way)
   exit = arm_of(map, link.to.way.opposite())
-  turns.lane_in_line_is_straight(approach, exit, 0, map.corner_cm(cut.junction))
+  turns.lane_in_line_is_straight(approach, exit, lane.index, map.corner_cm(cut.junction))
 }
 
 // If an approach's only exit is as wide as it is, each lane leads to the one with its number.
@@ -133,7 +163,7 @@ proof fn cut_has_no_exception(change: Splitting, item: Exception) {
   claim not change.exceptions.has(item)
 }
 
-proof fn exception_is_carried(change: Splitting, item: Exception) {
+pub proof fn exception_is_carried(change: Splitting, item: Exception) {
   require change.is_valid(), change.is_old(item.link())
   claim change.exceptions.has(change.cut.carry(item)) == change.old_exceptions.has(item)
 }
@@ -150,16 +180,14 @@ proof fn arms_are_carried(before: RoadMap, after: RoadMap, cut: Split, junction:
   }
 }
 
-proof fn link_is_carried(change: Splitting, link: Link) {
-  require change.is_valid(), change.is_old(link)
-  claim is_connected(change.map, change.exceptions, change.cut.carry_link(link))
-    == is_connected(change.old_map, change.old_exceptions, link)
+pub proof fn pairing_is_carried(change: Splitting, from: Way) {
+  require change.is_valid(), change.old_map.roads.has(from.road)
+  claim generate(change.map, change.exceptions, change.cut.carry_approach(from))
+    == generate(change.old_map, change.old_exceptions, from)
+      .map(link => change.cut.carry_link(link))
 
   Splitting { cut, old_map, old_exceptions, map, exceptions } = change
-  from = link.from.way
   junction = arm_of(old_map, from).end.junction
-  exception_is_carried(change, :connected(link))
-  exception_is_carried(change, :disconnected(link))
   prove every to: Way {
     if old_map.meet(from, to) {
       exceptions.has(cut.carry(:banned(Turn { from, to })))
@@ -179,6 +207,18 @@ proof fn link_is_carried(change: Splitting, link: Link) {
     from,
     way => cut.carry_approach(way),
   )
+}
+
+proof fn link_is_carried(change: Splitting, link: Link) {
+  require change.is_valid(), change.is_old(link)
+  claim is_connected(change.map, change.exceptions, change.cut.carry_link(link))
+    == is_connected(change.old_map, change.old_exceptions, link)
+
+  Splitting { cut, old_map, old_exceptions, .. } = change
+  from = link.from.way
+  exception_is_carried(change, :connected(link))
+  exception_is_carried(change, :disconnected(link))
+  pairing_is_carried(change, from)
   prove every other in generate(old_map, old_exceptions, from) {
     if cut.carry_link(other) == cut.carry_link(link) { other == link }
   }

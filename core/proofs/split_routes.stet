@@ -97,7 +97,7 @@ proof fn drives_through_cut(trips: SplitTrip, way: Way) {
   claim trips.after().reaches_way(cut.carry_approach(way))
 
   if way.road == cut.road {
-    junction.cut_is_straight(trips.change, way)
+    junction.cut_is_straight(trips.change, Lane { way, index: 0 })
     reaches_next(trips.after(), cut.carry_exit(way), cut.carry_approach(way))
   }
 }
