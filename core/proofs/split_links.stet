@@ -188,6 +188,8 @@ pub proof fn pairing_is_carried(change: Splitting, from: Way) {
 
   Splitting { cut, old_map, old_exceptions, map, exceptions } = change
   junction = arm_of(old_map, from).end.junction
+
+  // The pairing only depends on the bans and the arms, and a split just renames both.
   prove every to: Way {
     if old_map.meet(from, to) {
       exceptions.has(cut.carry(:banned(Turn { from, to })))

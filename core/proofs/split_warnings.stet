@@ -13,6 +13,8 @@ pub proof fn split_keeps_flaws(change: Splitting, flaw: Flaw) {
   }
 
   Splitting { cut, old_map, old_exceptions, map, exceptions } = change
+
+  // No flaw is lost.
   prove every was: Lane {
     if has_flaw(old_map, old_exceptions, was, flaw) {
       has_flaw(map, exceptions, cut.carry_lane(was), flaw)
@@ -21,6 +23,7 @@ pub proof fn split_keeps_flaws(change: Splitting, flaw: Flaw) {
     flaw_is_carried(change, was, flaw)
   }
 
+  // No flaw is new.
   prove every lane: Lane {
     if has_flaw(map, exceptions, lane, flaw) {
       any was: Lane {
