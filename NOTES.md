@@ -58,8 +58,6 @@
 - A truck can take a connection whose radius is at least its own. `truck_of_length` takes that to be half its length.
 
 **Warnings**
-- A lane is tight if it has a connection, generated or set by hand, but none that the truck can take, and it doesn't end at a depot. Each lane is judged alone.
-- A disconnection is doubtful if its two lanes wouldn't be paired anyway, while a generated connection is in force from the same approach to the same exit. One that a designer has disconnected, or set by hand, doesn't count as generated.
-- A connection set by hand is doubtful if it's in force and its road ends are more than 2 m apart in height. It stays in force.
-- Bans and suspended exceptions are never doubtful.
+- A generated connection that a designer has also set by hand no longer counts as generated, so it makes no disconnection doubtful.
+- A disconnection is judged by the map as it is, so it can be doubtful though its lanes were never paired.
 - Tight lanes are in the order of `lanes_to_nowhere`, and doubtful exceptions in that of `all_exceptions`.

@@ -1,5 +1,5 @@
 # Lanes
-An editable road network for a C++ map editor. Send it roads, with their lane counts and their angles and heights at each junction. It returns the lane connections and how tight each is, the lanes that lead nowhere, and the depots that a truck can't reach. Designers' exceptions survive later edits.
+An editable road network for a C++ map editor. Send it roads, with their lane counts and their angles and heights at each junction. It returns the lane connections and how tight each is, the lanes that lead nowhere, and the depots that a truck can't reach. Designers' exceptions survive later edits. It warns of lanes that are too tight to leave, and of exceptions that an edit may have spoiled.
 
 ## Build it and run the demo
 ```sh
@@ -37,11 +37,12 @@ Ids are the editor's own. Lengths are in centimeters. A bearing is the direction
 | Connect or disconnect two lanes, or ban a turn | `add_exception`, `remove_exception`, `suspended_exceptions` |
 | Read the connections | `connections_at`, `connections_from`, `junctions`, `lanes_to_nowhere` |
 | Check depots | `put_depot`, `remove_depot`, `unreachable_depots` |
+| Check for warnings | `tight_lanes`, `doubtful_exceptions` |
 | Save and load | Save `all_exceptions` with your roads, corners and depots. Load the roads, and then `restore_exception` each. |
 
 dist/c/lanes.h documents each call, and [NOTES.md](NOTES.md) has the rules for pairing lanes. A refused call throws `lanes::Refused`. Running out of memory ends the process. So does a direction or a kind that isn't one of the header's constants, if you call lanes.h directly. lanes.hpp refuses those.
 
-On a map of 200,000 roads and 20,000 exceptions, an edit to one road takes a few microseconds, and a question about the whole map takes 0.3 to 0.5 s (hosts/cpp/scale.cpp).
+On a map of 200,000 roads and 20,000 exceptions, an edit to one road takes a few microseconds, and a question about the whole map takes up to about 0.5 s (hosts/cpp/scale.cpp).
 
 ## Sharp turns
 A turn of more than 150 degrees, left or right, is never generated, whatever the corner. The approach's lanes are shared among its other exits, as if that turn were banned. With no other exit they lead nowhere, as at a dead end.
@@ -51,6 +52,36 @@ To get a sharper turn, connect its lanes by hand. It has a kind and a radius lik
 // From lane 0 of road 1, which ends at the junction, to lane 0 of road 2, which starts there.
 network.add_exception(lanes::connected({lanes::forward(1), 0}, {lanes::forward(2), 0}));
 ```
+
+## Warnings
+An ordinary edit can spoil a junction. Two questions about the whole map find where, and change nothing.
+```cpp
+for (auto lane : network.tight_lanes(lanes::truck_of_length(2525))) {
+  std::cout << "road " << lane.way.road << " lane " << int(lane.index) << " is tight\n";
+}
+for (auto item : network.doubtful_exceptions()) {
+  if (item.kind == lanes_Exception_disconnected) {
+    std::cout << "a turn from road " << item.disconnected.from.way.road << " is open again\n";
+  } else {
+    std::cout << "a connection from road " << item.connected.from.way.road << " changes level\n";
+  }
+}
+```
+
+**A tight lane** has a connection, generated or set by hand, but none that the truck can take. A side road at a sharp angle can cause that. Each lane is judged alone, even if the truck could change lanes first, and those that end at a depot are left out. To mend one, connect it by hand to an easier exit, ease the angle, try a larger corner, or ban the turn so that the lane goes to another exit, if there is one.
+
+**A doubtful disconnection** is between two lanes that wouldn't be paired anyway, while a generated connection makes the same turn, as when the exit has been widened. To close the turn again, ban it, or disconnect the new pair too. If the turn is welcome, remove the disconnection.
+
+**A ban is the way to close a turn for good.** It covers every lane for as long as both ways have one, and only a connection set by hand goes through it. A disconnection covers just two lanes. While those would still be paired it isn't doubtful, even if a new lane of the approach takes the turn.
+```cpp
+network.add_exception(lanes::banned(lanes::forward(1), lanes::forward(2)));
+```
+
+**A doubtful connection** was set by hand, and is in force between road ends that are more than 2 m apart in height, as when one has been raised into a bridge. It stays in force, and trucks may still drive it. Remove it, or bring the ends within 2 m. The library can't tell whether a designer meant to join two levels, so a connection that was meant is listed too, and can't be marked as accepted.
+
+Bans and suspended exceptions are never doubtful.
+
+Every radius is an estimate. The lane width (3.5 m), the default corner (8 m) and `truck_of_length` (half the length) are guesses, which nobody has compared with the game.
 
 ## What's proved
 Most of the claims are on the calls in lanes.stet, and the longer proofs are in core/proofs/.
@@ -67,6 +98,12 @@ Most of the claims are on the calls in lanes.stet, and the longer proofs are in 
 **Depots**
 - `unreachable_depots` lists a depot exactly when it isn't beside the origin and no route leads to it. A route leaves the origin, takes connections whose estimated radius is at least the truck's, changes lanes freely between them, and ends at the depot's junction and level.
 - Splitting a road never changes which depots are reachable, from any depot and for any truck.
+
+**Warnings**
+- `tight_lanes` lists exactly the lanes that have a connection, have none that's straight or whose estimated radius is at least the truck's, and don't end at a depot.
+- For any truck, a lane that doesn't end at a depot is exactly one of these: it has a connection that the truck can take, it's listed as tight, or it's listed as leading nowhere.
+- `doubtful_exceptions` lists exactly the two kinds above. Every connection between road ends more than 2 m apart in height is on it.
+- Splitting a road neither adds nor removes a tight lane, a lane to nowhere or a doubtful exception, though their lanes may take the new road's id.
 
 **Edits**
 - An exception survives every edit that leaves both its lanes, until the designer removes it or sets the opposite for the same two lanes. A split keeps it at the same road ends.
@@ -91,3 +128,4 @@ Random sessions make every kind of edit on small, crowded maps. They predict eac
 - Which reason a refusal gives, in fixed examples.
 - The C++ wrapper, by hosts/cpp/tests.cpp. test/hosts.sh runs all the C++ programs.
 - A call about one road or junction stays fast as the map grows, by hosts/cpp/scale.cpp.
+- Each list of warnings takes less than twice as long as `lanes_to_nowhere` on 200,000 roads, even with 1.6 million exceptions, by the same program.
