@@ -1,6 +1,6 @@
 # Notes
 ## Open questions
-- **Should a closed turn be reported if it reopens while its disconnected lanes are still paired?** It isn't. Disconnect the one connection round a bend, and widen its *approach*: the new lane takes the turn too, and nothing is doubtful. That map is the same as one where a designer closed one lane of two on purpose, so by rule 7 both would have to be listed. A ban keeps the turn closed.
+None.
 
 ## Rules that must always hold
 1. Generated connections from one approach never cross each other.
@@ -14,6 +14,8 @@
 9. A turn that's too sharp to be generated never takes a lane from the other exits.
 10. For any truck, a lane that doesn't end at a depot is exactly one of these: it has a connection that the truck can take, it's listed as tight, or it's listed as leading nowhere.
 11. Splitting a road neither adds nor removes a warning, though its lanes may take the new road's id.
+12. A depot is reachable for a truck exactly when its best route exists and has only open turns, and exactly when the truck is within its limit.
+13. Splitting a road changes no limit, and no best route's number of closed turns, number of tight turns or total shortfall.
 
 ## Other rules
 **Roads**
@@ -51,13 +53,24 @@
 - A lane is known by its road, direction and number, so narrowing a road removes its rightmost lanes. The edit returns the exceptions that it dropped, and widening the road again doesn't bring them back.
 
 **Depots**
-- A truck starts at the depot that the caller names. Only the way there is checked, so ask from the other depot for the way back.
+- A truck starts at the depot that the caller names. `unreachable_depots` and `best_route` only check the way there.
 - A truck changes lanes freely, on any road. It never reverses, and doesn't use a depot on the way to turn round.
 - A depot opens onto the roads of its junction that are within 2 m of its height. The turn through its gate isn't checked.
 - A depot reaches itself, and any other at its junction and level.
 - A truck can take a connection whose radius is at least its own. `truck_of_length` takes that to be half its length.
 
+**Routes and limits**
+- A turn of a route is open if a connection is in force that the truck can take, and tight if there are only others. It's closed if none is in force, but one would be generated without bans or disconnections. Nothing else is a turn.
+- An open or tight turn comes with its widest connection. One with no radius is the widest, and among equals it's the first in `connections_from`.
+- The best route has the fewest closed turns, then the fewest tight ones, the least total shortfall and the fewest roads. Among equals it has the lowest road ids, compared from the last road back, with forward before backward.
+- A closed turn has no shortfall, though it may prove to be tight once it's reopened.
+- A split adds a road to the routes through it, so another route that needs the same mending may become the best.
+- The route to the same depot, or to one at its junction and level, is empty. If even closed turns don't lead to a depot there's no route, which isn't a refusal.
+- A limit is any truck, no truck, or the largest turning radius that gets through by some route with no closed turn. The way back is a fresh trip from the listed depot.
+- If both of a route's depots are unknown, the refusal names the first.
+
 **Warnings**
 - A generated connection that a designer has also set by hand no longer counts as generated, so it makes no disconnection doubtful.
+- A disconnection whose lanes are still paired isn't doubtful, even if a new lane of its approach takes the turn. That's a limit of the warning: the map is the same as one where a designer closed one lane of two on purpose.
 - A disconnection is judged by the map as it is, so it can be doubtful though its lanes were never paired.
 - Tight lanes are in the order of `lanes_to_nowhere`, and doubtful exceptions in that of `all_exceptions`.
