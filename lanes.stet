@@ -9,6 +9,7 @@ import ./core/problem { Problem }
 import ./core/reach { Depot, SplitTrip, Trip, Truck }
 import ./core/road { DepotId, JunctionId, Lane, Road, RoadId, Way }
 import ./core/road_map { RoadMap }
+import ./core/routes { Route }
 import ./core/split { Split }
 import ./core/warnings { Flaw }
 
@@ -509,4 +510,14 @@ spec fn Network.is_unreachable(self, from: DepotId, to: DepotId, truck: Truck) -
   @depots.get(from) is some(origin)
     and @depots.get(to) is some(depot)
     and not Trip { map: @map, exceptions: @exceptions, origin, truck }.reaches(depot)
+}
+
+// The route from one depot to another that needs the least mending for a truck. It has the fewest
+// closed turns, then the fewest tight ones, the least total shortfall and the fewest roads. It's
+// empty if the depots are side by side, and none if even closed turns don't lead there.
+export fn Network.best_route(self, from: DepotId, to: DepotId, truck: Truck) -> Route?
+    fails Problem {
+  origin = @depots.get(from) else fail :unknown_depot(from)
+  destination = @depots.get(to) else fail :unknown_depot(to)
+  routes.best_route(@map, @exceptions, origin, destination, truck)
 }

@@ -370,6 +370,11 @@ fn can_turn(approach: Arm, exit: Arm) -> Bool {
     and are_level(approach.end.height_cm, exit.end.height_cm)
 }
 
+// Whether a turn would have a connection if there were no bans or disconnections.
+pub fn would_generate(map: RoadMap, from: Way, to: Way) -> Bool {
+  map.meet(from, to) and can_turn(arm_of(map, from), arm_of(map, to.opposite()))
+}
+
 fn is_banned(approach: Arm, exit: Arm, changes: [Exception]) -> Bool {
   changes.has(:banned(Turn { from: approach.way_in, to: exit.way_in.opposite() }))
 }

@@ -23,6 +23,13 @@ pub fn Truck.can_drive(self, connection: Connection) -> Bool {
   if connection.radius_cm is some(radius) { radius >= @turn_radius_cm } else { true }
 }
 
+// The largest turning radius that can take a connection. The widest curve, of 0.01 degrees between
+// the widest roads at the largest corner, is less than half of what a u32 holds.
+pub fn clearance_cm(connection: Connection) -> u32 {
+  radius = connection.radius_cm else return u32.max_value()
+  u32.of(radius) else panic("a radius is between 0 and 18,000 km")
+}
+
 // The lanes are connected, and the turn between them is wide enough.
 pub spec fn Truck.can_take(self, map: RoadMap, exceptions: Exceptions, link: Link) -> Bool {
   junction.is_connected(map, exceptions, link) and any radius_cm: Int? {
@@ -98,7 +105,7 @@ fn is_reached(map: RoadMap, origin: Depot, reached: Set<Way>, depot: Depot) -> B
   are_neighbors(origin, depot) or gates(map, depot).any(way => reached.has(way))
 }
 
-fn are_neighbors(a: Depot, b: Depot) -> Bool {
+pub fn are_neighbors(a: Depot, b: Depot) -> Bool {
   a.junction == b.junction and are_level(a.height_cm, b.height_cm)
 }
 
@@ -119,7 +126,7 @@ pub fn gates(map: RoadMap, depot: Depot) -> List<Way> {
 }
 
 // The ways that leave a depot.
-fn departures(map: RoadMap, depot: Depot) -> List<Way> {
+pub fn departures(map: RoadMap, depot: Depot) -> List<Way> {
   claim every way: Way {
     result.has(way) == (is_gate(map, depot, way.opposite()) and map.lane_count(way) > 0)
   }

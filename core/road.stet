@@ -34,6 +34,8 @@ pub data Lane { way: Way, index: u8 }
 
 pub fn Lane.sort_key(self) -> (RoadId, Int, u8) { (@way.road, Int(@way.direction), @index) }
 
+pub fn Way.sort_key(self) -> (RoadId, Int) { (@road, Int(@direction)) }
+
 pub fn Way.opposite(self) -> Way {
   Way { road: @road, direction: if @direction is :forward { :backward } else { :forward } }
 }

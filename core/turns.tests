@@ -59,3 +59,13 @@ test "the widest roads have a radius at every angle" {
     expect (radius_cm(arm(180, 255, 255), from, exit, to, corner_cm) else 0) >= 0
   }
 }
+
+// A route's shortfall and a depot's limit rely on this.
+test "the widest curves have a radius that a truck's can be compared with" {
+  lanes = u8(each(1, 255))
+  back = u8(each(0, 255))
+  var exit = arm(0, back, lanes)
+  exit.end.bearing = u16(each(1, 35_999))
+  radius = radius_cm(arm(180, lanes, back), each(0, lanes - 1), exit, each(0, lanes - 1), 65_535)
+  expect radius is some(found) and 0 < found < 1_800_000_000
+}

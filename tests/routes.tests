@@ -1,0 +1,197 @@
+// The best route from depot 10 to depot 30.
+
+import ../core/reach { Depot, Truck }
+import ../core/road { DepotId, JunctionId, Road, RoadId }
+import ../core/routes { RouteTurn }
+import ../core/split { Split }
+import ../lanes { Network }
+import ./maps {
+  banned, connected, depot_at, disconnected, end_at, inward, lane_in, lane_out, network_of,
+}
+
+// Each end is a junction and a bearing in degrees.
+fn between(id: u64, start: (u64, Int), end: (u64, Int), lanes: u8 = 1) -> Road {
+  Road {
+    id: RoadId(id),
+    start: end_at(start.0, start.1),
+    end: end_at(end.0, end.1),
+    forward_lanes: lanes,
+    backward_lanes: lanes,
+  }
+}
+
+fn with_depots(roads: [Road]) -> Network {
+  var network = network_of(roads)
+  network.put_depot(depot_at(10))
+  network.put_depot(depot_at(30))
+  network
+}
+
+fn bend() -> List<Road> {
+  [between(1, (10, 0), (20, 180)), between(2, (20, 90), (30, 270))]
+}
+
+fn bend_with_detour() -> Network {
+  with_depots(
+    bend() + [
+      between(3, (20, 0), (40, 180)),
+      between(4, (40, 60), (50, 240)),
+      between(5, (50, 120), (30, 300)),
+    ]
+  )
+}
+
+// "1f open 2b" drives road 1 forward, takes an open turn, and drives road 2 backward.
+fn route(network: Network, turn_radius_cm: u32, from: u64 = 10, to: u64 = 30) -> Text {
+  found =
+    network.best_route(DepotId(from), DepotId(to), Truck { turn_radius_cm }) else return "no route"
+
+  var words = List<Text>()
+  for at, way in found.ways {
+    if at > 0 {
+      words.push(match found.turns[at - 1].passage {
+        :open(_) => "open"
+        :tight(_) => "tight"
+        :closed => "closed"
+      })
+    }
+
+    words.push("{way.road}{way.direction.name[..1]}")
+  }
+
+  words.join(" ")
+}
+
+fn only_turn(network: Network, turn_radius_cm: u32) -> RouteTurn {
+  found = network.best_route(DepotId(10), DepotId(30), Truck { turn_radius_cm })
+  [turn] = (found else panic("there's a route")).turns else panic("it has one turn")
+  turn
+}
+
+// The lanes and the radius of the connection that the route's only turn comes with.
+fn widest(network: Network, turn_radius_cm: u32) -> (u8, u8, Int?) {
+  match only_turn(network, turn_radius_cm).passage {
+    :open(found) | :tight(found) => (found.from.index, found.to.index, found.radius_cm)
+    :closed => panic("the turn has a connection")
+  }
+}
+
+test "a bend is open for a truck that just fits, before and after a split" {
+  var network = with_depots(bend())
+  expect route(network, 975) == "1f open 2f" and route(network, 976) == "1f tight 2f"
+  expect widest(network, 975) == (0, 0, 975) and widest(network, 976) == (0, 0, 975)
+  expect only_turn(network, 975) == RouteTurn {
+    junction: JunctionId(20),
+    from: inward(1),
+    to: inward(2),
+    passage: :open(network.connections_from(inward(1))[0]),
+  }
+
+  expect route(network, 976, from: 30, to: 10) == "2b open 1b"
+
+  network.split_road(Split {
+    road: RoadId(1),
+    new_road: RoadId(6),
+    junction: JunctionId(60),
+    bearing: 0,
+    height_cm: 0,
+  })
+
+  expect route(network, 976) == "1f open 6f tight 2f"
+}
+
+test "a detour is taken while it has fewer tight turns" {
+  network = bend_with_detour()
+  expect route(network, 975) == "1f open 2f"
+  expect route(network, each(976, 1_817)) == "1f open 3f open 4f open 5f"
+  expect route(network, 1_818) == "1f tight 2f"
+}
+
+test "a ban is respected if it can be, and a connection set by hand goes through it" {
+  var network = bend_with_detour()
+  network.add_exception(banned(inward(1), inward(2)))
+  expect route(network, 1_818) == "1f open 3f tight 4f tight 5f"
+
+  network.add_exception(banned(inward(1), inward(3)))
+  expect route(network, 825) == "1f closed 2f"
+
+  network.add_exception(connected(lane_in(1), lane_in(2)))
+  expect route(network, 825) == "1f open 2f"
+}
+
+test "a turn is only closed if it would be generated" {
+  var network = with_depots(bend())
+  network.add_exception(disconnected(lane_in(1), lane_in(2)))
+  expect route(network, 825) == "1f closed 2f"
+
+  _ = network.put_roads([Road { ..bend()[1], start: end_at(20, 90, 201) }])
+  expect route(network, 825) == "no route"
+
+  _ = network.put_roads([between(2, (20, 151), (30, 270))])
+  expect route(network, 825) == "no route"
+
+  network.add_exception(connected(lane_in(1), lane_in(2)))
+  expect route(network, 825) == "1f tight 2f"
+}
+
+test "a route may have one road, have none, or not exist" {
+  var network = with_depots([Road { ..between(1, (10, 0), (30, 180)), backward_lanes: 0 }])
+  network.put_depot(Depot { ..depot_at(10, 200), id: DepotId(11) })
+  network.put_depot(Depot { ..depot_at(10, 201), id: DepotId(12) })
+  expect route(network, 825) == "1f"
+  expect route(network, 825, to: 10) == "" and route(network, 825, to: 11) == ""
+  expect route(network, 825, to: 12) == "no route"
+  expect route(network, 825, from: 30, to: 10) == "no route"
+  expect route(network, 825, from: 99) fails :unknown_depot(DepotId(99))
+  expect route(network, 825, to: 99) fails :unknown_depot(DepotId(99))
+  expect route(network, 825, from: 99, to: 98) fails :unknown_depot(DepotId(99))
+}
+
+test "the least shortfall wins, and then the lowest id from the last road back" {
+  network = with_depots(bend() + [between(3, (20, 270), (30, 90))])
+  expect route(network, 825) == "1f open 2f" and route(network, 1_400) == "1f tight 3f"
+  expect widest(network, 1_400) == (0, 0, 1_325)
+
+  side_by_side = with_depots([
+    between(4, (10, 0), (20, 180)),
+    between(2, (20, 0), (30, 180)),
+    between(1, (10, 90), (40, 270)),
+    between(3, (40, 90), (30, 270)),
+  ])
+
+  expect route(side_by_side, 825) == "4f open 2f"
+}
+
+test "a turn comes with the first of its widest connections" {
+  var network = with_depots([between(1, (10, 0), (20, 180), 2), between(2, (20, 270), (30, 90), 2)])
+  expect widest(network, 825) == (1, 1, 2_025)
+
+  _ = network.put_roads([between(2, (20, 0), (30, 180), 2)])
+  expect widest(network, 825) == (0, 0, none)
+
+  // A connection that's set by hand comes after the generated ones.
+  network.add_exception(connected(lane_in(1), lane_in(2)))
+  expect widest(network, 825) == (1, 1, none)
+}
+
+test "a turn with a radius of 0 is open for a truck of 0" {
+  network = with_depots([
+    between(1, (10, 0), (20, 180), 2),
+    between(2, (20, 145), (30, 270), 2),
+    between(3, (20, 0), (40, 180)),
+  ])
+
+  expect route(network, 0) == "1f open 2f" and route(network, 1) == "1f tight 2f"
+  expect widest(network, 0) == (1, 1, 0)
+}
+
+test "a route may drive a road both ways, and goes forward round a loop if it can go either way" {
+  var network =
+    with_depots(bend() + [between(3, (20, 0), (40, 180)), between(4, (40, 350), (40, 10))])
+  expect route(network, 1_000) == "1f open 3f open 4f open 3b open 2f"
+
+  _ = network.remove_road(RoadId(4))
+  network.add_exception(connected(lane_in(3), lane_out(3)))
+  network.add_exception(banned(inward(1), inward(2)))
+  expect route(network, 1_000) == "1f open 3f tight 3b open 2f"
+}
