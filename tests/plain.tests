@@ -1,7 +1,10 @@
 // Slow, plain versions of the rules in NOTES.md, which work on lists and call nothing in core/.
 
 import ../core/exceptions { Exception, Link }
+import ../core/junction { Connection }
+import ../core/reach { Depot, Truck }
 import ../core/road { Lane, Road, RoadEnd, Way }
+import ../core/routes { Passage, Route, RouteTurn }
 import ./maps { banned }
 
 pub fn all_lanes(roads: [Road]) -> List<Lane> {
@@ -155,4 +158,61 @@ pub fn is_doubtful(roads: [Road], exceptions: [Exception], item: Exception) -> B
     and turn.any(
       link => not exceptions.has(:disconnected(link)) and not exceptions.has(:connected(link))
     )
+}
+
+pub fn is_at(end: RoadEnd, depot: Depot) -> Bool {
+  end.junction == depot.junction and (end.height_cm - depot.height_cm).abs() <= 200
+}
+
+pub fn all_turns(roads: [Road], connections: [Connection], truck: Truck) -> List<RouteTurn> {
+  var turns = List<RouteTurn>()
+  for from in all_lanes(roads).filter(lane => lane.index == 0) {
+    for to in lanes_after(roads, from).filter(lane => lane.index == 0) {
+      joining = connections.filter(found => found.from.way == from.way and found.to.way == to.way)
+      widest = joining.sorted_by(found => -(found.radius_cm else Int.max_value())).first()
+      if widest is none and not is_possible(roads, from, to) { continue }
+      fits = joining.any(found => (found.radius_cm else Int.max_value()) >= truck.turn_radius_cm)
+      passage: Passage = match widest {
+        some(found) => if fits { :open(found) } else { :tight(found) }
+        none => :closed
+      }
+
+      junction = head(roads, from).junction
+      turns.push(RouteTurn { junction, from: from.way, to: to.way, passage })
+    }
+  }
+
+  turns
+}
+
+// A route's closed turns, its tight turns and its total shortfall.
+pub fn mending(route: Route, truck: Truck) -> (Int, Int, Int) {
+  shortfalls = route.turns.filter_map(turn => {
+    :tight(widest) = turn.passage else return none
+    truck.turn_radius_cm - try widest.radius_cm
+  })
+
+  (route.turns.count(turn => turn.passage is :closed), shortfalls.size, shortfalls.sum())
+}
+
+fn rank(route: Route, truck: Truck) -> ((Int, Int, Int), Int, List<(u64, Bool)>) {
+  ids = route.ways.reversed().map(way => (u64(way.road), way.direction is :backward))
+  (mending(route, truck), route.ways.size, ids)
+}
+
+// The best route onto each way. It tries every turn after every route, until none gets better.
+pub fn best_routes(roads: [Road], turns: [RouteTurn], origin: Depot, truck: Truck) -> List<Route> {
+  starts = all_lanes(roads).filter(lane => is_at(tail(roads, lane), origin))
+  var best = Map.of(starts, lane => (lane.way, Route { ways: [lane.way], turns: [] }))
+  loop {
+    before = copy best
+    for turn in turns {
+      so_far = before.get(turn.from) else continue
+      longer = Route { ways: so_far.ways + [turn.to], turns: so_far.turns + [turn] }
+      if best.get(turn.to) is some(known) and rank(known, truck) <= rank(longer, truck) { continue }
+      best[turn.to] = longer
+    }
+
+    if best == before { return best.values().sorted_by(route => rank(route, truck)) }
+  }
 }

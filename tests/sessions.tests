@@ -7,10 +7,13 @@ import ../core/junction { Connection }
 import ../core/problem { Problem }
 import ../core/reach { Depot, Truck }
 import ../core/road { DepotId, Direction, JunctionId, Lane, Road, RoadEnd, RoadId, Way }
+import ../core/routes { Route }
 import ../core/split { Split }
 import ../lanes { Network }
-import ./maps { banned, connected, disconnected, lane_in, network_of }
-import ./plain { all_lanes, has_lane, has_lanes, head, is_too_sharp, lanes_after, lanes_of, tail }
+import ./maps { banned, connected, disconnected, end_at, lane_in, network_of }
+import ./plain {
+  all_lanes, has_lane, has_lanes, head, is_at, is_too_sharp, lanes_after, lanes_of, tail,
+}
 
 const trucks: List<Truck> =
   [0, 300, 975, 1_300, 3_000, 1_000_000].map(radius => Truck { turn_radius_cm: u32(radius) })
@@ -268,6 +271,18 @@ fn missed_by(network: Network, origin: Depot, truck: Truck) -> List<DepotId> {
   network.unreachable_depots(origin.id, truck) catch _ { panic("the depot exists") }
 }
 
+fn route_of(network: Network, from: Depot, to: Depot, truck: Truck) -> Route? {
+  network.best_route(from.id, to.id, truck) catch _ { panic("the depots exist") }
+}
+
+fn Session.all_routes(self, truck: Truck) -> List<Route?> {
+  @depots.flat_map(from => @depots.map(to => route_of(@network, from, to, truck)))
+}
+
+fn Session.all_mending(self, truck: Truck) -> List<(Int, Int, Int)?> {
+  @all_routes(truck).map(found => found.map(route => plain.mending(route, truck)))
+}
+
 fn played(seed: u64) -> Session {
   var session = Session { rng: random.new(seed) }
   for _ in 0..session.rng.below(100) { session.edit_once() }
@@ -289,6 +304,31 @@ fn spoiled(seed: u64) -> Session {
     session.put_roads([Road { ..drawn, forward_lanes: drawn.forward_lanes + added }])
   }
 
+  session
+}
+
+// Most sessions' routes are short. This one begins with a grid, where they're longer and often tie.
+fn town(seed: u64) -> Session {
+  var session = Session { rng: random.new(seed) }
+  var ids = List.filled_by(24, id => RoadId(u64(id)))
+  session.rng.shuffle(edit ids)
+  for at, id in ids {
+    (row, column) = (u64(at % 12 / 3), u64(at % 3))
+    var ends = if at < 12 {
+      [end_at(4 * row + column, 90), end_at(4 * row + column + 1, 270)]
+    } else {
+      [end_at(4 * column + row, 0), end_at(4 * column + row + 4, 180)]
+    }
+
+    session.rng.shuffle(edit ends)
+    forward_lanes = u8(session.pick([1, 1, 2]))
+    backward_lanes = u8(session.pick([0, 1, 1, 1]))
+    session.put_roads([Road { id, start: ends[0], end: ends[1], forward_lanes, backward_lanes }])
+  }
+
+  for _ in 0..session.rng.below(40) { session.add_exception() }
+  for _ in 0..session.rng.below(20) { session.set_corner() }
+  for _ in 0..5 { session.put_depot() }
   session
 }
 
@@ -314,10 +354,6 @@ fn separates(a: ((F64, F64), (F64, F64)), b: ((F64, F64), (F64, F64))) -> Bool {
   (p, q) = a
   sides = [b.0, b.1].map(r => (q.0 - p.0) * (r.1 - p.1) - (q.1 - p.1) * (r.0 - p.0))
   sides[0] * sides[1] < 0.0
-}
-
-fn is_at(end: RoadEnd, depot: Depot) -> Bool {
-  end.junction == depot.junction and (end.height_cm - depot.height_cm).abs() <= 200
 }
 
 fn lanes_in_order(roads: [Road]) -> List<Lane> {
@@ -457,6 +493,41 @@ test "the unreachable depots are those that a plain search misses" (seed: u64) {
   }
 }
 
+test "the best routes are the plain version's" (seed: u64) {
+  var session = each(played(seed), town(seed))
+  truck = session.pick(trucks)
+  turns = plain.all_turns(session.roads, all_connections(session.network), truck)
+  for from in session.depots {
+    candidates = plain.best_routes(session.roads, turns, from, truck)
+    yard = RoadEnd { junction: from.junction, bearing: 0, height_cm: from.height_cm }
+    for to in session.depots {
+      expected: Route? = if is_at(yard, to) {
+        Route { ways: [], turns: [] }
+      } else {
+        candidates.first_where(route => {
+          is_at(head(session.roads, Lane { way: route.ways[route.turns.size], index: 0 }), to)
+        })
+      }
+
+      expect route_of(session.network, from, to, truck) == expected
+    }
+  }
+}
+
+// Rule 12.
+test "the answers about a depot agree" (seed: u64) {
+  var session = each(played(seed), town(seed))
+  truck = session.pick(trucks)
+  for from in session.depots {
+    missed = missed_by(session.network, from, truck)
+    for to in session.depots {
+      is_open = route_of(session.network, from, to, truck) is some(route)
+        and route.turns.all(turn => turn.passage is :open(_))
+      expect is_open != missed.has(to.id)
+    }
+  }
+}
+
 // Rule 10.
 test "a lane with no depot has a way out for a truck, is tight, or leads nowhere" (seed: u64) {
   session = played(seed)
@@ -500,6 +571,25 @@ test "splitting any road neither adds nor removes a warning" (seed: u64) {
   for drawn in copy session.roads { session.split(drawn.id) }
 }
 
+// Rule 13.
+test "splitting any road changes no route's mending" (seed: u64) {
+  var session = each(played(seed), town(seed))
+  truck = session.pick(trucks)
+  before = session.all_mending(truck)
+  for drawn in copy session.roads {
+    unused = 100 + u64(drawn.id)
+    session.network.split_road(Split {
+      road: drawn.id,
+      new_road: RoadId(unused),
+      junction: JunctionId(unused),
+      bearing: drawn.end.bearing,
+      height_cm: drawn.end.height_cm,
+    })
+
+    expect session.all_mending(truck) == before
+  }
+}
+
 test "answers go junction by junction, and clockwise from north, with no repeats" (seed: u64) {
   session = played(seed)
   ends = session.roads.map(drawn => drawn.start) + session.roads.map(drawn => drawn.end)
@@ -525,5 +615,8 @@ test "a map that's loaded in another order gives the same answers" (seed: u64) {
   expect loaded.doubtful_exceptions() == session.network.doubtful_exceptions()
   expect loaded.lanes_to_nowhere() == session.network.lanes_to_nowhere()
   expect trucks.all(truck => loaded.tight_lanes(truck) == session.network.tight_lanes(truck))
-  expect Session { ..session, network: loaded }.all_missed() == session.all_missed()
+
+  reloaded = Session { ..session, network: loaded }
+  expect reloaded.all_missed() == session.all_missed()
+  expect trucks.all(truck => reloaded.all_routes(truck) == session.all_routes(truck))
 }
