@@ -5,6 +5,7 @@ must only panic explicitly
 
 import ./core/exceptions { Exception, Exceptions, Link }
 import ./core/junction { Connection, Splitting, are_crossing, is_sound, shows }
+import ./core/limits { DepotLimits }
 import ./core/problem { Problem }
 import ./core/reach { Depot, SplitTrip, Trip, Truck }
 import ./core/road { DepotId, JunctionId, Lane, Road, RoadId, Way }
@@ -520,4 +521,11 @@ export fn Network.best_route(self, from: DepotId, to: DepotId, truck: Truck) -> 
   origin = @depots.get(from) else fail :unknown_depot(from)
   destination = @depots.get(to) else fail :unknown_depot(to)
   routes.best_route(@map, @exceptions, origin, destination, truck)
+}
+
+// The largest truck that gets from the given depot to each depot, itself included, and the largest
+// that gets back. They're in order of the depots' ids.
+export fn Network.depot_limits(self, from: DepotId) -> List<DepotLimits> fails Problem {
+  origin = @depots.get(from) else fail :unknown_depot(from)
+  limits.depot_limits(@map, @exceptions, @depots.values(), origin)
 }

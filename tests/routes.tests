@@ -1,5 +1,6 @@
-// The best route from depot 10 to depot 30.
+// The best route from depot 10 to depot 30, and the largest trucks that get there and back.
 
+import ../core/limits { DepotLimits, Limit }
 import ../core/reach { Depot, Truck }
 import ../core/road { DepotId, JunctionId, Road, RoadId }
 import ../core/routes { RouteTurn }
@@ -76,6 +77,14 @@ fn widest(network: Network, turn_radius_cm: u32) -> (u8, u8, Int?) {
   }
 }
 
+fn up_to(turn_radius_cm: u32) -> Limit { :up_to(Truck { turn_radius_cm }) }
+
+fn there_and_back(network: Network, id: u64 = 30) -> (Limit, Limit) {
+  listed = network.depot_limits(DepotId(10)).first_where(item => item.depot == DepotId(id))
+    else panic("the depot is listed")
+  (listed.there, listed.back)
+}
+
 test "a bend is open for a truck that just fits, before and after a split" {
   var network = with_depots(bend())
   expect route(network, 975) == "1f open 2f" and route(network, 976) == "1f tight 2f"
@@ -88,6 +97,8 @@ test "a bend is open for a truck that just fits, before and after a split" {
   }
 
   expect route(network, 976, from: 30, to: 10) == "2b open 1b"
+  expect there_and_back(network) == (up_to(975), up_to(1_325))
+  expect there_and_back(network, 10) == (:any_truck, :any_truck)
 
   network.split_road(Split {
     road: RoadId(1),
@@ -98,6 +109,7 @@ test "a bend is open for a truck that just fits, before and after a split" {
   })
 
   expect route(network, 976) == "1f open 6f tight 2f"
+  expect there_and_back(network) == (up_to(975), up_to(1_325))
 }
 
 test "a detour is taken while it has fewer tight turns" {
@@ -105,6 +117,7 @@ test "a detour is taken while it has fewer tight turns" {
   expect route(network, 975) == "1f open 2f"
   expect route(network, each(976, 1_817)) == "1f open 3f open 4f open 5f"
   expect route(network, 1_818) == "1f tight 2f"
+  expect there_and_back(network) == (up_to(1_817), up_to(2_167))
 }
 
 test "a ban is respected if it can be, and a connection set by hand goes through it" {
@@ -114,15 +127,18 @@ test "a ban is respected if it can be, and a connection set by hand goes through
 
   network.add_exception(banned(inward(1), inward(3)))
   expect route(network, 825) == "1f closed 2f"
+  expect there_and_back(network) == (:no_truck, up_to(2_167))
 
   network.add_exception(connected(lane_in(1), lane_in(2)))
   expect route(network, 825) == "1f open 2f"
+  expect there_and_back(network) == (up_to(975), up_to(2_167))
 }
 
 test "a turn is only closed if it would be generated" {
   var network = with_depots(bend())
   network.add_exception(disconnected(lane_in(1), lane_in(2)))
   expect route(network, 825) == "1f closed 2f"
+  expect there_and_back(network) == (:no_truck, up_to(1_325))
 
   _ = network.put_roads([Road { ..bend()[1], start: end_at(20, 90, 201) }])
   expect route(network, 825) == "no route"
@@ -132,6 +148,7 @@ test "a turn is only closed if it would be generated" {
 
   network.add_exception(connected(lane_in(1), lane_in(2)))
   expect route(network, 825) == "1f tight 2f"
+  expect there_and_back(network) == (up_to(122), :no_truck)
 }
 
 test "a route may have one road, have none, or not exist" {
@@ -145,6 +162,14 @@ test "a route may have one road, have none, or not exist" {
   expect route(network, 825, from: 99) fails :unknown_depot(DepotId(99))
   expect route(network, 825, to: 99) fails :unknown_depot(DepotId(99))
   expect route(network, 825, from: 99, to: 98) fails :unknown_depot(DepotId(99))
+
+  expect network.depot_limits(DepotId(99)) fails :unknown_depot(DepotId(99))
+  expect network.depot_limits(DepotId(10)) == [
+    DepotLimits { depot: DepotId(10), there: :any_truck, back: :any_truck },
+    DepotLimits { depot: DepotId(11), there: :any_truck, back: :any_truck },
+    DepotLimits { depot: DepotId(12), there: :no_truck, back: :no_truck },
+    DepotLimits { depot: DepotId(30), there: :any_truck, back: :no_truck },
+  ]
 }
 
 test "the least shortfall wins, and then the lowest id from the last road back" {
@@ -165,9 +190,11 @@ test "the least shortfall wins, and then the lowest id from the last road back" 
 test "a turn comes with the first of its widest connections" {
   var network = with_depots([between(1, (10, 0), (20, 180), 2), between(2, (20, 270), (30, 90), 2)])
   expect widest(network, 825) == (1, 1, 2_025)
+  expect there_and_back(network) == (up_to(2_025), up_to(1_325))
 
   _ = network.put_roads([between(2, (20, 0), (30, 180), 2)])
   expect widest(network, 825) == (0, 0, none)
+  expect there_and_back(network) == (:any_truck, :any_truck)
 
   // A connection that's set by hand comes after the generated ones.
   network.add_exception(connected(lane_in(1), lane_in(2)))
@@ -183,6 +210,7 @@ test "a turn with a radius of 0 is open for a truck of 0" {
 
   expect route(network, 0) == "1f open 2f" and route(network, 1) == "1f tight 2f"
   expect widest(network, 0) == (1, 1, 0)
+  expect there_and_back(network) == (up_to(0), up_to(648))
 }
 
 test "a route may drive a road both ways, and goes forward round a loop if it can go either way" {

@@ -4,6 +4,7 @@
 import random
 import ../core/exceptions { Exception, Link }
 import ../core/junction { Connection }
+import ../core/limits { DepotLimits, Limit }
 import ../core/problem { Problem }
 import ../core/reach { Depot, Truck }
 import ../core/road { DepotId, Direction, JunctionId, Lane, Road, RoadEnd, RoadId, Way }
@@ -283,6 +284,22 @@ fn Session.all_mending(self, truck: Truck) -> List<(Int, Int, Int)?> {
   @all_routes(truck).map(found => found.map(route => plain.mending(route, truck)))
 }
 
+fn limits_from(network: Network, origin: Depot) -> List<DepotLimits> {
+  network.depot_limits(origin.id) catch _ { panic("the depot exists") }
+}
+
+fn Session.all_limits(self) -> List<DepotLimits> {
+  @depots.flat_map(origin => limits_from(@network, origin))
+}
+
+fn is_within(truck: Truck, limit: Limit) -> Bool {
+  match limit {
+    :no_truck => false
+    :up_to(largest) => truck.turn_radius_cm <= largest.turn_radius_cm
+    :any_truck => true
+  }
+}
+
 fn played(seed: u64) -> Session {
   var session = Session { rng: random.new(seed) }
   for _ in 0..session.rng.below(100) { session.edit_once() }
@@ -514,16 +531,40 @@ test "the best routes are the plain version's" (seed: u64) {
   }
 }
 
+// A limit can only be the radius of some connection, so this searches among those.
+fn Session.plain_limit(self, connections: [Connection], from: Depot, to: Depot) -> Limit {
+  radii = Set.of(connections.filter_map(found => found.radius_cm) + [1 << 31]).keys().sorted()
+  fitting = radii.partition_point(radius => {
+    not @plainly_missed(connections, from, Truck { turn_radius_cm: u32(radius) }).has(to.id)
+  })
+
+  if fitting == radii.size { return :any_truck }
+  if fitting == 0 { :no_truck } else { :up_to(Truck { turn_radius_cm: u32(radii[fitting - 1]) }) }
+}
+
+test "the limits are the largest trucks that a plain search gets there and back" (seed: u64) {
+  session = each(played(seed), town(seed))
+  connections = all_connections(session.network)
+  for origin in session.depots {
+    expect limits_from(session.network, origin) == session.depots.map(depot => DepotLimits {
+      depot: depot.id,
+      there: session.plain_limit(connections, origin, depot),
+      back: session.plain_limit(connections, depot, origin),
+    })
+  }
+}
+
 // Rule 12.
 test "the answers about a depot agree" (seed: u64) {
   var session = each(played(seed), town(seed))
   truck = session.pick(trucks)
   for from in session.depots {
     missed = missed_by(session.network, from, truck)
-    for to in session.depots {
+    listed = limits_from(session.network, from)
+    for at, to in session.depots {
       is_open = route_of(session.network, from, to, truck) is some(route)
         and route.turns.all(turn => turn.passage is :open(_))
-      expect is_open != missed.has(to.id)
+      expect is_open != missed.has(to.id) and is_open == is_within(truck, listed[at].there)
     }
   }
 }
@@ -572,10 +613,10 @@ test "splitting any road neither adds nor removes a warning" (seed: u64) {
 }
 
 // Rule 13.
-test "splitting any road changes no route's mending" (seed: u64) {
+test "splitting any road changes no limit, and no route's mending" (seed: u64) {
   var session = each(played(seed), town(seed))
   truck = session.pick(trucks)
-  before = session.all_mending(truck)
+  before = (session.all_limits(), session.all_mending(truck))
   for drawn in copy session.roads {
     unused = 100 + u64(drawn.id)
     session.network.split_road(Split {
@@ -586,7 +627,7 @@ test "splitting any road changes no route's mending" (seed: u64) {
       height_cm: drawn.end.height_cm,
     })
 
-    expect session.all_mending(truck) == before
+    expect (session.all_limits(), session.all_mending(truck)) == before
   }
 }
 
@@ -618,5 +659,6 @@ test "a map that's loaded in another order gives the same answers" (seed: u64) {
 
   reloaded = Session { ..session, network: loaded }
   expect reloaded.all_missed() == session.all_missed()
+  expect reloaded.all_limits() == session.all_limits()
   expect trucks.all(truck => reloaded.all_routes(truck) == session.all_routes(truck))
 }
