@@ -20,13 +20,22 @@ namespace lanes {
 
 using Connection = lanes_Connection;
 using Depot = lanes_Depot;
+using DepotLimits = lanes_DepotLimits;
 using Exception = lanes_Exception;
 using Lane = lanes_Lane;
+using Limit = lanes_Limit;
 using Road = lanes_Road;
 using RoadEnd = lanes_RoadEnd;
+using RouteTurn = lanes_RouteTurn;
 using Split = lanes_Split;
 using Truck = lanes_Truck;
 using Way = lanes_Way;
+
+// The ways are in driving order, and turns[i] leads from ways[i] to ways[i + 1].
+struct Route {
+  std::vector<Way> ways;
+  std::vector<RouteTurn> turns;
+};
 
 inline Way forward(uint64_t road) { return {road, lanes_Direction_forward}; }
 inline Way backward(uint64_t road) { return {road, lanes_Direction_backward}; }
@@ -159,16 +168,36 @@ class Network {
     return take(result.ok, lanes_drop_U64List);
   }
 
+  // It's empty if the depots are side by side, and nullopt if there's no route.
+  std::optional<Route> best_route(uint64_t from, uint64_t to, const Truck &truck) const {
+    auto result = lanes_Network_best_route(&handle_, from, to, &truck);
+    if (result.kind != lanes_RouteOrNoneOrProblem_ok) throw Refused(result.failed);
+    if (!result.ok.is_some) return std::nullopt;
+    std::unique_ptr<lanes_Route, void (*)(lanes_Route *)> owner(&result.ok.value, lanes_drop_Route);
+    return Route{copy(owner->ways), copy(owner->turns)};
+  }
+
+  std::vector<DepotLimits> depot_limits(uint64_t from) const {
+    auto result = lanes_Network_depot_limits(&handle_, from);
+    if (result.kind != lanes_DepotLimitsListOrProblem_ok) throw Refused(result.failed);
+    return take(result.ok, lanes_drop_DepotLimitsList);
+  }
+
  private:
   template <class List>
   using Item = std::decay_t<decltype(*std::declval<List>().data)>;
+
+  template <class List>
+  static std::vector<Item<List>> copy(const List &list) {
+    if (list.size == 0) return {};  // Otherwise GCC 12 may warn of a bad delete at -O2.
+    return std::vector<Item<List>>(list.data, list.data + list.size);
+  }
 
   // Copies one of the library's lists, and frees it.
   template <class List>
   static std::vector<Item<List>> take(List list, void (*drop)(List *)) {
     std::unique_ptr<List, void (*)(List *)> owner(&list, drop);
-    if (list.size == 0) return {};  // Otherwise GCC 12 may warn of a bad delete at -O2.
-    return std::vector<Item<List>>(list.data, list.data + list.size);
+    return copy(list);
   }
 
   static void check(const lanes_NothingOrProblem &result) {

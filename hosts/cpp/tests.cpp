@@ -137,6 +137,38 @@ static void a_long_truck_misses_a_depot() {
   assert(refusal([&] { network.unreachable_depots(3, Truck{0}); }) == "there's no depot 3");
 }
 
+static void a_route_shows_what_blocks_it() {
+  Network network = crossroads();
+  for (uint64_t id : {2, 3, 9}) network.put_depot({id, id, 0});
+  Route route = network.best_route(3, 2, Truck{975}).value();
+  assert(route.ways.size() == 2 && route.turns.size() == 1);
+  assert(route.ways[0].road == 3 && route.ways[0].direction == lanes_Direction_forward);
+  assert(route.ways[1].road == 2 && route.ways[1].direction == lanes_Direction_backward);
+  assert(route.turns[0].junction == 0 && route.turns[0].passage.kind == lanes_Passage_open);
+
+  RouteTurn turn = network.best_route(3, 2, Truck{976})->turns[0];
+  assert(turn.passage.kind == lanes_Passage_tight && turn.passage.tight.radius_cm.value == 975);
+  network.add_exception(banned(turn.from, turn.to));
+  assert(network.best_route(3, 2, Truck{0})->turns[0].passage.kind == lanes_Passage_closed);
+
+  assert(network.best_route(3, 3, Truck{0}).value().ways.empty());
+  assert(!network.best_route(3, 9, Truck{0}));
+  assert(refusal([&] { network.best_route(3, 99, Truck{0}); }) == "there's no depot 99");
+}
+
+static void each_depot_has_two_limits() {
+  Network network = crossroads();
+  for (uint64_t id : {9, 3, 2}) network.put_depot({id, id, 0});
+  std::vector<DepotLimits> limits = network.depot_limits(3);
+  assert(limits.size() == 3);
+  assert(limits[0].depot == 2 && limits[0].there.kind == lanes_Limit_up_to);
+  assert(limits[0].there.up_to.turn_radius_cm == 975);
+  assert(limits[0].back.up_to.turn_radius_cm == 1325);
+  assert(limits[1].depot == 3 && limits[1].there.kind == lanes_Limit_any_truck);
+  assert(limits[2].depot == 9 && limits[2].back.kind == lanes_Limit_no_truck);
+  assert(refusal([&] { network.depot_limits(99); }) == "there's no depot 99");
+}
+
 static void a_lane_is_too_tight_for_a_truck() {
   Network network;
   assert(network.tight_lanes(Truck{825}).empty());
@@ -183,6 +215,8 @@ int main() {
   no_argument_ends_the_process();
   a_damaged_saved_exception_is_refused();
   a_long_truck_misses_a_depot();
+  a_route_shows_what_blocks_it();
+  each_depot_has_two_limits();
   a_lane_is_too_tight_for_a_truck();
   edits_make_exceptions_doubtful();
   a_split_moves_an_exception_to_the_new_half();
