@@ -4,7 +4,7 @@ import ./exceptions { Exceptions }
 import ./reach { Depot, Truck }
 import ./road { DepotId, Way }
 import ./road_map { RoadMap }
-import ./search { Search, Visit }
+import ./widest { Step }
 import ./junction
 
 // Which trucks get through by some route.
@@ -17,15 +17,6 @@ pub type Limit =
 // The way back is a fresh trip that starts at this depot.
 pub data DepotLimits { depot: DepotId, there: Limit, back: Limit }
 
-// How much smaller a turning radius has to be than the largest that a Truck can have. It's 0 for a
-// straight path, and a route is as tight as its tightest turn.
-type Tightness = u32
-
-data Step { to: Way, tightness: Tightness }
-
-// Where a search can go from each way.
-type Steps = Map<Way, List<Step>>
-
 // In order of the depots' ids.
 pub fn depot_limits(
   map: RoadMap,
@@ -35,8 +26,8 @@ pub fn depot_limits(
 ) -> List<DepotLimits> {
   // One search runs against the traffic, so that it finds every depot's way back at once.
   (with_traffic, against_traffic) = all_steps(map, exceptions)
-  there = widest_routes(with_traffic, reach.departures(map, origin))
-  back = widest_routes(against_traffic, reach.gates(map, origin))
+  there = widest.clearances(with_traffic, numbers(map, reach.departures(map, origin)))
+  back = widest.clearances(against_traffic, numbers(map, reach.gates(map, origin)))
   depots.sorted_by(depot => depot.id).map(depot => {
     if reach.are_neighbors(origin, depot) {
       return DepotLimits { depot: depot.id, there: :any_truck, back: :any_truck }
@@ -44,47 +35,40 @@ pub fn depot_limits(
 
     DepotLimits {
       depot: depot.id,
-      there: limit_at(there, reach.gates(map, depot)),
-      back: limit_at(back, reach.departures(map, depot)),
+      there: limit_at(there, numbers(map, reach.gates(map, depot))),
+      back: limit_at(back, numbers(map, reach.departures(map, depot))),
     }
   })
 }
 
-// A step for each connection, and the same steps in reverse.
-fn all_steps(map: RoadMap, exceptions: Exceptions) -> (Steps, Steps) {
-  var onward = Steps(), backward = Steps()
-  for id in map.junctions() {
-    for from in map.unsorted_ways_into(id) {
-      for found in junction.connections_from(map, exceptions, from) {
-        tightness = u32.max_value() - reach.clearance_cm(found)
-        onward.get_or_insert(from, []).push(Step { to: found.to.way, tightness })
-        backward.get_or_insert(found.to.way, []).push(Step { to: from, tightness })
-      }
+// The search keeps its ways in lists, which are faster than Maps.
+fn number(map: RoadMap, way: Way) -> Size {
+  at = map.roads.position(way.road) else panic("the road exists")
+  2 * at + Int(way.direction)
+}
+
+fn numbers(map: RoadMap, ways: [Way]) -> List<Size> { ways.map(way => number(map, way)) }
+
+// The steps from each way, one for each connection, and the same steps in reverse.
+fn all_steps(map: RoadMap, exceptions: Exceptions) -> (List<List<Step>>, List<List<Step>>) {
+  var onward = List.filled(2 * map.roads.size, List<Step>()), backward = copy onward
+
+  // Going junction by junction keeps the roads that are looked up in the cache.
+  for way in map.junctions().flat_map(id => map.unsorted_ways_into(id)) {
+    from = number(map, way)
+    for found in junction.connections_from(map, exceptions, way) {
+      to = number(map, found.to.way)
+      clearance_cm = reach.clearance_cm(found)
+      onward[from].push(Step { to, clearance_cm })
+      backward[to].push(Step { to: from, clearance_cm })
     }
   }
 
   (onward, backward)
 }
 
-// The least tight route to each way that has one.
-fn widest_routes(steps: Steps, starts: [Way]) -> Map<Way, Visit<Tightness>> {
-  var found = Search<Tightness>.new()
-  for way in starts { found.offer(Visit { cost: 0, way, previous: none }) }
-  while found.next() is some(visit) {
-    for step in steps.get(visit.way) else continue {
-      found.offer(Visit {
-        cost: max(visit.cost, step.tightness),
-        way: step.to,
-        previous: visit.way,
-      })
-    }
-  }
-
-  found.visits
-}
-
 // The limit for getting to any of these ways.
-fn limit_at(visits: Map<Way, Visit<Tightness>>, ways: [Way]) -> Limit {
-  least = ways.filter_map(way => visits.get(way)?.cost).min() else return :no_truck
-  if least == 0 { :any_truck } else { :up_to(Truck { turn_radius_cm: u32.max_value() - least }) }
+fn limit_at(clearances_cm: [u32?], ways: [Size]) -> Limit {
+  largest = ways.filter_map(way => clearances_cm[way]).max() else return :no_truck
+  if largest == u32.max_value() { :any_truck } else { :up_to(Truck { turn_radius_cm: largest }) }
 }

@@ -5,6 +5,7 @@
 #include <chrono>
 #include <cstdio>
 #include <map>
+#include <random>
 #include <string>
 
 #include "lanes.hpp"
@@ -37,20 +38,24 @@ static std::vector<Road> grid(uint64_t side) {
   return roads;
 }
 
-// Neither list of warnings takes much longer than the lanes to nowhere. Each gets three tries, since
-// a busy machine can slow any one call.
+// Whether a job takes less than so many times as long as another. It gets three tries, since a busy
+// machine can slow any one call.
+template <class Job, class Other>
+static bool keeps_up(const char *name, Job job, double times, Other other) {
+  for (int tries = 0; tries < 3; tries++) {
+    double allowed = times * milliseconds(other);
+    if (timed(name, job) < allowed) return true;
+  }
+  return false;
+}
+
+// Neither list of warnings takes much longer than the lanes to nowhere.
 static void time_warnings(const Network &network, Truck truck, size_t tight, size_t doubtful) {
-  auto keeps_up = [&](const char *name, auto job) {
-    for (int tries = 0; tries < 3; tries++) {
-      double stranded = milliseconds([&] { network.lanes_to_nowhere(); });
-      if (timed(name, job) < 2 * stranded) return true;
-    }
-    return false;
-  };
+  auto list_stranded = [&] { network.lanes_to_nowhere(); };
   auto list_tight = [&] { assert(network.tight_lanes(truck).size() == tight); };
   auto list_doubtful = [&] { assert(network.doubtful_exceptions().size() == doubtful); };
-  assert(keeps_up("list the tight lanes", list_tight));
-  assert(keeps_up("list the doubtful exceptions", list_doubtful));
+  assert(keeps_up("list the tight lanes", list_tight, 2, list_stranded));
+  assert(keeps_up("list the doubtful exceptions", list_doubtful, 2, list_stranded));
 }
 
 static void a_continent() {
@@ -104,6 +109,45 @@ static void a_continent() {
   assert(editing < 20 * listing);
 }
 
+// Nearly every turn has its own radius, and the roads are in no order. Neither a route nor the limits
+// take five times as long as the unreachable depots, even if the whole map has to be searched.
+static void a_crooked_continent() {
+  const uint64_t side = 320, junctions = side * side, corner = junctions - 1, island = junctions;
+  std::vector<Road> roads = grid(side);
+  std::mt19937_64 random(1);
+  for (Road &road : roads) {
+    road.id = random();
+    road.start.bearing += random() % 4000;
+    road.end.bearing += random() % 4000;
+  }
+  std::sort(roads.begin(), roads.end(), [](Road a, Road b) { return a.id < b.id; });
+  Network network;
+  network.put_roads(roads);
+  for (uint64_t j = 0; j < junctions; j += 100) network.put_depot({j, j, 0});
+  for (uint64_t j : {corner, island}) network.put_depot({j, j, 0});
+
+  std::vector<DepotLimits> limits;
+  auto list_missed = [&] { assert(network.unreachable_depots(0, Truck{0}).size() == 1); };
+  auto list_limits = [&] { limits = network.depot_limits(0); };
+  assert(keeps_up("list the limits of 1,026 depots", list_limits, 5, list_missed));
+  assert(limits.size() == 1026 && limits[1025].back.kind == lanes_Limit_no_truck);
+  assert(limits[1024].there.kind == lanes_Limit_up_to);
+
+  auto is_open = [&](Truck truck) {
+    Route route = network.best_route(0, corner, truck).value();
+    assert(route.ways.size() >= 2 * (side - 1));
+    return std::all_of(route.turns.begin(), route.turns.end(),
+                       [](RouteTurn turn) { return turn.passage.kind == lanes_Passage_open; });
+  };
+  const Truck largest = limits[1024].there.up_to, larger{largest.turn_radius_cm + 1};
+  auto find_open = [&] { assert(is_open(largest)); };
+  auto find_tight = [&] { assert(!is_open(larger)); };
+  auto find_none = [&] { assert(!network.best_route(0, island, Truck{UINT32_MAX})); };
+  assert(keeps_up("find an open route across the map", find_open, 5, list_missed));
+  assert(keeps_up("find a tight one", find_tight, 5, list_missed));
+  assert(keeps_up("find that there's no route", find_none, 5, list_missed));
+}
+
 // Every connection is disconnected, and then every road is widened.
 static void a_continent_of_closed_turns() {
   const uint64_t side = 320;
@@ -117,6 +161,13 @@ static void a_continent_of_closed_turns() {
       right_turns += turn.kind == lanes_TurnKind_right;
     }
   }
+  for (uint64_t j : {uint64_t(0), side * side - 1}) network.put_depot({j, j, 0});
+  timed("find a route whose every turn is closed", [&] {
+    Route route = network.best_route(0, side * side - 1, Truck{0}).value();
+    assert(route.ways.size() == 2 * (side - 1));
+    for (const RouteTurn &turn : route.turns) assert(turn.passage.kind == lanes_Passage_closed);
+  });
+
   for (Road &road : roads) road.forward_lanes = road.backward_lanes = 3;
   timed("widen every road, with 1.6 million exceptions", [&] { network.put_roads(roads); });
 
@@ -190,11 +241,16 @@ static void an_absurd_junction() {
   // of the others shares one.
   timed("connect 360 roads of 255 lanes each way at one junction",
         [&] { assert(network.connections_at(0).size() == 360 * (255 + 300)); });
+
+  for (uint64_t id : {1, 2}) network.put_depot({id, id, 0});
+  timed("find no route through it", [&] { assert(!network.best_route(1, 2, Truck{0})); });
+  timed("list its limits", [&] { assert(network.depot_limits(1).size() == 2); });
 }
 
 int main() {
   local_calls_stay_fast();
   a_continent();
+  a_crooked_continent();
   a_continent_of_closed_turns();
   an_absurd_junction();
 }
