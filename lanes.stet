@@ -5,7 +5,7 @@ must only panic explicitly
 
 import ./core/exceptions { Exception, Exceptions, Link }
 import ./core/junction { Connection, Splitting, are_crossing, is_sound, shows }
-import ./core/limits { DepotLimits }
+import ./core/limits { DepotLimits, Limit }
 import ./core/problem { Problem }
 import ./core/reach { Depot, SplitTrip, Trip, Truck }
 import ./core/road { DepotId, JunctionId, Lane, Road, RoadId, Way }
@@ -107,6 +107,16 @@ export fn Network.split_road(edit self, cut: Split) fails Problem {
     }
   }
 
+  claim every from: DepotId {
+    if (old self).depot_limits(from) returns before and @depot_limits(from) returns after {
+      every was in before {
+        every now in after { was.depot != now.depot or was == now }
+      }
+    }
+  } by {
+    same_reach_gives_same_limits(old self, self)
+  }
+
   // Each exception survives, and joins lanes at the same road ends as before.
   claim if succeeds {
     every item: Exception {
@@ -164,6 +174,28 @@ export fn Network.split_road(edit self, cut: Split) fails Problem {
 
   proof warnings.split_keeps_doubts(change)
   proof split_keeps_lane_warnings(old self, self, change)
+}
+
+proof fn same_reach_gives_same_limits(before: Network, after: Network) {
+  require every from: DepotId {
+    every to: DepotId {
+      every truck: Truck {
+        before.is_unreachable(from, to, truck) == after.is_unreachable(from, to, truck)
+      }
+    }
+  }
+
+  claim every from: DepotId {
+    every to: DepotId {
+      every was: Limit {
+        every now: Limit {
+          if before.is_limit(from, to, was) and after.is_limit(from, to, now) { was == now }
+        }
+      }
+    }
+  } by {
+    limits.trucks_decide_limit(was, now)
+  }
 }
 
 proof fn split_keeps_lane_warnings(before: Network, after: Network, change: Splitting) {
@@ -526,6 +558,25 @@ export fn Network.best_route(self, from: DepotId, to: DepotId, truck: Truck) -> 
 // The largest truck that gets from the given depot to each depot, itself included, and the largest
 // that gets back. They're in order of the depots' ids.
 export fn Network.depot_limits(self, from: DepotId) -> List<DepotLimits> fails Problem {
+  claim succeeds == @depots.has(from)
+  claim if succeeds {
+    every id: DepotId {
+      @depots.has(id) == any item in result { item.depot == id }
+    }
+  }
+
+  claim if succeeds {
+    every item in result {
+      @is_limit(from, item.depot, item.there) and @is_limit(item.depot, from, item.back)
+    }
+  }
+
   origin = @depots.get(from) else fail :unknown_depot(from)
-  limits.depot_limits(@map, @exceptions, @depots.values(), origin)
+  limits.depot_limits(@map, @exceptions, @depots.values().sorted_by(depot => depot.id), origin)
+}
+
+// It admits just the trucks for which the second depot isn't unreachable from the first.
+spec fn Network.is_limit(self, from: DepotId, to: DepotId, limit: Limit) -> Bool {
+  limit.is_proper()
+    and every truck: Truck { limit.admits(truck) != @is_unreachable(from, to, truck) }
 }

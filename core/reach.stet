@@ -26,6 +26,10 @@ pub fn Truck.can_drive(self, connection: Connection) -> Bool {
 // The largest turning radius that can take a connection. The widest curve, of 0.01 degrees between
 // the widest roads at the largest corner, is less than half of what a u32 holds.
 pub fn clearance_cm(connection: Connection) -> u32 {
+  claim every truck: Truck {
+    truck.can_drive(connection) == (truck.turn_radius_cm <= result)
+  }
+
   radius = connection.radius_cm else return u32.max_value()
   u32.of(radius) else panic("a radius is between 0 and 18,000 km")
 }
@@ -38,33 +42,37 @@ pub spec fn Truck.can_take(self, map: RoadMap, exceptions: Exceptions, link: Lin
   }
 }
 
+pub spec fn Truck.can_turn(self, map: RoadMap, exceptions: Exceptions, from: Way, to: Way) -> Bool {
+  opaque
+  any link: Link {
+    link.from.way == from and link.to.way == to and @can_take(map, exceptions, link)
+  }
+}
+
 // A truck that sets out from a depot. Its methods say where it can go, without any search.
 pub spec data Trip { map: RoadMap, exceptions: Exceptions, origin: Depot, truck: Truck }
 
 // A number of connections, with no upper limit.
-spec data Steps { count: Int }
+pub spec data Steps { count: Int }
 
-spec fn Trip.starts_on(self, way: Way) -> Bool {
+pub spec fn Trip.starts_on(self, way: Way) -> Bool {
   is_gate(@map, @origin, way.opposite()) and @map.lane_count(way) > 0
 }
 
 spec fn Trip.can_take(self, link: Link) -> Bool { @truck.can_take(@map, @exceptions, link) }
 
-spec fn Trip.can_turn(self, from: Way, to: Way) -> Bool {
-  opaque
-  any link: Link {
-    link.from.way == from and link.to.way == to and @can_take(link)
-  }
+pub spec fn Trip.can_turn(self, from: Way, to: Way) -> Bool {
+  @truck.can_turn(@map, @exceptions, from, to)
 }
 
-spec fn Trip.reaches_within(self, way: Way, steps: Int) -> Bool {
+pub spec fn Trip.reaches_within(self, way: Way, steps: Int) -> Bool {
   decreases steps
 
   @starts_on(way)
     or (steps > 0 and any last: Way { @can_turn(last, way) and @reaches_within(last, steps - 1) })
 }
 
-spec fn Trip.reaches_way(self, way: Way) -> Bool {
+pub spec fn Trip.reaches_way(self, way: Way) -> Bool {
   any steps: Steps { @reaches_within(way, steps.count) }
 }
 
@@ -161,7 +169,7 @@ fn ways_reached(map: RoadMap, exceptions: Exceptions, origin: Depot, truck: Truc
     spec before = reached
     spec from = reached.key_at(next)
     connections = junction.connections_from(map, exceptions, reached.key_at(next))
-    proof turns_are_listed(trip, from, connections)
+    proof turns_are_listed(map, exceptions, truck, from, connections)
     for at, connection in connections {
       invariant reached.size >= before.size
       invariant every i in 0..before.size { reached.key_at(i) == before.key_at(i) }

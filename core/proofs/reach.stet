@@ -2,7 +2,7 @@
 
 part of reach
 
-proof fn reaches_start(trip: Trip, way: Way) {
+pub proof fn reaches_start(trip: Trip, way: Way) {
   require trip.starts_on(way)
   claim trip.reaches_way(way)
 
@@ -10,12 +10,12 @@ proof fn reaches_start(trip: Trip, way: Way) {
   reaches_in(trip, way, Steps { count: 0 })
 }
 
-proof fn reaches_in(trip: Trip, way: Way, steps: Steps) {
+pub proof fn reaches_in(trip: Trip, way: Way, steps: Steps) {
   require trip.reaches_within(way, steps.count)
   claim trip.reaches_way(way)
 }
 
-proof fn reaches_next(trip: Trip, from: Way, to: Way) {
+pub proof fn reaches_next(trip: Trip, from: Way, to: Way) {
   require trip.reaches_way(from), trip.can_turn(from, to)
   claim trip.reaches_way(to)
 
@@ -27,15 +27,19 @@ proof fn reaches_next(trip: Trip, from: Way, to: Way) {
   }
 }
 
-proof fn turns_are_listed(trip: Trip, from: Way, connections: [Connection]) {
-  require junction.are_complete(trip.map, trip.exceptions, from, connections)
-  require every found in connections {
-    junction.has_radius(trip.map, found.link(), found.radius_cm)
-  }
+pub proof fn turns_are_listed(
+  map: RoadMap,
+  exceptions: Exceptions,
+  truck: Truck,
+  from: Way,
+  connections: [Connection],
+) {
+  require junction.are_complete(map, exceptions, from, connections)
+  require every found in connections { junction.has_radius(map, found.link(), found.radius_cm) }
 
   claim every to: Way {
-    trip.can_turn(from, to)
-      == any found in connections { found.to.way == to and trip.truck.can_drive(found) }
+    truck.can_turn(map, exceptions, from, to)
+      == any found in connections { found.to.way == to and truck.can_drive(found) }
   }
 }
 
