@@ -117,6 +117,17 @@ export fn Network.split_road(edit self, cut: Split) fails Problem {
     same_reach_gives_same_limits(old self, self)
   }
 
+  claim every from: DepotId {
+    every to: DepotId {
+      every truck: Truck {
+        if (old self).best_route(from, to, truck) returns before
+            and @best_route(from, to, truck) returns after {
+          routes.need_the_same(before, after, truck)
+        }
+      }
+    }
+  }
+
   // Each exception survives, and joins lanes at the same road ends as before.
   claim if succeeds {
     every item: Exception {
@@ -172,6 +183,7 @@ export fn Network.split_road(edit self, cut: Split) fails Problem {
     reach.split_keeps_reach(SplitTrip { change, origin, truck }, depot)
   }
 
+  proof split_keeps_mending(old self, self, change)
   proof warnings.split_keeps_doubts(change)
   proof split_keeps_lane_warnings(old self, self, change)
 }
@@ -195,6 +207,31 @@ proof fn same_reach_gives_same_limits(before: Network, after: Network) {
     }
   } by {
     limits.trucks_decide_limit(was, now)
+  }
+}
+
+proof fn split_keeps_mending(before: Network, after: Network, change: Splitting) {
+  require change.is_valid(), identical(after.depots, before.depots)
+  require identical(change.old_map, before.map), identical(change.old_exceptions, before.exceptions)
+  require identical(change.map, after.map), identical(change.exceptions, after.exceptions)
+  require every _, depot in before.depots { depot.junction != change.cut.junction }
+  claim every from: DepotId {
+    every to: DepotId {
+      every truck: Truck {
+        every was: Route? {
+          every now: Route? {
+            if before.is_best_route(from, to, truck, was)
+                and after.is_best_route(from, to, truck, now) {
+              routes.need_the_same(was, now, truck)
+            }
+          }
+        }
+      }
+    }
+  } by {
+    if before.depots.get(from) is some(origin) and before.depots.get(to) is some(depot) {
+      routes.split_keeps_mending(SplitTrip { change, origin, truck }, depot, was, now)
+    }
   }
 }
 
@@ -550,9 +587,25 @@ spec fn Network.is_unreachable(self, from: DepotId, to: DepotId, truck: Truck) -
 // empty if the depots are side by side, and none if even closed turns don't lead there.
 export fn Network.best_route(self, from: DepotId, to: DepotId, truck: Truck) -> Route?
     fails Problem {
+  claim succeeds == (@depots.has(from) and @depots.has(to))
+  claim if succeeds { @is_best_route(from, to, truck, result) }
+  claim if succeeds { routes.is_open(result) != @is_unreachable(from, to, truck) }
+
   origin = @depots.get(from) else fail :unknown_depot(from)
   destination = @depots.get(to) else fail :unknown_depot(to)
   routes.best_route(@map, @exceptions, origin, destination, truck)
+}
+
+spec fn Network.is_best_route(
+  self,
+  from: DepotId,
+  to: DepotId,
+  truck: Truck,
+  found: Route?,
+) -> Bool {
+  @depots.get(from) is some(origin)
+    and @depots.get(to) is some(depot)
+    and routes.is_best(Trip { map: @map, exceptions: @exceptions, origin, truck }, depot, found)
 }
 
 // The largest truck that gets from the given depot to each depot, itself included, and the largest

@@ -50,9 +50,9 @@ spec fn angle_between(entry: RoadEnd, exit: RoadEnd) -> Int {
   (Int(exit.bearing) - entry.bearing).floor_mod(36_000) - 18_000
 }
 
-// A turn that has to be generated: its ways have lanes and meet within 2 m of each other's height,
-// it's no sharper than 150 degrees, and it isn't banned.
-pub spec fn is_allowed(map: RoadMap, exceptions: Exceptions, from: Way, to: Way) -> Bool {
+// Its ways have lanes and meet within 2 m of each other's height, and it's no sharper than 150
+// degrees.
+pub spec fn is_possible(map: RoadMap, from: Way, to: Way) -> Bool {
   map.lane_count(from) > 0
     and map.lane_count(to) > 0
     and map.arrival(from) is some(entry)
@@ -60,7 +60,11 @@ pub spec fn is_allowed(map: RoadMap, exceptions: Exceptions, from: Way, to: Way)
     and entry.junction == exit.junction
     and -200 <= entry.height_cm - exit.height_cm <= 200
     and -15_000 <= angle_between(entry, exit) <= 15_000
-    and not exceptions.has(:banned(Turn { from, to }))
+}
+
+// A turn that has to be generated.
+pub spec fn is_allowed(map: RoadMap, exceptions: Exceptions, from: Way, to: Way) -> Bool {
+  is_possible(map, from, to) and not exceptions.has(:banned(Turn { from, to }))
 }
 
 // If an approach has an allowed exit, each of its lanes has a connection, unless a designer
@@ -136,6 +140,23 @@ pub spec fn has_radius(map: RoadMap, link: Link, radius_cm: Int?) -> Bool {
   exit = Arm.of(to, link.to.way.opposite().direction)
   corner_cm = map.corner_cm(approach.end.junction)
   turns.is_radius(approach, link.from.index, exit, link.to.index, corner_cm, radius_cm)
+}
+
+// A connection with this radius is in force from one way to another.
+pub spec fn is_joined(
+  map: RoadMap,
+  exceptions: Exceptions,
+  from: Way,
+  to: Way,
+  radius_cm: Int?,
+) -> Bool {
+  opaque
+  any link: Link {
+    link.from.way == from
+      and link.to.way == to
+      and is_connected(map, exceptions, link)
+      and has_radius(map, link, radius_cm)
+  }
 }
 
 pub spec fn Connection.link(self) -> Link { Link { from: @from, to: @to } }
@@ -372,6 +393,8 @@ fn can_turn(approach: Arm, exit: Arm) -> Bool {
 
 // Whether a turn would have a connection if there were no bans or disconnections.
 pub fn would_generate(map: RoadMap, from: Way, to: Way) -> Bool {
+  claim result == is_possible(map, from, to)
+
   map.meet(from, to) and can_turn(arm_of(map, from), arm_of(map, to.opposite()))
 }
 

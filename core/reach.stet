@@ -55,9 +55,7 @@ pub spec data Trip { map: RoadMap, exceptions: Exceptions, origin: Depot, truck:
 // A number of connections, with no upper limit.
 pub spec data Steps { count: Int }
 
-pub spec fn Trip.starts_on(self, way: Way) -> Bool {
-  is_gate(@map, @origin, way.opposite()) and @map.lane_count(way) > 0
-}
+pub spec fn Trip.starts_on(self, way: Way) -> Bool { leaves(@map, @origin, way) }
 
 spec fn Trip.can_take(self, link: Link) -> Bool { @truck.can_take(@map, @exceptions, link) }
 
@@ -78,8 +76,11 @@ pub spec fn Trip.reaches_way(self, way: Way) -> Bool {
 
 // The depot is beside the origin, or some route leads to it.
 pub spec fn Trip.reaches(self, depot: Depot) -> Bool {
-  (depot.junction == @origin.junction and -200 <= depot.height_cm - @origin.height_cm <= 200)
-    or any way: Way { is_gate(@map, depot, way) and @reaches_way(way) }
+  @is_beside(depot) or any way: Way { is_gate(@map, depot, way) and @reaches_way(way) }
+}
+
+pub spec fn Trip.is_beside(self, depot: Depot) -> Bool {
+  depot.junction == @origin.junction and -200 <= depot.height_cm - @origin.height_cm <= 200
 }
 
 // The depots that a truck can't get to from `origin`, in order of their ids.
@@ -124,6 +125,11 @@ pub spec fn is_gate(map: RoadMap, depot: Depot, way: Way) -> Bool {
     and -200 <= end.height_cm - depot.height_cm <= 200
 }
 
+// A way has a lane, and begins at a depot.
+pub spec fn leaves(map: RoadMap, depot: Depot, way: Way) -> Bool {
+  is_gate(map, depot, way.opposite()) and map.lane_count(way) > 0
+}
+
 // The ways that arrive at a depot.
 pub fn gates(map: RoadMap, depot: Depot) -> List<Way> {
   claim every way: Way { result.has(way) == is_gate(map, depot, way) }
@@ -135,9 +141,7 @@ pub fn gates(map: RoadMap, depot: Depot) -> List<Way> {
 
 // The ways that leave a depot.
 pub fn departures(map: RoadMap, depot: Depot) -> List<Way> {
-  claim every way: Way {
-    result.has(way) == (is_gate(map, depot, way.opposite()) and map.lane_count(way) > 0)
-  }
+  claim every way: Way { result.has(way) == leaves(map, depot, way) }
 
   gates(map, depot).map(way => way.opposite()).filter(way => map.lane_count(way) > 0)
 }

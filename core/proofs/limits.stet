@@ -24,11 +24,9 @@ spec fn ends_at(map: RoadMap, there: [u32?], depot: Depot, truck: Truck) -> Bool
 }
 
 spec fn starts_at(map: RoadMap, back: [u32?], depot: Depot, truck: Truck) -> Bool {
-  any way: Way { leaves(map, depot, way) and fits(map, back, way, truck) }
-}
-
-spec fn leaves(map: RoadMap, depot: Depot, way: Way) -> Bool {
-  reach.is_gate(map, depot, way.opposite()) and map.lane_count(way) > 0
+  any way: Way {
+    reach.leaves(map, depot, way) and fits(map, back, way, truck)
+  }
 }
 
 spec fn leads_to(steps: [Step], to: Size, width_cm: u32) -> Bool {

@@ -249,3 +249,76 @@ proof fn radius_is_carried(change: Splitting, link: Link) {
     now.to.way.opposite(),
   )
 }
+
+// A turn at an old junction has the same radii as before, and is no more or less possible.
+pub proof fn turn_is_carried(change: Splitting, from: Way, to: Way) {
+  spec new_from = change.cut.carry_approach(from)
+  spec new_to = change.cut.carry_exit(to)
+
+  require change.is_valid(), change.old_map.roads.has(from.road), change.old_map.roads.has(to.road)
+
+  claim is_possible(change.old_map, from, to) == is_possible(change.map, new_from, new_to)
+  claim every radius: Int? {
+    is_joined(change.old_map, change.old_exceptions, from, to, radius)
+      == is_joined(change.map, change.exceptions, new_from, new_to, radius)
+  }
+
+  prove every was: Link {
+    if was.from.way == from
+        and was.to.way == to
+        and is_connected(change.old_map, change.old_exceptions, was) {
+      change.keeps(was, change.cut.carry_link(was))
+    }
+  } by {
+    split_loses_no_link(change, was)
+  }
+
+  prove every now: Link {
+    if now.from.way == new_from
+        and now.to.way == new_to
+        and is_connected(change.map, change.exceptions, now) {
+      change.whole(now).from.way == from
+        and change.whole(now).to.way == to
+        and change.keeps(change.whole(now), now)
+    }
+  } by {
+    link_is_not_new(change, now)
+  }
+}
+
+// There's no U-turn at the cut.
+pub proof fn cut_only_leads_on(change: Splitting, from: Way, to: Way) {
+  require change.is_valid(), road_map.arrives_at(change.map.roads, from, change.cut.junction)
+  claim every radius: Int? {
+    if is_joined(change.map, change.exceptions, from, to, radius) {
+      is_possible(change.map, from, to)
+    }
+  }
+
+  claim if is_possible(change.map, from, to) {
+    change.cut.whole(from).road == change.cut.road
+      and from == change.cut.carry_exit(change.cut.whole(from))
+      and to == change.cut.carry_approach(change.cut.whole(from))
+  }
+
+  prove every link: Link {
+    if link.from.way == from and is_connected(change.map, change.exceptions, link) {
+      is_possible(change.map, from, link.to.way)
+    }
+  } by {
+    cut_has_no_exception(change, :connected(link))
+  }
+
+  // The road's own two ends aren't at the cut.
+  Splitting { cut, old_map, .. } = change
+  prove not road_map.arrives_at(
+    old_map.roads,
+    Way { road: cut.road, direction: :forward },
+    cut.junction,
+  )
+  prove not road_map.arrives_at(
+    old_map.roads,
+    Way { road: cut.road, direction: :backward },
+    cut.junction,
+  )
+}
