@@ -2,9 +2,10 @@
 
 import ../core/exceptions { Exception, Link }
 import ../core/junction { Connection }
+import ../core/passages { Passage, RouteTurn }
 import ../core/reach { Depot, Truck }
 import ../core/road { Lane, Road, RoadEnd, Way }
-import ../core/routes { Passage, Route, RouteTurn }
+import ../core/routes { Route }
 import ./maps { banned }
 
 pub fn all_lanes(roads: [Road]) -> List<Lane> {

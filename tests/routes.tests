@@ -1,9 +1,9 @@
 // The best route from depot 10 to depot 30, and the largest trucks that get there and back.
 
 import ../core/limits { DepotLimits, Limit }
+import ../core/passages { RouteTurn }
 import ../core/reach { Depot, Truck }
 import ../core/road { DepotId, JunctionId, Road, RoadId }
-import ../core/routes { RouteTurn }
 import ../core/split { Split }
 import ../lanes { Network }
 import ./maps {

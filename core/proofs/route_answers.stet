@@ -20,7 +20,8 @@ proof fn got_to(trip: Trip, way: Way, mending: Mending, turns: Steps) {
 }
 
 proof fn gets_on(trip: Trip, from: Way, to: Way, mending: Mending, need: Need) {
-  require can_get_to(trip, from, mending.minus(need)), turn_needs(trip, from, to, need)
+  require can_get_to(trip, from, mending.minus(need)),
+    passages.turn_needs(Driver.of(trip), from, to, need)
   claim can_get_to(trip, to, mending)
 
   prove every turns: Steps {
@@ -42,7 +43,7 @@ proof fn route_gets_there(trip: Trip, depot: Depot, route: Route, done: Int) {
     need = turn.passage.need(trip.truck)
     mending = mending_of(route.turns[..done], trip.truck)
     route_gets_there(trip, depot, route, done - 1)
-    turn_is_needed(trip, turn)
+    passages.turn_is_needed(Driver.of(trip), turn)
     prove mending.minus(need) == mending_of(route.turns[..done - 1], trip.truck)
     gets_on(trip, turn.from, turn.to, mending, need)
   }
@@ -81,7 +82,7 @@ proof fn open_route_is_driven(trip: Trip, depot: Depot, route: Route, done: Int)
     reach.reaches_start(trip, route.ways[0])
   } else {
     open_route_is_driven(trip, depot, route, done - 1)
-    prove is_turn(trip, route.turns[done - 1])
+    prove passages.is_turn(Driver.of(trip), route.turns[done - 1])
     reach.reaches_next(trip, route.ways[done - 1], route.ways[done])
   }
 }
@@ -158,44 +159,6 @@ proof fn split_keeps_arrivals(trips: SplitTrip, depot: Depot, mending: Mending) 
   }
 }
 
-proof fn need_is_carried(trips: SplitTrip, from: Way, to: Way, need: Need) {
-  spec cut = trips.change.cut
-
-  require trips.is_valid()
-  require trips.change.old_map.roads.has(from.road), trips.change.old_map.roads.has(to.road)
-
-  claim turn_needs(trips.before(), from, to, need)
-    == turn_needs(trips.after(), cut.carry_approach(from), cut.carry_exit(to), need)
-
-  junction.turn_is_carried(trips.change, from, to)
-  can_turn_if_wide(trips.before(), from, to)
-  can_turn_if_wide(trips.after(), cut.carry_approach(from), cut.carry_exit(to))
-  prove every radius: Int? {
-    is_widest(trips.before(), from, to, radius)
-      == is_widest(trips.after(), cut.carry_approach(from), cut.carry_exit(to), radius)
-  }
-}
-
-proof fn cut_needs_nothing(trips: SplitTrip, way: Way) {
-  spec cut = trips.change.cut
-
-  require trips.is_valid(), way.road == cut.road, trips.change.old_map.lane_count(way) > 0
-
-  claim every need: Need {
-    turn_needs(trips.after(), cut.carry_exit(way), cut.carry_approach(way), need)
-      == (need is :nothing)
-  }
-
-  junction.cut_is_straight(trips.change, Lane { way, index: 0 })
-  prove junction.is_joined(
-    trips.change.map,
-    trips.change.exceptions,
-    cut.carry_exit(way),
-    cut.carry_approach(way),
-    none,
-  )
-}
-
 // A route that got onto a way still gets to the far end of it, with the same mending.
 proof fn mending_is_kept(trips: SplitTrip, way: Way, mending: Mending, turns: Int) {
   require trips.is_valid(), gets_to(trips.before(), way, mending, turns)
@@ -211,15 +174,15 @@ proof fn mending_is_kept(trips: SplitTrip, way: Way, mending: Mending, turns: In
   } else {
     prove every last: Way {
       every need: Need {
-        if turn_needs(before, last, way, need)
+        if passages.turn_needs(Driver.of(before), last, way, need)
             and gets_to(before, last, mending.minus(need), turns - 1) {
           can_get_to(after, cut.carry_approach(way), mending)
         }
       }
     } by {
       mending_is_kept(trips, last, mending.minus(need), turns - 1)
-      turns_meet(before, last)
-      need_is_carried(trips, last, way, need)
+      passages.turns_meet(Driver.of(before), last)
+      passages.need_is_carried(trips, last, way, need)
       gets_on(after, cut.carry_approach(last), cut.carry_exit(way), mending, need)
       gets_through_cut(trips, way, mending)
     }
@@ -235,7 +198,7 @@ proof fn gets_through_cut(trips: SplitTrip, way: Way, mending: Mending) {
   claim can_get_to(trips.after(), cut.carry_approach(way), mending)
 
   if way.road == cut.road {
-    cut_needs_nothing(trips, way)
+    passages.cut_needs_nothing(trips, way)
     gets_on(trips.after(), cut.carry_exit(way), cut.carry_approach(way), mending, :nothing)
   }
 }
@@ -253,37 +216,17 @@ proof fn mending_is_not_new(trips: SplitTrip, way: Way, mending: Mending, turns:
   } else {
     prove every last: Way {
       every need: Need {
-        if turn_needs(after, last, way, need)
+        if passages.turn_needs(Driver.of(after), last, way, need)
             and gets_to(after, last, mending.minus(need), turns - 1) {
           can_get_to(before, cut.whole(way), mending)
         }
       }
     } by {
       mending_is_not_new(trips, last, mending.minus(need), turns - 1)
-      need_is_not_new(trips, last, way, need)
-      if turn_needs(before, cut.whole(last), cut.whole(way), need) {
+      passages.need_is_not_new(trips, last, way, need)
+      if passages.turn_needs(Driver.of(before), cut.whole(last), cut.whole(way), need) {
         gets_on(before, cut.whole(last), cut.whole(way), mending, need)
       }
     }
-  }
-}
-
-proof fn need_is_not_new(trips: SplitTrip, from: Way, to: Way, need: Need) {
-  spec cut = trips.change.cut
-
-  require trips.is_valid(), turn_needs(trips.after(), from, to, need)
-
-  claim (cut.whole(from) == cut.whole(to) and need is :nothing)
-    or turn_needs(trips.before(), cut.whole(from), cut.whole(to), need)
-
-  turns_meet(trips.after(), from)
-  if road_map.arrives_at(trips.change.map.roads, from, cut.junction) {
-    junction.cut_only_leads_on(trips.change, from, to)
-    can_turn_if_wide(trips.after(), from, to)
-    prove junction.is_possible(trips.change.map, from, to)
-    cut_needs_nothing(trips, cut.whole(from))
-  } else {
-    prove cut.carry_approach(cut.whole(from)) == from and cut.carry_exit(cut.whole(to)) == to
-    need_is_carried(trips, cut.whole(from), cut.whole(to), need)
   }
 }

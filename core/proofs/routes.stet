@@ -7,83 +7,6 @@ spec fn Cost.mending(self) -> Mending {
   Mending { closed: @closed, tight: @tight, shortfall_cm: @shortfall_cm }
 }
 
-spec fn Passage.need(self, truck: Truck) -> Need {
-  match self {
-    :open(_) => :nothing
-    :tight(_) => :widening(shortfall_cm(self, truck))
-    :closed => :reopening
-  }
-}
-
-// The turn needs what its passage says, and nothing else.
-spec fn is_needed(trip: Trip, turn: RouteTurn) -> Bool {
-  not (turn.passage is :tight(widest) and trip.truck.can_drive(widest))
-    and turn_needs(trip, turn.from, turn.to, turn.passage.need(trip.truck))
-    and every need: Need {
-      if turn_needs(trip, turn.from, turn.to, need) { need == turn.passage.need(trip.truck) }
-    }
-}
-
-proof fn turn_is_needed(trip: Trip, turn: RouteTurn) {
-  require is_turn(trip, turn)
-  claim is_needed(trip, turn)
-
-  can_turn_if_wide(trip, turn.from, turn.to)
-}
-
-proof fn can_turn_if_wide(trip: Trip, from: Way, to: Way) {
-  claim trip.can_turn(from, to) == any radius_cm: Int? {
-    junction.is_joined(trip.map, trip.exceptions, from, to, radius_cm)
-      and if radius_cm is some(radius) { radius >= trip.truck.turn_radius_cm }
-  }
-}
-
-proof fn turns_are_listed(trip: Trip, from: Way, connections: [Connection]) {
-  require junction.are_complete(trip.map, trip.exceptions, from, connections)
-  require every found in connections {
-    junction.has_radius(trip.map, found.link(), found.radius_cm)
-  }
-
-  claim every to: Way {
-    every radius_cm: Int? {
-      junction.is_joined(trip.map, trip.exceptions, from, to, radius_cm)
-        == any found in connections { found.to.way == to and found.radius_cm == radius_cm }
-    }
-  }
-
-  claim every to: Way {
-    trip.can_turn(from, to)
-      == any found in connections { found.to.way == to and trip.truck.can_drive(found) }
-  }
-
-  claim every to: Way {
-    every need: Need {
-      if turn_needs(trip, from, to, need) {
-        junction.is_possible(trip.map, from, to) or any found in connections { found.to.way == to }
-      }
-    }
-  }
-
-  reach.turns_are_listed(trip.map, trip.exceptions, trip.truck, from, connections)
-}
-
-proof fn turns_meet(trip: Trip, from: Way) {
-  claim every to: Way {
-    every need: Need {
-      if turn_needs(trip, from, to, need) {
-        trip.map.meet(from, to) and trip.map.lane_count(from) > 0 and trip.map.lane_count(to) > 0
-      }
-    }
-  } by {
-    can_turn_if_wide(trip, from, to)
-    prove every radius_cm: Int? {
-      if junction.is_joined(trip.map, trip.exceptions, from, to, radius_cm) {
-        trip.map.meet(from, to) and trip.map.lane_count(from) > 0 and trip.map.lane_count(to) > 0
-      }
-    }
-  }
-}
-
 spec fn is_after(cost: Cost, before: Cost, need: Need) -> Bool {
   cost.turns == before.turns + 1 and cost.mending() == before.mending().plus(need)
 }
@@ -92,7 +15,8 @@ spec fn is_after(cost: Cost, before: Cost, need: Need) -> Bool {
 spec fn follows(trip: Trip, visits: Map<Way, Visit<Cost>>, visit: Visit<Cost>) -> Bool {
   from = visit.previous else return trip.starts_on(visit.way) and visit.cost == Cost {}
   visits.get(from) is some(before) and any need: Need {
-    turn_needs(trip, from, visit.way, need) and is_after(visit.cost, before.cost, need)
+    passages.turn_needs(Driver.of(trip), from, visit.way, need)
+      and is_after(visit.cost, before.cost, need)
   }
 }
 
@@ -113,10 +37,43 @@ spec fn covers_step(found: Search<Cost>, before: Cost, to: Way, need: Need) -> B
 }
 
 spec fn is_explored(trip: Trip, found: Search<Cost>, visit: Visit<Cost>) -> Bool {
+  opaque
   every to: Way {
     every need: Need {
-      if turn_needs(trip, visit.way, to, need) { covers_step(found, visit.cost, to, need) }
+      if passages.turn_needs(Driver.of(trip), visit.way, to, need) {
+        covers_step(found, visit.cost, to, need)
+      }
     }
+  }
+}
+
+proof fn is_now_explored(trip: Trip, found: Search<Cost>, visit: Visit<Cost>, turns: [RouteTurn]) {
+  require every turn in turns {
+    turn.from == visit.way
+      and passages.is_needed(Driver.of(trip), turn)
+      and covers_step(found, visit.cost, turn.to, turn.passage.need(trip.truck))
+  }
+
+  require every to: Way {
+    every need: Need {
+      if passages.turn_needs(Driver.of(trip), visit.way, to, need) {
+        any turn in turns { turn.to == to }
+      }
+    }
+  }
+
+  claim is_explored(trip, found, visit)
+}
+
+proof fn stays_explored(trip: Trip, before: Search<Cost>, after: Search<Cost>) {
+  require every way: Way {
+    every cost: Cost {
+      if before.covers(way, cost) { after.covers(way, cost) }
+    }
+  }
+
+  claim every visit: Visit<Cost> {
+    if is_explored(trip, before, visit) { is_explored(trip, after, visit) }
   }
 }
 
@@ -180,7 +137,7 @@ proof fn route_is_matched(
   prove every last: Way {
     every need: Need {
       if turns > 0
-          and turn_needs(trip, last, way, need)
+          and passages.turn_needs(Driver.of(trip), last, way, need)
           and gets_to(trip, last, mending.minus(need), turns - 1) {
         is_matched(found, latest, way, mending, turns)
       }
