@@ -1,6 +1,6 @@
 # Notes
 ## Open questions
-None.
+- **Is "five times as long as listing the unreachable depots" meant for a truck that's stuck near its origin?** It's taken to mean a listing that searches the whole map. A stuck truck's listing stops at once, while its route goes on through tight and closed turns, and the limits cover every truck and the way back.
 
 ## Rules that must always hold
 1. Generated connections from one approach never cross each other.

@@ -1,5 +1,5 @@
 # Lanes
-An editable road network for a C++ map editor. Send it roads, with their lane counts and their angles and heights at each junction. It returns the lane connections and how tight each is, the lanes that lead nowhere, and the depots that a truck can't reach. Designers' exceptions survive later edits. It warns of lanes that are too tight to leave, and of exceptions that an edit may have spoiled.
+An editable road network for a C++ map editor. Send it roads, with their lane counts and their angles and heights at each junction. It returns the lane connections and how tight each is, the lanes that lead nowhere, and the depots that a truck can't reach. It shows the route to a depot, what blocks it, and the largest truck that gets there. Designers' exceptions survive later edits. It warns of lanes that are too tight to leave, and of exceptions that an edit may have spoiled.
 
 ## Build it and run the demo
 ```sh
@@ -37,12 +37,61 @@ Ids are the editor's own. Lengths are in centimeters. A bearing is the direction
 | Connect or disconnect two lanes, or ban a turn | `add_exception`, `remove_exception`, `suspended_exceptions` |
 | Read the connections | `connections_at`, `connections_from`, `junctions`, `lanes_to_nowhere` |
 | Check depots | `put_depot`, `remove_depot`, `unreachable_depots` |
+| See what blocks a depot, and which trucks get there and back | `best_route`, `depot_limits` |
 | Check for warnings | `tight_lanes`, `doubtful_exceptions` |
 | Save and load | Save `all_exceptions` with your roads, corners and depots. Load the roads, and then `restore_exception` each. |
 
 dist/c/lanes.h documents each call, and [NOTES.md](NOTES.md) has the rules for pairing lanes. A refused call throws `lanes::Refused`. Running out of memory ends the process. So does a direction or a kind that isn't one of the header's constants, if you call lanes.h directly. lanes.hpp refuses those.
 
-On a map of 200,000 roads and 20,000 exceptions, an edit to one road takes a few microseconds, and a question about the whole map takes up to about 0.5 s (hosts/cpp/scale.cpp).
+On a map of 200,000 roads and 20,000 exceptions, an edit to one road takes a few microseconds, and a question about the whole map takes up to about 0.5 s. A route can take about 1 s, and the depots' limits about 1.5 s (hosts/cpp/scale.cpp).
+
+## Finding what blocks a depot
+On the map above, a 25 m truck can't reach depot 200. `best_route` shows why, so the designer mends that turn and asks again.
+```cpp
+auto truck = lanes::truck_of_length(2525);  // It needs a radius of 1263 cm.
+auto show_route = [&] {
+  std::optional<lanes::Route> route = network.best_route(100, 200, truck);
+  if (!route) {
+    std::cout << "no route\n";
+    return;
+  }
+  for (auto turn : route->turns) {
+    std::cout << "road " << turn.from.road << " to " << turn.to.road << " at " << turn.junction;
+    if (turn.passage.kind == lanes_Passage_open) std::cout << " is open\n";
+    if (turn.passage.kind == lanes_Passage_closed) std::cout << " is closed\n";
+    if (turn.passage.kind == lanes_Passage_tight) {
+      std::cout << " is tight: " << turn.passage.tight.radius_cm.value << " cm\n";
+    }
+  }
+};
+
+show_route();  // road 1 to 2 at 20 is tight: 975 cm
+network.set_corner(20, 1100);
+show_route();  // road 1 to 2 at 20 is open
+```
+A route has its `ways` (roads with their directions) in driving order, and a turn between each and the next. An open or tight turn comes with its widest connection.
+
+| A turn is | If | To mend it |
+|-|-|-|
+| Open | A connection is in force that the truck can take | |
+| Tight | A connection is in force, but none that the truck can take | Try a larger corner, ease the angle, or connect a wider pair of lanes by hand |
+| Closed | None is in force, but one would be generated without bans and disconnections | Remove the ban or disconnection, or connect its lanes by hand. Then ask again, since it may be tight |
+
+Nothing else is a turn, so a route only changes level, or turns by more than 150 degrees, by a connection that was set by hand. If even closed turns don't lead to the depot, there's no route (`std::nullopt`). The route to the same depot, or to one beside it at its junction and level, is empty.
+
+The best route has the fewest closed turns, then the fewest tight ones, the least total shortfall (the truck's radius less each tight turn's) and the fewest roads. Road ids break ties. **The fewest roads needn't be the shortest drive, since roads have no lengths.**
+
+## The largest truck
+`depot_limits` lists every depot in order of their ids, with a limit for the way there and one for the way back. The way back is a fresh trip that starts at the listed depot. Closed turns are never driven.
+```cpp
+for (auto item : network.depot_limits(100)) {
+  if (item.there.kind == lanes_Limit_up_to) {  // For 200, once it's mended, this is 1275.
+    std::cout << item.depot << " takes up to " << item.there.up_to.turn_radius_cm << " cm\n";
+  }
+  if (item.back.kind == lanes_Limit_no_truck) std::cout << "no way back from " << item.depot << "\n";
+}
+```
+A limit is `any_truck`, `no_truck`, or `up_to` the largest turning radius that gets through by some route. A limit of 0 isn't `no_truck`. Neither question changes the map, and both refuse an unknown depot.
 
 ## Sharp turns
 A turn of more than 150 degrees, left or right, is never generated, whatever the corner. The approach's lanes are shared among its other exits, as if that turn were banned. With no other exit they lead nowhere, as at a dead end.
@@ -72,7 +121,7 @@ for (auto item : network.doubtful_exceptions()) {
 
 **A doubtful disconnection** is between two lanes that wouldn't be paired anyway, while a generated connection makes the same turn, as when the exit has been widened. To close the turn again, ban it, or disconnect the new pair too. If the turn is welcome, remove the disconnection.
 
-**A ban is the way to close a turn for good.** It covers every lane for as long as both ways have one, and only a connection set by hand goes through it. A disconnection covers just two lanes. While those would still be paired it isn't doubtful, even if a new lane of the approach takes the turn.
+**A ban is the way to close a turn for good.** It covers every lane for as long as both ways have one, and only a connection set by hand goes through it. A disconnection covers just two lanes. **That limits the warning:** while those would still be paired it isn't doubtful, even if a new lane of the approach takes the turn.
 ```cpp
 network.add_exception(lanes::banned(lanes::forward(1), lanes::forward(2)));
 ```
@@ -99,6 +148,13 @@ Most of the claims are on the calls in lanes.stet, and the longer proofs are in 
 - `unreachable_depots` lists a depot exactly when it isn't beside the origin and no route leads to it. A route leaves the origin, takes connections whose estimated radius is at least the truck's, changes lanes freely between them, and ends at the depot's junction and level.
 - Splitting a road never changes which depots are reachable, from any depot and for any truck.
 
+**Routes and limits**
+- A route from `best_route` leaves the first depot, takes turns that the map has, and ends at the second. Each turn has its junction and is rightly called open, tight or closed, and its connection is in force and is one of the widest.
+- No other route is better by its closed turns, tight turns, total shortfall and number of roads, in that order. There's no route only if none exists, and it's empty just if the depots are side by side. How ties are broken is only tested.
+- `depot_limits` lists every depot and no other. A depot is reachable for a truck exactly when its route exists and has only open turns, and exactly when the truck is within its limit. The limit for the way back agrees in the same way with a trip from the listed depot.
+- Splitting a road changes no limit, nor whether there's a route, nor a best route's number of closed turns, number of tight turns or total shortfall.
+- Both questions are refused just if they name a depot that isn't there.
+
 **Warnings**
 - `tight_lanes` lists exactly the lanes that have a connection, have none that's straight or whose estimated radius is at least the truck's, and don't end at a depot.
 - For any truck, a lane that doesn't end at a depot is exactly one of these: it has a connection that the truck can take, it's listed as tight, or it's listed as leading nowhere.
@@ -114,7 +170,7 @@ Most of the claims are on the calls in lanes.stet, and the longer proofs are in 
 - No index or sum goes out of range.
 
 ## Where the proofs stop
-- They cover calls that return. That a turn's radius is finite is checked at run time, and that the depot search ends is only tested. They assume that Stet's own lists, maps and sets work as documented.
+- They cover calls that return. That a turn's radius is finite, that it's in the range of a truck's, and that a route's totals fit in 64 bits are checked at run time. That the searches end is only tested. They assume that Stet's own lists, maps and sets work as documented.
 - They take a radius as the formula gives it. They show that the formula is given the right roads, lanes and corner, but not that its answer is a good estimate.
 - They share the code's small definitions of which end a way arrives at, how many lanes it has, and whether two ways meet. The tests have their own.
 - Crossing is judged by the order of lanes and bearings, and not by the width of the roads.
@@ -123,9 +179,11 @@ Most of the claims are on the calls in lanes.stet, and the longer proofs are in 
 Random sessions make every kind of edit on small, crowded maps. They predict each refusal, and compare the answers with plain versions (tests/sessions.tests and tests/plain.tests).
 - The choice of lanes is the one in NOTES.md, with any exceptions in force, and lanes are shared out exactly as if the turns of more than 150 degrees were banned.
 - The kinds of turn, and the radii.
+- Which of several equally good routes is chosen, and which of a turn's equally wide connections.
 - The list of suspended exceptions.
 - Lists are in their stated order, have no repeats, and are the same in whatever order the map was loaded.
 - Which reason a refusal gives, in fixed examples.
 - The C++ wrapper, by hosts/cpp/tests.cpp. test/hosts.sh runs all the C++ programs.
 - A call about one road or junction stays fast as the map grows, by hosts/cpp/scale.cpp.
 - Each list of warnings takes less than twice as long as `lanes_to_nowhere` on 200,000 roads, even with 1.6 million exceptions, by the same program.
+- A route and the limits each take less than five times as long as an `unreachable_depots` that searches the whole map, on 200,000 roads with 1,000 depots, by the same program. If the truck is stuck near its origin, that list comes at once, but these two may still search everything.

@@ -24,6 +24,20 @@ static void print_missed(const Network &network) {
   for (uint64_t depot : missed) std::cout << "  a 25 m truck can't reach depot " << depot << "\n";
 }
 
+static void print_blocks(const Network &network) {
+  Route route = network.best_route(praha, quarry, truck_of_length(2525)).value();
+  for (const RouteTurn &turn : route.turns) {
+    const char *kinds[] = {"open", "tight", "closed"};
+    std::cout << "  the turn from road " << turn.from.road << " to road " << turn.to.road << " is "
+              << kinds[turn.passage.kind] << "\n";
+  }
+  for (const DepotLimits &item : network.depot_limits(praha)) {
+    if (item.there.kind != lanes_Limit_up_to) continue;
+    std::cout << "  depot " << item.depot << " takes a turning radius of up to "
+              << item.there.up_to.turn_radius_cm / 100.0 << " m\n";
+  }
+}
+
 int main() {
   // A road is {id, start, end, forward lanes, backward lanes}, and each of its ends is
   // {junction, bearing in hundredths of a degree, height in cm}.
@@ -38,12 +52,14 @@ int main() {
   std::cout << "Generated, coming from Praha:\n";
   print_turns(network, forward(west_road));
   print_missed(network);
+  print_blocks(network);
 
   std::cout << "With a wider corner, and a turn from the left lane:\n";
   network.set_corner(center, 1100);
   network.add_exception(connected({forward(west_road), 0}, {forward(quarry_road), 0}));
   print_turns(network, forward(west_road));
   print_missed(network);
+  print_blocks(network);
 
   std::cout << "Lanes that lead nowhere once the quarry has closed:\n";
   network.remove_depot(quarry);
