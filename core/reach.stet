@@ -161,6 +161,7 @@ fn ways_reached(map: RoadMap, exceptions: Exceptions, origin: Depot, truck: Truc
   var reached = Set.of(departures(map, origin)), next = 0
   prove every way in reached { trip.reaches_way(way) }
   while next < reached.size {
+    // No start or turn has been passed over.
     invariant every way: Way {
       if trip.starts_on(way) { reached.has(way) }
     }

@@ -174,7 +174,6 @@ pub fn best_route(
     }
 
     proof stays_explored(trip, earlier, found)
-    prove are_followed(trip, found.visits)
     if gates.has(visit.way) {
       proof nothing_is_cheaper(trip, found, visit.cost)
       return route_to(map, exceptions, origin, truck, found.visits, visit)

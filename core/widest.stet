@@ -54,7 +54,6 @@ pub fn clearances(steps: [List<Step>], starts: [Size]) -> List<u32?> {
 
   var found = List<u32?>.filled(steps.size, none), queue = Queue.new()
   for at, to in starts {
-    invariant queue.level_cm == u32.max_value()
     invariant every step: Step {
       queue.has(step) == (starts[..at].has(step.to) and step.clearance_cm == u32.max_value())
     }
@@ -62,9 +61,7 @@ pub fn clearances(steps: [List<Step>], starts: [Size]) -> List<u32?> {
     queue.push(Step { to, clearance_cm: u32.max_value() })
   }
 
-  proof starts_are_reached(steps, starts)
   while queue.pop() is some(widest) {
-    invariant found.size == steps.size
     invariant every step: Step {
       if queue.has(step) { step.to < steps.size and is_reached(steps, starts, step) }
     }

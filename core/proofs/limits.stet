@@ -166,14 +166,12 @@ proof fn paths_are_trips(trip: Trip, paths: Paths) {
       if trip.reaches_within(way, steps.count) { paths.reach(node_of(trip.map, way)) }
     } by {
       path_is_trip(trip, paths, steps.count)
-      widest.reached_in(paths, node_of(trip.map, way), Length { count: steps.count })
     }
 
     prove every length: Length {
       if paths.reach_within(node_of(trip.map, way), length.count) { trip.reaches_way(way) }
     } by {
       path_is_trip(trip, paths, length.count)
-      reach.reaches_in(trip, way, Steps { count: length.count })
     }
   }
 }
@@ -230,7 +228,6 @@ proof fn reversed_paths_are_trips(trip: Trip, paths: Paths, goal: Depot) {
       }
     }
   } by {
-    widest.reached_in(paths, node_of(trip.map, way), Length { count: 0 })
     trip_is_retraced(trip, paths, goal, way, steps.count)
   }
 
@@ -241,7 +238,6 @@ proof fn reversed_paths_are_trips(trip: Trip, paths: Paths, goal: Depot) {
       }
     }
   } by {
-    reach.reaches_start(trip, way)
     path_is_retraced(trip, paths, goal, node_of(trip.map, way), length.count)
   }
 }
@@ -258,7 +254,6 @@ proof fn trip_is_retraced(trip: Trip, paths: Paths, goal: Depot, way: Way, count
       finds_start(trip, paths)
     }
   } by {
-    prove trip.map.roads.has(last.road)
     widest.reached_next(paths, node_of(trip.map, way), node_of(trip.map, last))
     trip_is_retraced(trip, paths, goal, last, count - 1)
   }

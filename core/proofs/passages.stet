@@ -74,7 +74,6 @@ pub proof fn turns_meet(driver: Driver, from: Way) {
       }
     }
   } by {
-    can_turn_if_wide(driver, from, to)
     prove every radius_cm: Int? {
       if junction.is_joined(driver.map, driver.exceptions, from, to, radius_cm) {
         driver.map.meet(from, to)
@@ -135,7 +134,6 @@ pub proof fn need_is_not_new(trips: SplitTrip, from: Way, to: Way, need: Need) {
   if road_map.arrives_at(trips.change.map.roads, from, cut.junction) {
     junction.cut_only_leads_on(trips.change, from, to)
     can_turn_if_wide(Driver.of(trips.after()), from, to)
-    prove junction.is_possible(trips.change.map, from, to)
     cut_needs_nothing(trips, cut.whole(from))
   } else {
     prove cut.carry_approach(cut.whole(from)) == from and cut.carry_exit(cut.whole(to)) == to

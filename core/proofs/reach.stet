@@ -10,7 +10,7 @@ pub proof fn reaches_start(trip: Trip, way: Way) {
   reaches_in(trip, way, Steps { count: 0 })
 }
 
-pub proof fn reaches_in(trip: Trip, way: Way, steps: Steps) {
+proof fn reaches_in(trip: Trip, way: Way, steps: Steps) {
   require trip.reaches_within(way, steps.count)
   claim trip.reaches_way(way)
 }

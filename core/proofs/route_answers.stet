@@ -37,6 +37,7 @@ proof fn route_gets_there(trip: Trip, depot: Depot, route: Route, done: Int) {
   decreases done
 
   if done == 0 {
+    // The first way needs no mending.
     got_to(trip, route.ways[0], Mending {}, Steps { count: 0 })
   } else {
     turn = route.turns[done - 1]
@@ -44,7 +45,6 @@ proof fn route_gets_there(trip: Trip, depot: Depot, route: Route, done: Int) {
     mending = mending_of(route.turns[..done], trip.truck)
     route_gets_there(trip, depot, route, done - 1)
     passages.turn_is_needed(Driver.of(trip), turn)
-    prove mending.minus(need) == mending_of(route.turns[..done - 1], trip.truck)
     gets_on(trip, turn.from, turn.to, mending, need)
   }
 }
@@ -78,11 +78,8 @@ proof fn open_route_is_driven(trip: Trip, depot: Depot, route: Route, done: Int)
   claim trip.reaches_way(route.ways[done])
   decreases done
 
-  if done == 0 {
-    reach.reaches_start(trip, route.ways[0])
-  } else {
+  if done > 0 {
     open_route_is_driven(trip, depot, route, done - 1)
-    prove passages.is_turn(Driver.of(trip), route.turns[done - 1])
     reach.reaches_next(trip, route.ways[done - 1], route.ways[done])
   }
 }
@@ -92,7 +89,6 @@ proof fn drive_needs_nothing(trip: Trip, way: Way, steps: Int) {
   claim can_get_to(trip, way, Mending {})
   decreases steps
 
-  if trip.starts_on(way) { got_to(trip, way, Mending {}, Steps { count: 0 }) }
   prove every last: Way {
     if steps > 0 and trip.can_turn(last, way) and trip.reaches_within(last, steps - 1) {
       can_get_to(trip, way, Mending {})
@@ -212,6 +208,7 @@ proof fn mending_is_not_new(trips: SplitTrip, way: Way, mending: Mending, turns:
   after = trips.after()
   cut = trips.change.cut
   if turns == 0 {
+    // The origin isn't at the cut, so this half begins where the whole road did.
     got_to(before, cut.whole(way), mending, Steps { count: 0 })
   } else {
     prove every last: Way {

@@ -25,7 +25,7 @@ spec fn is_explored(steps: [List<Step>], found: [u32?], queue: Queue, from: Size
   }
 }
 
-pub proof fn reached_in(paths: Paths, node: Size, length: Length) {
+proof fn reached_in(paths: Paths, node: Size, length: Length) {
   require paths.reach_within(node, length.count)
   claim paths.reach(node)
 }
@@ -39,14 +39,6 @@ pub proof fn reached_next(paths: Paths, from: Size, to: Size) {
   } by {
     prove paths.reach_within(from, max(length.count, 0))
     reached_in(paths, to, Length { count: max(length.count, 0) + 1 })
-  }
-}
-
-proof fn starts_are_reached(steps: [List<Step>], starts: [Size]) {
-  claim every start in starts {
-    every width_cm: u32 { Paths { steps, starts, width_cm }.reach(start) }
-  } by {
-    reached_in(Paths { steps, starts, width_cm }, start, Length { count: 0 })
   }
 }
 
