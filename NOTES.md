@@ -1,6 +1,6 @@
 # Notes
 ## Open questions
-- **Is "five times as long as listing the unreachable depots" meant for a truck that's stuck near its origin?** It's taken to mean a listing that searches the whole map. A stuck truck's listing stops at once, while its route goes on through tight and closed turns, and the limits cover every truck and the way back.
+- **Should a join drop a hand-set connection whose lanes' names are still in use?** One is a U-turn from the first road back onto itself, at the junction that goes. It's dropped and returned, as the ticket says of all that junction's exceptions. That's taken to agree with rule 3, since no lane arrives at or leaves the junction any more, and under the same names the U-turn would move to the joined road's far end. If rule 3 goes by names alone, such a join would have to be refused.
 
 ## Rules that must always hold
 1. Generated connections from one approach never cross each other.
@@ -16,6 +16,7 @@
 11. Splitting a road neither adds nor removes a warning, though its lanes may take the new road's id.
 12. A depot is reachable for a truck exactly when its best route exists and has only open turns, and exactly when the truck is within its limit.
 13. Splitting a road changes no limit, and no best route's number of closed turns, number of tight turns or total shortfall.
+14. Splitting a road and then joining its halves always succeeds, drops nothing, and leaves every answer as it was before the split.
 
 ## Other rules
 **Roads**
@@ -25,6 +26,8 @@
 - Two road ends at one junction can't have the same bearing unless they're more than 4 m apart in height, since nothing would say which is on the left. `put_roads` judges a batch as a whole, so a junction can be rotated in one call.
 - Roads 0.01 degrees apart are accepted, since ramps leave at small angles. Their bearings say which is on the left, though their lanes would overlap on the ground.
 - A split needs an unused road id, and a junction with no road or depot. The first half keeps the road's id.
+- A join needs two different roads with the same numbers of forward and of backward lanes. The second starts at the junction where the first ends, within 30 degrees of straight on and 2 m of its height. That junction has no other road end and no depot, at any height.
+- The joined road has the first's id, start and lanes, and the second's end. The second's id is free again.
 - A junction's corner is 8 m until it's set. The setting outlasts its roads.
 
 **Generated connections**
@@ -51,6 +54,7 @@
 - A ban covers every lane of a turn, and lasts while both its ways have a lane. The other exits share out its lanes.
 - A ban or a disconnection on a turn that's too sharp to be generated is accepted and kept.
 - A lane is known by its road, direction and number, so narrowing a road removes its rightmost lanes. The edit returns the exceptions that it dropped, and widening the road again doesn't bring them back.
+- A join drops each exception from a lane that arrives at its junction, or to one that leaves it, even a suspended one. They're returned under their old names, in the order of `all_exceptions`. The rest stay at their road ends, under the joined road's id.
 
 **Depots**
 - A truck starts at the depot that the caller names. `unreachable_depots` and `best_route` only check the way there.
