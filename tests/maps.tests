@@ -2,6 +2,7 @@
 
 import ../core/exceptions { Exception, Link, Turn }
 import ../core/junction { Connection }
+import ../core/limits { Limit }
 import ../core/reach { Depot, Truck }
 import ../core/road { DepotId, JunctionId, Lane, Road, RoadEnd, RoadId, Way }
 import ../lanes { Network }
@@ -68,4 +69,52 @@ pub fn depot_at(junction: u64, height_cm: i32 = 0) -> Depot {
 
 pub fn missed(network: Network, from: u64, turn_radius_cm: u32 = 0) -> List<Int> {
   network.unreachable_depots(DepotId(from), Truck { turn_radius_cm }).map(id => Int(id))
+}
+
+// Each end is a junction and a bearing in degrees.
+pub fn between(id: u64, start: (u64, Int), end: (u64, Int), lanes: u8 = 1) -> Road {
+  Road {
+    id: RoadId(id),
+    start: end_at(start.0, start.1),
+    end: end_at(end.0, end.1),
+    forward_lanes: lanes,
+    backward_lanes: lanes,
+  }
+}
+
+// The depots are 10 and 30, which `route` and `there_and_back` ask about by default.
+pub fn with_depots(roads: [Road]) -> Network {
+  var network = network_of(roads)
+  network.put_depot(depot_at(10))
+  network.put_depot(depot_at(30))
+  network
+}
+
+// "1f open 2b" drives road 1 forward, takes an open turn, and drives road 2 backward.
+pub fn route(network: Network, turn_radius_cm: u32, from: u64 = 10, to: u64 = 30) -> Text {
+  found =
+    network.best_route(DepotId(from), DepotId(to), Truck { turn_radius_cm }) else return "no route"
+
+  var words = List<Text>()
+  for at, way in found.ways {
+    if at > 0 {
+      words.push(match found.turns[at - 1].passage {
+        :open(_) => "open"
+        :tight(_) => "tight"
+        :closed => "closed"
+      })
+    }
+
+    words.push("{way.road}{way.direction.name[..1]}")
+  }
+
+  words.join(" ")
+}
+
+pub fn up_to(turn_radius_cm: u32) -> Limit { :up_to(Truck { turn_radius_cm }) }
+
+pub fn there_and_back(network: Network, id: u64 = 30) -> (Limit, Limit) {
+  listed = network.depot_limits(DepotId(10)).first_where(item => item.depot == DepotId(id))
+    else panic("the depot is listed")
+  (listed.there, listed.back)
 }

@@ -1,31 +1,14 @@
 // The best route from depot 10 to depot 30, and the largest trucks that get there and back.
 
-import ../core/limits { DepotLimits, Limit }
+import ../core/limits { DepotLimits }
 import ../core/passages { RouteTurn }
 import ../core/reach { Depot, Truck }
 import ../core/road { DepotId, JunctionId, Road, RoadId }
 import ../core/split { Split }
 import ../lanes { Network }
 import ./maps {
-  banned, connected, depot_at, disconnected, end_at, inward, lane_in, lane_out, network_of,
-}
-
-// Each end is a junction and a bearing in degrees.
-fn between(id: u64, start: (u64, Int), end: (u64, Int), lanes: u8 = 1) -> Road {
-  Road {
-    id: RoadId(id),
-    start: end_at(start.0, start.1),
-    end: end_at(end.0, end.1),
-    forward_lanes: lanes,
-    backward_lanes: lanes,
-  }
-}
-
-fn with_depots(roads: [Road]) -> Network {
-  var network = network_of(roads)
-  network.put_depot(depot_at(10))
-  network.put_depot(depot_at(30))
-  network
+  banned, between, connected, depot_at, disconnected, end_at, inward, lane_in, lane_out, network_of,
+  route, there_and_back, up_to, with_depots,
 }
 
 fn bend() -> List<Road> {
@@ -42,27 +25,6 @@ fn bend_with_detour() -> Network {
   )
 }
 
-// "1f open 2b" drives road 1 forward, takes an open turn, and drives road 2 backward.
-fn route(network: Network, turn_radius_cm: u32, from: u64 = 10, to: u64 = 30) -> Text {
-  found =
-    network.best_route(DepotId(from), DepotId(to), Truck { turn_radius_cm }) else return "no route"
-
-  var words = List<Text>()
-  for at, way in found.ways {
-    if at > 0 {
-      words.push(match found.turns[at - 1].passage {
-        :open(_) => "open"
-        :tight(_) => "tight"
-        :closed => "closed"
-      })
-    }
-
-    words.push("{way.road}{way.direction.name[..1]}")
-  }
-
-  words.join(" ")
-}
-
 fn only_turn(network: Network, turn_radius_cm: u32) -> RouteTurn {
   found = network.best_route(DepotId(10), DepotId(30), Truck { turn_radius_cm })
   [turn] = (found else panic("there's a route")).turns else panic("it has one turn")
@@ -75,14 +37,6 @@ fn widest(network: Network, turn_radius_cm: u32) -> (u8, u8, Int?) {
     :open(found) | :tight(found) => (found.from.index, found.to.index, found.radius_cm)
     :closed => panic("the turn has a connection")
   }
-}
-
-fn up_to(turn_radius_cm: u32) -> Limit { :up_to(Truck { turn_radius_cm }) }
-
-fn there_and_back(network: Network, id: u64 = 30) -> (Limit, Limit) {
-  listed = network.depot_limits(DepotId(10)).first_where(item => item.depot == DepotId(id))
-    else panic("the depot is listed")
-  (listed.there, listed.back)
 }
 
 test "a bend is open for a truck that just fits, before and after a split" {
