@@ -4,6 +4,7 @@
 must only panic explicitly
 
 import ./core/exceptions { Exception, Exceptions, Link }
+import ./core/join { Join }
 import ./core/junction { Connection, Splitting, are_crossing, is_sound, shows }
 import ./core/limits { DepotLimits, Limit }
 import ./core/problem { Problem }
@@ -156,9 +157,7 @@ export fn Network.split_road(edit self, cut: Split) fails Problem {
   }
 
   // A depot that's waiting at the junction would suddenly have a road.
-  if @depots.any((_, depot) => depot.junction == cut.junction) {
-    fail :junction_in_use(cut.junction)
-  }
+  if @has_depot_at(cut.junction) { fail :junction_in_use(cut.junction) }
 
   @map.split(cut)
   carry_exceptions(edit @exceptions, cut)
@@ -278,6 +277,27 @@ fn carry_exceptions(edit all: Exceptions, cut: Split) {
 
   moving = all.extract([cut.road], item => cut.carry(item) != item)
   for item in moving { all.add(cut.carry(item)) }
+}
+
+// Joins two roads into one, which undoes a split. The second has to carry straight on from the
+// first's end, level and with the same lanes, at a junction that has nothing else. The joined road
+// has the first's id. Returns the exceptions that were dropped with the junction.
+export fn Network.join_roads(edit self, first: RoadId, second: RoadId) -> List<Exception>
+    fails Problem {
+  pair = Join { first, second }
+  middle = @map.check_join(pair)
+  if @has_depot_at(middle) { fail :junction_has_depot(middle) }
+
+  @map.join(pair)
+  join_exceptions(edit @exceptions, pair)
+}
+
+// Returns those that are dropped. They go first, since another may take one's name.
+fn join_exceptions(edit all: Exceptions, pair: Join) -> List<Exception> {
+  dropped = all.extract([pair.first, pair.second], item => pair.drops(item))
+  moving = all.extract([pair.second], _ => true)
+  for item in moving { all.add(pair.carry(item)) }
+  dropped
 }
 
 // Sets the radius of a junction's curbs. A larger one makes most turns wider, but not a U-turn, and
@@ -561,6 +581,10 @@ export fn Network.remove_depot(edit self, id: DepotId) fails Problem {
 
   if not @depots.has(id) { fail :unknown_depot(id) }
   @depots.swap_remove(id)
+}
+
+fn Network.has_depot_at(self, id: JunctionId) -> Bool {
+  @depots.any((_, depot) => depot.junction == id)
 }
 
 // The depots that a truck can't get to from the given one, in order of their ids.

@@ -1,3 +1,4 @@
+import ./join { Join }
 import ./road { DepotId, JunctionId, Lane, RoadId }
 
 // Why a call was refused. A call that's refused changes nothing.
@@ -16,6 +17,13 @@ pub type Problem =
   // A direction or a kind isn't one of the header's constants. lanes.hpp refuses such a call, since
   // passing it on would end the process.
   | bad_constant
+  | same_road(RoadId)
+  | roads_apart(Join)
+  | junction_has_other_road(JunctionId)
+  | junction_has_depot(JunctionId)
+  | lanes_differ(Join)
+  | not_straight(Join)
+  | not_level(Join)
 
 // A message to show the designer.
 export fn describe(problem: Problem) -> Text {
@@ -32,5 +40,15 @@ export fn describe(problem: Problem) -> Text {
     :unknown_exception => "there's no such exception"
     :unknown_depot(id) => "there's no depot {id}"
     :bad_constant => "a direction or a kind isn't valid"
+    :same_road(id) => "road {id} can't be joined to itself"
+    :roads_apart(pair) => "road {pair.second} doesn't start where road {pair.first} ends"
+    :junction_has_other_road(id) => "junction {id} has another road end"
+    :junction_has_depot(id) => "junction {id} has a depot"
+    :lanes_differ(pair) =>
+      "roads {pair.first} and {pair.second} have different numbers of forward or backward lanes"
+    :not_straight(pair) =>
+      "the turn from road {pair.first} to road {pair.second} is more than 30 degrees"
+    :not_level(pair) =>
+      "the ends of roads {pair.first} and {pair.second} are more than 2 m apart in height"
   }
 }

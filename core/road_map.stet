@@ -1,8 +1,10 @@
 // Keeps the roads, and finds the ones that meet at a junction.
 
+import ./join { Join }
 import ./problem { Problem }
 import ./split { Split }
-import ./road { JunctionId, Lane, Road, RoadEnd, RoadId, Way, full_circle }
+import ./road { JunctionId, Lane, Road, RoadEnd, RoadId, Way, are_level, full_circle }
+import ./turns { Arm }
 
 // The radius of the curb between two roads that meet at a right angle, unless a designer sets it.
 export const default_corner_cm = 800
@@ -302,6 +304,34 @@ pub fn RoadMap.split(edit self, cut: Split) fails Problem {
   halves = cut.halves(whole)
   put(edit @roads, edit @arrivals, halves[0])
   put(edit @roads, edit @arrivals, halves[1])
+}
+
+// Checks that the roads allow a join, and returns the junction that would go.
+pub fn RoadMap.check_join(self, pair: Join) -> JunctionId fails Problem {
+  first = @roads.get(pair.first) else fail :unknown_road(pair.first)
+  second = @roads.get(pair.second) else fail :unknown_road(pair.second)
+  if pair.first == pair.second { fail :same_road(pair.first) }
+
+  junction = first.end.junction
+  if second.start.junction != junction { fail :roads_apart(pair) }
+  if @unsorted_ways_into(junction).any(way => not pair.is_inward(way)) {
+    fail :junction_has_other_road(junction)
+  }
+
+  if first.forward_lanes != second.forward_lanes or first.backward_lanes != second.backward_lanes {
+    fail :lanes_differ(pair)
+  }
+
+  angle = turns.angle(Arm.of(first, :forward), Arm.of(second, :backward))
+  if turns.kind_of(angle) is not :straight { fail :not_straight(pair) }
+  if not are_level(first.end.height_cm, second.start.height_cm) { fail :not_level(pair) }
+  junction
+}
+
+pub fn RoadMap.join(edit self, pair: Join) {
+  whole = Road { ..@roads[pair.first], end: @roads[pair.second].end }
+  take_out(edit @roads, edit @arrivals, pair.second)
+  put(edit @roads, edit @arrivals, whole)
 }
 
 pub fn RoadMap.remove(edit self, id: RoadId) {

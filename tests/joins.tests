@@ -1,0 +1,185 @@
+// Joins road 1 to road 2, which meet at junction 20.
+
+import ../core/exceptions { Exception }
+import ../core/problem { describe }
+import ../core/road { JunctionId, Road, RoadId }
+import ../core/split { Split }
+import ../lanes { Network }
+import ./maps {
+  banned, between, connected, depot_at, disconnected, end_at, inward, lane_in, lane_out, network_of,
+  outward, route, there_and_back, turns_from, up_to, with_depots,
+}
+
+const cut = Split {
+  road: RoadId(1),
+  new_road: RoadId(2),
+  junction: JunctionId(20),
+  bearing: 0,
+  height_cm: 0,
+}
+
+// The bearing and the height are those of road 2's start.
+fn line(bearing: u16 = 0, height_cm: i32 = 0) -> Network {
+  var second = between(2, (20, 0), (30, 180))
+  second.start.bearing = bearing
+  second.start.height_cm = height_cm
+  with_depots([between(1, (10, 0), (20, 180)), second])
+}
+
+fn join(edit network: Network) -> List<Exception> { network.join_roads(RoadId(1), RoadId(2)) }
+
+// Also checks that the refusal changes nothing.
+fn refusal(network: Network, first: u64 = 1, second: u64 = 2) -> Text {
+  var edited = copy network
+  _ = edited.join_roads(RoadId(first), RoadId(second)) catch why {
+    expect edited == network
+    return describe(why)
+  }
+
+  "accepted"
+}
+
+test "two roads in line become one, which can be split again" {
+  var network = line()
+  expect join(edit network) == []
+  expect network.road(RoadId(1)) == between(1, (10, 0), (30, 180))
+  expect network.road(RoadId(2)) is none
+  expect network.junctions() == [JunctionId(10), JunctionId(30)]
+  expect there_and_back(network) == (:any_truck, :any_truck)
+  network.split_road(cut)
+  expect network == line()
+}
+
+test "exceptions at the far junction pass to the joined road" {
+  var network = line()
+  _ = network.put_roads([between(3, (30, 90), (40, 270))])
+  network.put_depot(depot_at(40))
+  network.add_exception(banned(inward(2), inward(3)))
+  network.add_exception(disconnected(lane_out(3), lane_out(2)))
+  expect there_and_back(network, 40) == (:no_truck, :no_truck)
+  expect join(edit network) == []
+  expect network.all_exceptions()
+    == [banned(inward(1), inward(3)), disconnected(lane_out(3), lane_out(1))]
+  expect there_and_back(network, 40) == (:no_truck, :no_truck)
+  expect route(network, 0, to: 40) == "1f closed 3f"
+}
+
+test "a ban between the two roads goes with their junction" {
+  var network = line()
+  network.add_exception(banned(inward(1), inward(2)))
+  expect network.lanes_to_nowhere() == [lane_in(1)] and there_and_back(network).0 == :no_truck
+  expect join(edit network) == [banned(inward(1), inward(2))]
+  expect network.all_exceptions() == []
+  expect network.lanes_to_nowhere() == [] and there_and_back(network).0 == :any_truck
+}
+
+test "U-turns at the junction are returned, and don't move to the joined road's ends" {
+  var network = line()
+  u_turns: List<Exception> = [
+    connected(lane_in(1), lane_out(1)),
+    connected(lane_out(2), lane_in(2)),
+  ]
+  for item in u_turns { network.add_exception(item) }
+  expect join(edit network) == u_turns
+  expect network.all_exceptions() == []
+}
+
+test "U-turns at the outer junctions stay, even if one takes the name of one that's dropped" {
+  var network = line()
+  middle = each(connected(lane_in(1), lane_out(1)), disconnected(lane_in(1), lane_out(1)))
+  network.add_exception(middle)
+  network.add_exception(connected(lane_out(1), lane_in(1)))
+  network.add_exception(connected(lane_in(2), lane_out(2)))
+  expect join(edit network) == [middle]
+  expect network.all_exceptions()
+    == [connected(lane_in(1), lane_out(1)), connected(lane_out(1), lane_in(1))]
+}
+
+test "a suspended exception is dropped just if one of its ends is at the junction" {
+  var network = line()
+  _ = network.put_roads([between(3, (40, 0), (50, 180))])
+  far = lane_in(3)
+  for lane in [lane_in(1), lane_out(1), lane_in(2), lane_out(2)] {
+    network.restore_exception(connected(lane, far))
+    network.restore_exception(connected(far, lane))
+  }
+
+  expect join(edit network) == [
+    connected(lane_in(1), far),
+    connected(lane_out(2), far),
+    connected(far, lane_out(1)),
+    connected(far, lane_in(2)),
+  ]
+  expect network.suspended_exceptions() == [
+    connected(lane_in(1), far),
+    connected(lane_out(1), far),
+    connected(far, lane_in(1)),
+    connected(far, lane_out(1)),
+  ]
+}
+
+test "a slight bend is no longer a turn" {
+  var network = line(3_000, 200)
+  expect there_and_back(network) == (up_to(4_117), up_to(4_467))
+  expect join(edit network) == []
+  expect there_and_back(network) == (:any_truck, :any_truck)
+}
+
+test "a join is refused beyond 30 degrees or 2 m, either way" {
+  expect refusal(line(each(3_000, 33_000), each(200, -200))) == "accepted"
+  expect refusal(line(each(3_001, 32_999)))
+    == "the turn from road 1 to road 2 is more than 30 degrees"
+  expect refusal(line(3_000, each(201, -201)))
+    == "the ends of roads 1 and 2 are more than 2 m apart in height"
+}
+
+test "a join needs two roads, and the second has to start where the first ends" {
+  var network = line()
+  expect refusal(network, 2, 1) == "road 1 doesn't start where road 2 ends"
+  expect refusal(network, 1, 1) == "road 1 can't be joined to itself"
+  expect refusal(network, 1, 9) == "there's no road 9"
+  expect refusal(network, 9, 2) == "there's no road 9"
+  _ = network.put_roads([between(2, (30, 180), (20, 0))])
+  expect refusal(network) == "road 2 doesn't start where road 1 ends"
+}
+
+test "a join is refused if the junction has a depot, at any height" {
+  var network = line()
+  network.put_depot(depot_at(20, each(0, 900)))
+  expect refusal(network) == "junction 20 has a depot"
+}
+
+test "a join is refused if the junction has another road end, even one of the two roads' own" {
+  var network = line()
+  bridge = Road { ..between(3, (20, 90), (40, 270)), start: end_at(20, 90, 900) }
+  other = each(bridge, between(1, (20, 90), (20, 180)), between(2, (20, 0), (20, 90)))
+  _ = network.put_roads([other])
+  expect refusal(network) == "junction 20 has another road end"
+}
+
+test "a join is refused if the roads' lanes differ" {
+  var network = line()
+  second = between(2, (20, 0), (30, 180))
+  changed = each(Road { ..second, forward_lanes: 2 }, Road { ..second, backward_lanes: 0 })
+  _ = network.put_roads([changed])
+  expect refusal(network) == "roads 1 and 2 have different numbers of forward or backward lanes"
+}
+
+test "a ring of two roads becomes a loop" {
+  var network = network_of([between(1, (10, 0), (20, 180)), between(2, (20, 0), (10, 180))])
+  network.add_exception(connected(lane_in(2), lane_in(1)))
+  expect join(edit network) == []
+  expect network.road(RoadId(1)) == between(1, (10, 0), (10, 180))
+  expect network.junctions() == [JunctionId(10)]
+  expect turns_from(network, 1) == "0 straight 1.0 by hand"
+  expect refusal(network, 1, 1) == "road 1 can't be joined to itself"
+}
+
+test "the corner setting outlasts the junction" {
+  var network = line()
+  network.set_corner(JunctionId(20), 1_100)
+  _ = join(edit network)
+  network.split_road(cut)
+  _ = network.put_roads([between(2, (20, 90), (30, 270))])
+  expect there_and_back(network).0 == up_to(1_275)
+}
