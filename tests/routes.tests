@@ -7,8 +7,8 @@ import ../core/road { DepotId, JunctionId, Road, RoadId }
 import ../core/split { Split }
 import ../lanes { Network }
 import ./maps {
-  banned, between, connected, depot_at, disconnected, end_at, inward, lane_in, lane_out, network_of,
-  route, there_and_back, up_to, with_depots,
+  banned, between, connected, depot_at, disconnected, end_at, inward, lane_in, lane_out, route,
+  there_and_back, up_to, with_depots,
 }
 
 fn bend() -> List<Road> {

@@ -46,10 +46,9 @@ fn Session.any_junction(edit self) -> JunctionId {
   JunctionId(u64(@rng.below(count)))
 }
 
-// Makes an edit, and checks that the network holds just what's drawn.
 fn Session.edit_once(edit self) {
   id = RoadId(u64(@rng.below(12)))
-  match @rng.below(32) {
+  match @rng.below(35) {
     0..=7 => @put_roads([@any_road(id)])
     8..=9 => @put_several_roads()
     10 => @rotate_junction()
@@ -59,9 +58,14 @@ fn Session.edit_once(edit self) {
     24 => @remove_exception()
     25..=28 => @put_depot()
     29 => @remove_depot()
-    else => @split(id)
+    30..=31 => @split(id)
+    else => @join_any(id)
   }
 
+  @expect_just_what_is_drawn()
+}
+
+fn Session.expect_just_what_is_drawn(self) {
   expect have_same_items(@network.all_exceptions(), @exceptions)
   for number in 0..24 {
     other = RoadId(u64(number))
@@ -209,12 +213,17 @@ fn Session.remove_depot(edit self) {
   @depots.retain(depot => depot.id != id)
 }
 
-// Rules 4 and 11.
 fn Session.split(edit self, id: RoadId) {
   new_road = RoadId(u64(@rng.below(24)))
   junction = JunctionId(u64(@rng.below(24)))
-  ahead = RoadEnd { ..@any_end(), junction }
-  cut = Split { road: id, new_road, junction, bearing: ahead.bearing, height_cm: ahead.height_cm }
+  RoadEnd { bearing, height_cm, .. } = @any_end()
+  @split_at(Split { road: id, new_road, junction, bearing, height_cm })
+}
+
+// Rules 4 and 11.
+fn Session.split_at(edit self, cut: Split) {
+  Split { road: id, new_road, junction, bearing, height_cm } = cut
+  ahead = RoadEnd { junction, bearing, height_cm }
   is_valid = @roads.any(drawn => drawn.id == id)
     and @roads.all(drawn => drawn.id != new_road)
     and @roads.all(drawn => drawn.start.junction != junction and drawn.end.junction != junction)
@@ -238,14 +247,93 @@ fn Session.split(edit self, id: RoadId) {
     var link = lanes_of(item)
     if link.from.way == Way { road: id, direction: :forward } { link.from.way.road = new_road }
     if link.to.way == Way { road: id, direction: :backward } { link.to.way.road = new_road }
-    item = match item {
-      :connected(_) => :connected(link)
-      :disconnected(_) => :disconnected(link)
-      :banned(_) => banned(link.from.way, link.to.way)
-    }
+    item = with_lanes(item, link)
   }
 
   expect @doubts() == doubts
+}
+
+fn with_lanes(item: Exception, link: Link) -> Exception {
+  match item {
+    :connected(_) => :connected(link)
+    :disconnected(_) => :disconnected(link)
+    :banned(_) => banned(link.from.way, link.to.way)
+  }
+}
+
+// A split whose ids no random edit uses.
+fn fresh_cut(drawn: Road) -> Split {
+  unused = 100 + u64(drawn.id)
+  Split {
+    road: drawn.id,
+    new_road: RoadId(unused),
+    junction: JunctionId(unused),
+    bearing: drawn.end.bearing,
+    height_cm: drawn.end.height_cm,
+  }
+}
+
+// The two roads mostly meet.
+fn Session.join_any(edit self, id: RoadId) {
+  onward = @roads.filter(next => {
+    @roads.any(drawn => drawn.id == id and drawn.end.junction == next.start.junction)
+  })
+
+  other = RoadId(u64(@rng.below(24)))
+  second = @pick(onward.map(next => next.id) + [other])
+  @join(id, second)
+}
+
+fn Session.can_join(self, first_id: RoadId, second_id: RoadId) -> Bool {
+  first = @roads.first_where(drawn => drawn.id == first_id) else return false
+  second = @roads.first_where(drawn => drawn.id == second_id) else return false
+  middle = first.end.junction
+  ends = @roads.map(drawn => drawn.start) + @roads.map(drawn => drawn.end)
+  (from, to) = (lane_in(u64(first_id)), lane_in(u64(second_id)))
+  first_id != second_id
+    and second.start.junction == middle
+    and ends.count(end => end.junction == middle) == 2
+    and @depots.all(depot => depot.junction != middle)
+    and (first.forward_lanes, first.backward_lanes) == (second.forward_lanes, second.backward_lanes)
+    and plain.turn_angle(@roads, from, to).abs() <= 3_000
+    and plain.step_cm(@roads, from, to) <= 200
+}
+
+fn Session.join(edit self, first: RoadId, second: RoadId) {
+  is_valid = @can_join(first, second)
+  var returned = List<Exception>()
+  @attempt(is_valid, network => { returned = network.join_roads(first, second) })
+  if not is_valid { return }
+
+  (middle, end) = plain.ends_of(@roads, lane_in(u64(second)))
+  dropped = @exceptions.filter(item => {
+    head(@roads, lanes_of(item).from).junction == middle.junction
+      or tail(@roads, lanes_of(item).to).junction == middle.junction
+  })
+
+  expect have_same_items(returned, dropped)
+  @exceptions.retain(item => not dropped.has(item))
+  for edit item in @exceptions {
+    var link = lanes_of(item)
+    if link.from.way.road == second { link.from.way.road = first }
+    if link.to.way.road == second { link.to.way.road = first }
+    item = with_lanes(item, link)
+  }
+
+  @roads.retain(drawn => drawn.id != second)
+  for edit drawn in @roads {
+    if drawn.id == first { drawn.end = end }
+  }
+}
+
+// Few sessions have two roads that can be joined. This splits a road, and then bends and raises the
+// cut, at times by just too much for a join.
+fn Session.split_and_bend(edit self, drawn: Road) {
+  @split_at(fresh_cut(drawn))
+  var second = @roads[@roads.size - 1]
+  rotate(edit second.start, @pick([0, 1, 1_500, 3_000, 3_001, 32_999, 33_000]))
+  second.start.height_cm += i32(@pick([0, 0, 0, 200, -200, 201, -201]))
+  @put_roads([second])
 }
 
 // Whether each exception that's drawn is listed as doubtful.
@@ -302,7 +390,7 @@ fn is_within(truck: Truck, limit: Limit) -> Bool {
 
 fn played(seed: u64) -> Session {
   var session = Session { rng: random.new(seed) }
-  for _ in 0..session.rng.below(100) { session.edit_once() }
+  for _ in 0..session.rng.below(110) { session.edit_once() }
   session
 }
 
@@ -618,16 +706,52 @@ test "splitting any road changes no limit, and no route's mending" (seed: u64) {
   truck = session.pick(trucks)
   before = (session.all_limits(), session.all_mending(truck))
   for drawn in copy session.roads {
-    unused = 100 + u64(drawn.id)
-    session.network.split_road(Split {
-      road: drawn.id,
-      new_road: RoadId(unused),
-      junction: JunctionId(unused),
-      bearing: drawn.end.bearing,
-      height_cm: drawn.end.height_cm,
-    })
-
+    session.network.split_road(fresh_cut(drawn))
     expect (session.all_limits(), session.all_mending(truck)) == before
+  }
+}
+
+// Rule 14.
+test "splitting roads and joining their halves, in any order, changes no answer" (seed: u64) {
+  var session = each(spoiled(seed), town(seed))
+  var network = copy session.network, cuts = session.roads.map(drawn => fresh_cut(drawn))
+  for cut in cuts { network.split_road(cut) }
+  session.rng.shuffle(edit cuts)
+  for cut in cuts { expect network.join_roads(cut.road, cut.new_road) == [] }
+  expect network == session.network
+  session.expect_same_answers(network)
+}
+
+test "a join drops just its junction's exceptions, and is refused just as it should be" (
+  seed: u64,
+) {
+  var session = played(seed)
+  whole = copy session.roads.first_items(4)
+  for drawn in whole { session.split_and_bend(drawn) }
+  for _ in 0..40 { session.add_exception() }
+  for drawn in whole {
+    session.join(drawn.id, fresh_cut(drawn).new_road)
+    session.expect_just_what_is_drawn()
+  }
+}
+
+test "a join that drops nothing lowers no limit" (seed: u64) {
+  var session = each(played(seed), town(seed))
+  for drawn in copy session.roads.first_items(4) {
+    session.split_and_bend(drawn)
+    before = session.all_limits()
+    session.join(drawn.id, fresh_cut(drawn).new_road)
+    for at, now in session.all_limits() {
+      expect is_no_lower(now.there, before[at].there) and is_no_lower(now.back, before[at].back)
+    }
+  }
+}
+
+fn is_no_lower(now: Limit, was: Limit) -> Bool {
+  match was {
+    :no_truck => true
+    :up_to(largest) => is_within(largest, now)
+    :any_truck => now is :any_truck
   }
 }
 
@@ -651,14 +775,20 @@ test "a map that's loaded in another order gives the same answers" (seed: u64) {
   for item in session.network.all_exceptions().reversed() { loaded.restore_exception(item) }
   for id, radius_cm in session.corners_cm { loaded.set_corner(id, radius_cm) }
   for depot in session.depots.reversed() { loaded.put_depot(depot) }
-  expect all_connections(loaded) == all_connections(session.network)
-  expect loaded.all_exceptions() == session.network.all_exceptions()
-  expect loaded.doubtful_exceptions() == session.network.doubtful_exceptions()
-  expect loaded.lanes_to_nowhere() == session.network.lanes_to_nowhere()
-  expect trucks.all(truck => loaded.tight_lanes(truck) == session.network.tight_lanes(truck))
+  session.expect_same_answers(loaded)
+}
 
-  reloaded = Session { ..session, network: loaded }
-  expect reloaded.all_missed() == session.all_missed()
-  expect reloaded.all_limits() == session.all_limits()
-  expect trucks.all(truck => reloaded.all_routes(truck) == session.all_routes(truck))
+fn Session.expect_same_answers(self, network: Network) {
+  expect network.junctions() == @network.junctions()
+  expect all_connections(network) == all_connections(@network)
+  expect network.all_exceptions() == @network.all_exceptions()
+  expect network.suspended_exceptions() == @network.suspended_exceptions()
+  expect network.doubtful_exceptions() == @network.doubtful_exceptions()
+  expect network.lanes_to_nowhere() == @network.lanes_to_nowhere()
+  expect trucks.all(truck => network.tight_lanes(truck) == @network.tight_lanes(truck))
+
+  other = Session { ..self, network }
+  expect other.all_missed() == @all_missed()
+  expect other.all_limits() == @all_limits()
+  expect trucks.all(truck => other.all_routes(truck) == @all_routes(truck))
 }
