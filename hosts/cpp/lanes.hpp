@@ -110,6 +110,13 @@ class Network {
 
   void split_road(const Split &cut) { check(lanes_Network_split_road(&handle_, &cut)); }
 
+  // Returns the exceptions that were dropped with the junction between the two roads.
+  std::vector<Exception> join_roads(uint64_t first, uint64_t second) {
+    auto result = lanes_Network_join_roads(&handle_, first, second);
+    if (result.kind != lanes_ExceptionListOrProblem_ok) throw Refused(result.failed);
+    return take(result.ok, lanes_drop_ExceptionList);
+  }
+
   void set_corner(uint64_t junction, uint16_t radius_cm) {
     lanes_Network_set_corner(&handle_, junction, radius_cm);
   }

@@ -99,6 +99,13 @@ static void a_continent() {
   });
 
   // Editing the whole map, a road at a time, takes about as long as reading it.
+  double joining = timed("split and join all the other roads", [&] {
+    for (uint64_t i = 300; i < roads.size(); i++) {
+      network.split_road({roads[i].id, unused + i, unused + i, 0, 0});
+      assert(network.join_roads(roads[i].id, unused + i).empty());
+    }
+  });
+  assert(joining < 20 * listing);
   double editing = timed("split and remove all the other roads", [&] {
     for (uint64_t i = 300; i < roads.size(); i++) {
       network.split_road({roads[i].id, unused + i, unused + i, 0, 0});
@@ -206,6 +213,8 @@ static std::map<std::string, double> typical_times(uint64_t side) {
     road.forward_lanes = 1;
     time("put_roads, narrowing", [&] { assert(network.put_roads({road}).size() == 1); });
     time("split_road", [&] { network.split_road({id, unused, unused, 0, 0}); });
+    time("join_roads", [&] { assert(network.join_roads(id, unused).empty()); });
+    network.split_road({id, unused, unused, 0, 0});
     time("remove_road", [&] { assert(network.remove_road(unused).size() == 1); });
   }
 

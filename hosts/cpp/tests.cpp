@@ -207,6 +207,19 @@ static void a_split_moves_an_exception_to_the_new_half() {
   assert(refusal([&] { network.split_road({3, 30, 32, 0, 0}); }) == "there's already a road 30");
 }
 
+static void a_join_undoes_a_split() {
+  Network network = crossroads();
+  network.add_exception(banned(forward(3), backward(4)));
+  network.split_road({3, 30, 31, 0, 0});
+  network.add_exception(connected({forward(3), 0}, {backward(3), 0}));
+  assert(refusal([&] { network.join_roads(30, 3); }) == "road 3 doesn't start where road 30 ends");
+
+  std::vector<Exception> dropped = network.join_roads(3, 30);
+  assert(dropped.size() == 1 && dropped[0].kind == lanes_Exception_connected);
+  assert(network.road(3)->end.junction == 0 && !network.road(30));
+  assert(network.all_exceptions().size() == 1 && network.all_exceptions()[0].banned.from.road == 3);
+}
+
 int main() {
   roads_are_edited();
   bad_input_is_an_exception();
@@ -220,4 +233,5 @@ int main() {
   a_lane_is_too_tight_for_a_truck();
   edits_make_exceptions_doubtful();
   a_split_moves_an_exception_to_the_new_half();
+  a_join_undoes_a_split();
 }
