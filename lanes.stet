@@ -3,6 +3,8 @@
 // A panic would take the editor down with it.
 must only panic explicitly
 
+part core/proofs/split_and_join
+
 import ./core/exceptions { Exception, Exceptions, Link }
 import ./core/join { Join }
 import ./core/junction { Connection, Splitting, are_crossing, is_sound, shows }
@@ -21,14 +23,20 @@ pub type Network { map: RoadMap, exceptions: Exceptions, depots: Map<DepotId, De
   }
   claim every id, depot in @depots { depot.id == id }
   // An exception survives every edit that leaves both its lanes, unless the designer takes it back.
-  // A split renames lanes, so it has a claim of its own.
-  claim every method except [add_exception, restore_exception, remove_exception, split_road] {
+  // Splits and joins rename lanes, so they have claims of their own.
+  claim every method except [
+    add_exception,
+    restore_exception,
+    remove_exception,
+    split_road,
+    join_roads,
+  ] {
     every item: Exception {
       if (old @exceptions).has(item) and has_lanes(@map, item) { @exceptions.has(item) }
     }
   }
   // Roads, corners and depots are each left alone by all but their own edits.
-  claim every method except [put_roads, remove_road, split_road] {
+  claim every method except [put_roads, remove_road, split_road, join_roads] {
     identical(@map.roads, (old @map).roads)
   }
   claim every method except [set_corner] {
@@ -134,6 +142,15 @@ export fn Network.split_road(edit self, cut: Split) fails Problem {
     every item: Exception {
       if (old @exceptions).has(item) {
         @exceptions.has(cut.carry(item)) and is_in_same_place(old @map, item, @map, cut.carry(item))
+      }
+    }
+  }
+
+  // No exception is added.
+  claim if succeeds {
+    every item: Exception {
+      if @exceptions.has(item) {
+        any was: Exception { (old @exceptions).has(was) and item == cut.carry(was) }
       }
     }
   }
@@ -284,6 +301,42 @@ fn carry_exceptions(edit all: Exceptions, cut: Split) {
 // has the first's id. Returns the exceptions that were dropped with the junction.
 export fn Network.join_roads(edit self, first: RoadId, second: RoadId) -> List<Exception>
     fails Problem {
+  claim if fails { identical(self, old self) }
+  claim succeeds
+    == (road_map.can_join(old @map, Join { first, second })
+      and every _, depot in @depots { depot.junction != (old @map).roads[first].end.junction })
+  claim if succeeds { road_map.is_join(old @map, @map, Join { first, second }) }
+
+  // The junction goes, and just its exceptions are returned.
+  claim if succeeds and (old self).road(first) is some(was) {
+    not @map.has_road_at(was.end.junction) and every item: Exception {
+      result.has(item) == ((old @exceptions).has(item) and is_at(old @map, item, was.end.junction))
+    }
+  }
+
+  // Each of the others survives, and joins lanes at the same road ends as before.
+  claim if succeeds {
+    every item: Exception {
+      if (old @exceptions).has(item) and not result.has(item) {
+        now = Join { first, second }.carry(item)
+        @exceptions.has(now) and is_in_same_place(old @map, item, @map, now)
+      }
+    }
+  }
+
+  // No exception is added.
+  claim if succeeds {
+    every item: Exception {
+      if @exceptions.has(item) {
+        any was: Exception {
+          (old @exceptions).has(was)
+            and not result.has(was)
+            and item == Join { first, second }.carry(was)
+        }
+      }
+    }
+  }
+
   pair = Join { first, second }
   middle = @map.check_join(pair)
   if @has_depot_at(middle) { fail :junction_has_depot(middle) }
@@ -292,8 +345,30 @@ export fn Network.join_roads(edit self, first: RoadId, second: RoadId) -> List<E
   join_exceptions(edit @exceptions, pair)
 }
 
+// It's from a lane that arrives at the junction, or to one that leaves it.
+spec fn is_at(map: RoadMap, item: Exception, id: JunctionId) -> Bool {
+  road_map.arrives_at(map.roads, item.link().from.way, id)
+    or road_map.arrives_at(map.roads, item.link().to.way.opposite(), id)
+}
+
 // Returns those that are dropped. They go first, since another may take one's name.
 fn join_exceptions(edit all: Exceptions, pair: Join) -> List<Exception> {
+  claim every item: Exception {
+    result.has(item) == ((old all).has(item) and pair.drops(item))
+  }
+
+  claim every item: Exception {
+    if (old all).has(item) and not pair.drops(item) { all.has(pair.carry(item)) }
+  }
+
+  claim every item: Exception {
+    if all.has(item) {
+      any was: Exception {
+        (old all).has(was) and not pair.drops(was) and item == pair.carry(was)
+      }
+    }
+  }
+
   dropped = all.extract([pair.first, pair.second], item => pair.drops(item))
   moving = all.extract([pair.second], _ => true)
   for item in moving { all.add(pair.carry(item)) }

@@ -306,8 +306,41 @@ pub fn RoadMap.split(edit self, cut: Split) fails Problem {
   put(edit @roads, edit @arrivals, halves[1])
 }
 
+// Two roads with the same lanes meet within 30 degrees of straight and 2 m in height, at a junction
+// that has no other road end.
+pub spec fn can_join(map: RoadMap, pair: Join) -> Bool {
+  pair.first != pair.second
+    and map.roads.get(pair.first) is some(first)
+    and map.roads.get(pair.second) is some(second)
+    and first.end.junction == second.start.junction
+    and first.forward_lanes == second.forward_lanes
+    and first.backward_lanes == second.backward_lanes
+    and 15_000 <= (Int(first.end.bearing) - second.start.bearing).abs() <= 21_000
+    and -200 <= first.end.height_cm - second.start.height_cm <= 200
+    and every way: Way {
+      if arrives_at(map.roads, way, first.end.junction) {
+        way == Way { road: pair.first, direction: :forward }
+          or way == Way { road: pair.second, direction: :backward }
+      }
+    }
+}
+
+// The first road has taken the second's end, the second is gone, and no other road has changed.
+pub spec fn is_join(before: RoadMap, after: RoadMap, pair: Join) -> Bool {
+  before.roads.get(pair.first) is some(first)
+    and before.roads.get(pair.second) is some(second)
+    and after.roads.get(pair.first) == Road { ..first, end: second.end }
+    and not after.roads.has(pair.second)
+    and every id: RoadId {
+      id == pair.first or id == pair.second or after.roads.get(id) == before.roads.get(id)
+    }
+}
+
 // Checks that the roads allow a join, and returns the junction that would go.
 pub fn RoadMap.check_join(self, pair: Join) -> JunctionId fails Problem {
+  claim succeeds == can_join(self, pair)
+  claim if succeeds { result == @roads[pair.first].end.junction }
+
   first = @roads.get(pair.first) else fail :unknown_road(pair.first)
   second = @roads.get(pair.second) else fail :unknown_road(pair.second)
   if pair.first == pair.second { fail :same_road(pair.first) }
@@ -329,6 +362,9 @@ pub fn RoadMap.check_join(self, pair: Join) -> JunctionId fails Problem {
 }
 
 pub fn RoadMap.join(edit self, pair: Join) {
+  proved require can_join(self, pair)
+  claim is_join(old self, self, pair)
+
   whole = Road { ..@roads[pair.first], end: @roads[pair.second].end }
   take_out(edit @roads, edit @arrivals, pair.second)
   put(edit @roads, edit @arrivals, whole)
