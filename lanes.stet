@@ -3,7 +3,7 @@
 // A panic would take the editor down with it.
 must only panic explicitly
 
-part core/proofs/split_and_join
+part core/proofs/split_and_join, core/proofs/same_answers
 
 import ./core/exceptions { Exception, Exceptions, Link }
 import ./core/join { Join }
