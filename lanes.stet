@@ -319,7 +319,9 @@ export fn Network.join_roads(edit self, first: RoadId, second: RoadId) -> List<E
     every item: Exception {
       if (old @exceptions).has(item) and not result.has(item) {
         now = Join { first, second }.carry(item)
-        @exceptions.has(now) and is_in_same_place(old @map, item, @map, now)
+        @exceptions.has(now)
+          and are_same_kind(item, now)
+          and is_in_same_place(old @map, item, @map, now)
       }
     }
   }
@@ -343,6 +345,10 @@ export fn Network.join_roads(edit self, first: RoadId, second: RoadId) -> List<E
 
   @map.join(pair)
   join_exceptions(edit @exceptions, pair)
+}
+
+spec fn are_same_kind(a: Exception, b: Exception) -> Bool {
+  (a is :connected(_)) == (b is :connected(_)) and (a is :banned(_)) == (b is :banned(_))
 }
 
 // It's from a lane that arrives at the junction, or to one that leaves it.

@@ -86,6 +86,8 @@ proof fn reach_is_the_same(a: Network, b: Network) {
     }
   } by {
     depot_is_reached_too(a, b, origin, truck, depot)
+
+    // The other direction is the same argument, with the networks swapped.
     depot_is_reached_too(b, a, origin, truck, depot)
   }
 }
