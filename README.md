@@ -33,7 +33,7 @@ Ids are the editor's own. Lengths are in centimeters. A bearing is the direction
 
 | To | Call |
 |-|-|
-| Edit roads | `put_roads`, `remove_road`, `split_road`, `set_corner`, `road` |
+| Edit roads | `put_roads`, `remove_road`, `split_road`, `join_roads`, `set_corner`, `road` |
 | Connect or disconnect two lanes, or ban a turn | `add_exception`, `remove_exception`, `suspended_exceptions` |
 | Read the connections | `connections_at`, `connections_from`, `junctions`, `lanes_to_nowhere` |
 | Check depots | `put_depot`, `remove_depot`, `unreachable_depots` |
@@ -43,7 +43,27 @@ Ids are the editor's own. Lengths are in centimeters. A bearing is the direction
 
 dist/c/lanes.h documents each call, and [NOTES.md](NOTES.md) has the rules for pairing lanes. A refused call throws `lanes::Refused`. Running out of memory ends the process. So does a direction or a kind that isn't one of the header's constants, if you call lanes.h directly. lanes.hpp refuses those.
 
-On a map of 200,000 roads and 20,000 exceptions, an edit to one road takes a few microseconds, and a question about the whole map takes up to about 0.5 s. A route can take about 1 s, and the depots' limits about 1.5 s (hosts/cpp/scale.cpp).
+On a map of 200,000 roads and 20,000 exceptions, an edit to one road takes a few microseconds, and a question about the whole map takes up to about 0.5 s. A route can take about 1 s, and the depots' limits about 1.5 s (hosts/cpp/scale.cpp). A split or a join also looks at every depot, which takes a microsecond or two for each 1,000.
+
+## Joining two roads
+`join_roads` undoes a split, as when a side road has been deleted and its junction is no longer needed.
+```cpp
+network.split_road({1, 3, 40, 0, 0});  // {road, new road, junction, bearing, height}
+network.put_roads({{4, {40, 9000, 0}, {50, 27000, 0}, 1, 1}});
+network.remove_road(4);
+
+std::vector<lanes::Exception> dropped = network.join_roads(1, 3);  // Road 1 is whole again.
+```
+The second road starts at the junction where the first ends. The joined road has the first's id, start and lanes, and the second's end, and the second's id is free again. Exceptions at the two outer junctions stay there, under the joined road's id.
+
+The junction between them goes, though its corner setting is kept. Each exception from a lane that arrived there, or to one that left there, is dropped and returned under its old name, so only restore it after splitting the road again. A slight bend there is no longer a turn, so a depot's limit may rise. It may fall if trucks relied on a U-turn that was set there by hand.
+
+A join is refused, with a message for the designer, if:
+- either road is unknown, or they're the same road;
+- the second doesn't start where the first ends;
+- that junction has any other road end, or a depot, at any height;
+- the roads differ in their number of forward lanes, or of backward ones;
+- the turn between them is more than 30 degrees, or their ends are more than 2 m apart in height.
 
 ## Finding what blocks a depot
 On the map above, a 25 m truck can't reach depot 200. `best_route` shows why, so the designer mends that turn and asks again.
@@ -162,7 +182,9 @@ Most of the claims are on the calls in lanes.stet, and the longer proofs are in 
 - Splitting a road neither adds nor removes a tight lane, a lane to nowhere or a doubtful exception, though their lanes may take the new road's id.
 
 **Edits**
-- An exception survives every edit that leaves both its lanes, until the designer removes it or sets the opposite for the same two lanes. A split keeps it at the same road ends.
+- An exception survives every edit that leaves both its lanes, until the designer removes it, sets the opposite for the same two lanes, or takes its junction away by a join. A split, or any other join, keeps it at the same road ends.
+- `join_roads` changes just its two roads, leaves no road at their junction, and adds no exception. It drops and returns just the exceptions from a lane that arrived there, or to one that left there.
+- Splitting a road and then joining its halves always succeeds, drops nothing, and gives back the same roads, corners, depots and exceptions. So the same lanes are connected, with the same radii, and the warnings, unreachable depots and limits are the same. That the routes, and the order of each list, are the same too is only tested.
 - `put_roads` and `remove_road` change just the roads that they're given, and return just the exceptions that they dropped.
 - `set_corner`, `put_depot` and `remove_depot` change just the corner or depot that they name, and no other call changes one.
 - Two road ends with the same junction and bearing are always more than 4 m apart in height.
@@ -181,6 +203,7 @@ Random sessions make every kind of edit on small, crowded maps. They predict eac
 - The kinds of turn, and the radii.
 - Which of several equally good routes is chosen, and which of a turn's equally wide connections.
 - The list of suspended exceptions.
+- A join that drops no exception lowers no limit.
 - Lists are in their stated order, have no repeats, and are the same in whatever order the map was loaded.
 - Which reason a refusal gives, in fixed examples.
 - The C++ wrapper, by hosts/cpp/tests.cpp. test/hosts.sh runs all the C++ programs.
