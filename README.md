@@ -155,17 +155,19 @@ Every radius is an estimate. The lane width (3.5 m), the default corner (8 m) an
 ## What's proved
 Most of the claims are on the calls in lanes.stet, and the longer proofs are in core/proofs/.
 
+A *way* is one direction of a road. It's an *approach* to the junction where it arrives, and an *exit* from the one that it leaves. A truck *can take* a connection whose estimated radius is at least its turning radius, or that has no radius because it doesn't bend at all. A connection of the kind `straight` may still bend, and be too tight.
+
 **Connections**
-- Generated connections from one approach never cross: a lane never ends up to the right of one that began on its right. No two exits that are generated for it are at the same angle.
+- Generated connections from one approach never cross: a lane never ends up to the right of one that began on its right. No two of its generated turns are at the same angle.
 - Every connection runs from a lane that arrives at a junction to a lane that leaves it, and both lanes exist.
 - A turn is generated exactly when it's allowed: both its ways have lanes, their ends meet within 2 m in height, it turns by 150 degrees or less, and it isn't banned.
 - Disconnecting two lanes, or connecting them by hand, takes away that generated connection and no other. The pairing of lanes depends only on the roads and the approach's own bans, and not on the order in which they were added.
-- If an approach has an allowed turn, each of its lanes has a connection, unless a designer disconnected all that were generated for that lane.
+- If an approach has an allowed turn, each of its lanes has a connection, unless a designer disconnected all that were generated for that lane. The connection may be too tight for any real truck.
 - `connections_from` shows a connection as set by hand exactly when a designer set it and its lanes meet. `connections_at` has just the connections of its junction's approaches.
 - `lanes_to_nowhere` lists exactly the lanes that have no connection and don't end at a depot.
 
 **Depots**
-- `unreachable_depots` lists a depot exactly when it isn't beside the origin and no route leads to it. A route leaves the origin, takes connections whose estimated radius is at least the truck's, changes lanes freely between them, and ends at the depot's junction and level.
+- `unreachable_depots` lists a depot exactly when it isn't beside the origin and no route leads to it. A route leaves the origin, uses only connections that the truck can take, changes lanes freely between them, and ends at the depot's junction and level.
 - Splitting a road never changes which depots are reachable, from any depot and for any truck.
 
 **Routes and limits**
@@ -176,14 +178,15 @@ Most of the claims are on the calls in lanes.stet, and the longer proofs are in 
 - Both questions are refused just if they name a depot that isn't there.
 
 **Warnings**
-- `tight_lanes` lists exactly the lanes that have a connection, have none that's straight or whose estimated radius is at least the truck's, and don't end at a depot.
+- `tight_lanes` lists exactly the lanes that have a connection, have none that the truck can take, and don't end at a depot.
 - For any truck, a lane that doesn't end at a depot is exactly one of these: it has a connection that the truck can take, it's listed as tight, or it's listed as leading nowhere.
-- `doubtful_exceptions` lists exactly the two kinds above. Every connection between road ends more than 2 m apart in height is on it.
+- `doubtful_exceptions` lists exactly the doubtful disconnections and connections, as [Warnings](#warnings) describes them. Every connection between road ends more than 2 m apart in height is on it.
 - Splitting a road neither adds nor removes a tight lane, a lane to nowhere or a doubtful exception, though their lanes may take the new road's id.
 
 **Edits**
-- An exception survives every edit that leaves both its lanes, until the designer removes it, sets the opposite for the same two lanes, or takes its junction away by a join. A split, or any other join, keeps it at the same road ends.
-- `join_roads` changes just its two roads, leaves no road at their junction, and adds no exception. It drops and returns just the exceptions from a lane that arrived there, or to one that left there.
+- An exception is kept while both its lanes exist, unless the designer removes it, sets the opposite for the same two lanes, or makes a join that drops it. It may not stay in force or in place: moving or reversing a road can suspend it, or take it to another junction.
+- A split or a join leaves each exception that it keeps at the same road ends.
+- `join_roads` changes just its two roads, leaves no road at their junction, and adds no exception. It drops and returns just the exceptions from a lane that arrived there, or to one that left there. That includes a suspended one that was set at another junction, before its road was reversed.
 - Splitting a road and then joining its halves always succeeds, drops nothing, and gives back the same roads, corners, depots and exceptions. So the same lanes are connected, with the same radii, and the warnings, unreachable depots and limits are the same. That the routes, and the order of each list, are the same too is only tested.
 - `put_roads` and `remove_road` change just the roads that they're given, and return just the exceptions that they dropped.
 - `set_corner`, `put_depot` and `remove_depot` change just the corner or depot that they name, and no other call changes one.
@@ -192,7 +195,9 @@ Most of the claims are on the calls in lanes.stet, and the longer proofs are in 
 - No index or sum goes out of range.
 
 ## Where the proofs stop
-- They cover calls that return. That a turn's radius is finite, that it's in the range of a truck's, and that a route's totals fit in 64 bits are checked at run time. That the searches end is only tested. They assume that Stet's own lists, maps and sets work as documented.
+- They cover calls that return. That the searches end is only tested.
+- A few things are checked at run time instead, and a failure would end the editor's process: that a radius and a route's totals fit their number types, and that a search can look up the roads and turns that it found.
+- They assume that Stet's own lists, maps and sets work as documented.
 - They take a radius as the formula gives it. They show that the formula is given the right roads, lanes and corner, but not that its answer is a good estimate.
 - They share the code's small definitions of which end a way arrives at, how many lanes it has, and whether two ways meet. The tests have their own.
 - Crossing is judged by the order of lanes and bearings, and not by the width of the roads.
@@ -200,7 +205,7 @@ Most of the claims are on the calls in lanes.stet, and the longer proofs are in 
 ## What's only tested
 Random sessions make every kind of edit on small, crowded maps. They predict each refusal, and compare the answers with plain versions (tests/sessions.tests and tests/plain.tests).
 - The choice of lanes is the one in NOTES.md, with any exceptions in force, and lanes are shared out exactly as if the turns of more than 150 degrees were banned.
-- The kinds of turn, and the radii.
+- The kinds of turn, the radii and `truck_of_length`.
 - Which of several equally good routes is chosen, and which of a turn's equally wide connections.
 - The list of suspended exceptions.
 - A join that drops no exception lowers no limit.
