@@ -5,7 +5,7 @@
 ## Rules that must always hold
 1. Generated connections from one approach never cross each other.
 2. No connection enters a lane against its direction, or uses a lane that isn't there.
-3. A connection set by hand survives edits while both its lanes exist.
+3. A connection set by hand survives edits while both its lanes exist, unless the designer removes or replaces it. In a split or a reversal it follows its lanes.
 4. Splitting a road in two never changes which depots are reachable.
 5. A depot is reported as unreachable exactly when no route that the truck can drive leads to it.
 6. An edit that's refused changes nothing.
@@ -17,6 +17,7 @@
 12. A depot is reachable for a truck exactly when its best route exists and has only open turns, and exactly when the truck is within its limit.
 13. Splitting a road changes no limit, and no best route's number of closed turns, number of tight turns or total shortfall.
 14. Splitting a road and then joining its halves always succeeds, drops nothing, and leaves every answer as it was before the split.
+15. Reversing a road changes no connection, radius, warning or limit, except in its lanes' names. Reversing it twice leaves every answer as it was.
 
 ## Other rules
 **Roads**
@@ -28,7 +29,8 @@
 - A split needs an unused road id, and a junction with no road or depot. The first half keeps the road's id.
 - A join needs two different roads with the same numbers of forward and of backward lanes. The second starts at the junction where the first ends, within 30 degrees of straight on and 2 m of its height. That junction has no other road end and no depot, at any height.
 - The joined road has the first's id, start and lanes, and the second's end. The second's id is free again.
-- A junction's corner is 8 m until it's set. The setting outlasts its roads.
+- A reversal swaps a road's start and end, and its numbers of forward and backward lanes. Only an unknown road is refused.
+- A junction's corner is 8 m until it's set. The setting outlasts its roads, until it's put back to the default. Any id's corner can be asked for or put back, used or not.
 
 **Generated connections**
 - A turn of up to 30 degrees is straight.
@@ -47,9 +49,10 @@
 **Exceptions**
 - `add_exception` needs two lanes that meet. `restore_exception` only needs them to exist.
 - An exception whose lanes both exist, but no longer meet, is suspended: kept, listed, and back in force once they meet again.
+- In a reversal, forward lane 2 becomes backward lane 2. Each exception follows its lanes and stays at the same road ends, in force or suspended as before.
 - When a road is sent again with its ends swapped, exceptions stay with its forward and backward lanes. So most are suspended, and a hand-set U-turn moves to the road's other end with no warning.
 - A connection set by hand may cross others, make a U-turn or any other sharp turn, change level or go through a ban. It doesn't move the generated ones.
-- Of connecting and disconnecting the same two lanes, the later one holds.
+- Of connecting and disconnecting the same two lanes, the later one holds. Adding or restoring it returns the one that it replaced, and nothing if it replaced nothing or was already there.
 - A disconnection only covers its own two lanes, so its turn comes back if an edit pairs other lanes for it.
 - A ban covers every lane of a turn, and lasts while both its ways have a lane. The other exits share out its lanes.
 - A ban or a disconnection on a turn that's too sharp to be generated is accepted and kept.
