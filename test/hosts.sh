@@ -19,3 +19,20 @@ dist/scale
 
 compile demo
 dist/demo | grep "a 25 m truck reaches every depot"
+
+# Links an editor and its plugin with the library in a file. The plugin is loaded later, and then
+# it's linked at the start.
+share() {
+  library=$1
+  shift
+  set -- -std=c++17 -Wall -Wextra -Werror -pthread "-I$(dirname "$library")" "$@"
+  c++ "$@" -fPIC -shared hosts/cpp/plugin.cpp "$library" -o dist/plugin.so
+  c++ "$@" -c hosts/cpp/editor.cpp -o dist/editor.o
+  for plugin in "" dist/plugin.so; do
+    c++ "$@" dist/editor.o -Wl,--no-as-needed $plugin "$library" -ldl -o dist/editor
+    dist/editor dist/plugin.so
+  done
+}
+
+share dist/c/liblanes.a
+share dist/c/liblanes.a -O2

@@ -1,0 +1,21 @@
+// A plugin, which editor.cpp lends its network to.
+#undef NDEBUG
+#include <cassert>
+
+#include "lanes.hpp"
+
+using namespace lanes;
+
+#pragma GCC visibility push(default)
+extern "C" {
+
+void check_line_and_widen(Network &network) {
+  assert(network.road(1));
+  assert(network.connections_at(2).size() == 2);
+  assert(network.lanes_to_nowhere().size() == 1);
+  assert(network.unreachable_depots(1, Truck{825}).empty());
+  network.put_roads({{1, {1, 0, 0}, {2, 18000, 0}, 2, 2}});
+}
+
+}
+#pragma GCC visibility pop
