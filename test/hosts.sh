@@ -20,6 +20,14 @@ dist/scale
 compile demo
 dist/demo | grep "a 25 m truck reaches every depot"
 
+# A call that's added later has to be tried from a plugin too.
+for call in $(sed -n 's/^static inline .* lanes_Network_\([a-z_]*\)(.*self.*/\1/p' dist/c/lanes.h); do
+  grep -qF "network.$call(" hosts/cpp/random_call.hpp || {
+    echo "random_call.hpp never calls $call"
+    exit 1
+  }
+done
+
 # Links an editor and its plugin with the library in a file. The plugin is loaded later, and then
 # it's linked at the start.
 share() {

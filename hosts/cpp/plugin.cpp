@@ -3,6 +3,7 @@
 #include <cassert>
 
 #include "lanes.hpp"
+#include "random_call.hpp"
 
 using namespace lanes;
 
@@ -16,6 +17,12 @@ void check_line_and_widen(Network &network) {
   assert(network.unreachable_depots(1, Truck{825}).empty());
   network.put_roads({{1, {1, 0, 0}, {2, 18000, 0}, 2, 2}});
 }
+
+void make_random_call(Network &network, uint64_t seed, std::string &answer) {
+  answer = random_call(network, seed);
+}
+
+void start_afresh(Network &network) { network = Network(); }
 
 }
 #pragma GCC visibility pop
