@@ -18,6 +18,7 @@
 13. Splitting a road changes no limit, and no best route's number of closed turns, number of tight turns or total shortfall.
 14. Splitting a road and then joining its halves always succeeds, drops nothing, and leaves every answer as it was before the split.
 15. Reversing a road changes no connection, radius, warning or limit, except in its lanes' names. Reversing it twice leaves every answer as it was.
+16. A `lanes::Network` gives the same answers to an editor and to its plugins, and each one's edits count, even if each has its own copy of the library.
 
 ## Other rules
 **Roads**

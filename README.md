@@ -45,6 +45,22 @@ dist/c/lanes.h documents each call, and [NOTES.md](NOTES.md) has the rules for p
 
 On a map of 200,000 roads and 20,000 exceptions, an edit to one road takes a few microseconds, and a question about the whole map takes up to about 0.5 s. A route can take about 1 s, and the depots' limits about 1.5 s (hosts/cpp/scale.cpp). A split or a join also looks at every depot, which takes a microsecond or two for each 1,000.
 
+## Sharing a network with a plugin
+An editor can lend its `lanes::Network` to a plugin, which gets the same answers, and whose edits count. Each may link its own copy of the library, since every call goes to the copy that made the network. The plugin can be linked at the start or loaded later.
+```sh
+c++ -std=c++17 -Idist/c -fPIC -shared -Wl,-z,nodelete hosts/cpp/plugin.cpp dist/c/liblanes.a -pthread -o dist/plugin.so
+c++ -std=c++17 -Idist/c hosts/cpp/editor.cpp dist/c/liblanes.a -pthread -ldl -o dist/editor
+dist/editor dist/plugin.so  # It prints nothing if all is well.
+```
+- Build them all from the same version of the library and of lanes.hpp. Nothing checks that.
+- A plugin has to stay loaded while a network that it made exists, even one that it assigned to the editor's. `-z nodelete` sees to that. A plugin that only uses the editor's network can leave it out, and be unloaded.
+- **If you call lanes.h directly, never pass a `lanes_Network` from one copy to another.** Nothing refuses it, and it gives wrong answers, loses edits or ends the process. Have them all link one shared library instead:
+```sh
+stet release lanes.stet --lib c --shared -o dist/shared
+c++ -std=c++17 -Idist/shared -fPIC -shared -Wl,-z,nodelete hosts/cpp/plugin.cpp dist/shared/liblanes.so -pthread -o dist/plugin.so
+c++ -std=c++17 -Idist/shared hosts/cpp/editor.cpp dist/shared/liblanes.so -Wl,-rpath,'$ORIGIN/shared' -pthread -ldl -o dist/editor
+```
+
 ## Joining two roads
 `join_roads` undoes a split, as when a side road has been deleted and its junction is no longer needed.
 ```cpp
@@ -212,6 +228,7 @@ Random sessions make every kind of edit on small, crowded maps. They predict eac
 - Lists are in their stated order, have no repeats, and are the same in whatever order the map was loaded.
 - Which reason a refusal gives, in fixed examples.
 - The C++ wrapper, by hosts/cpp/tests.cpp. test/hosts.sh runs all the C++ programs.
+- A network gives the same answers when an editor shares it with a plugin, linked in each of the ways above, by hosts/cpp/editor.cpp.
 - A call about one road or junction stays fast as the map grows, by hosts/cpp/scale.cpp.
 - Each list of warnings takes less than twice as long as `lanes_to_nowhere` on 200,000 roads, even with 1.6 million exceptions, by the same program.
 - A route and the limits each take less than five times as long as an `unreachable_depots` that searches the whole map, on 200,000 roads with 1,000 depots, by the same program. If the truck is stuck near its origin, that list comes at once, but these two may still search everything.

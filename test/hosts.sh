@@ -34,7 +34,7 @@ share() {
   library=$1
   shift
   set -- -std=c++17 -Wall -Wextra -Werror -pthread "-I$(dirname "$library")" "$@"
-  c++ "$@" -fPIC -shared hosts/cpp/plugin.cpp "$library" -o dist/plugin.so
+  c++ "$@" -fPIC -shared -Wl,-z,nodelete hosts/cpp/plugin.cpp "$library" -o dist/plugin.so
   c++ "$@" -c hosts/cpp/editor.cpp -o dist/editor.o
   for plugin in "" dist/plugin.so; do
     c++ "$@" dist/editor.o -Wl,--no-as-needed $plugin "$library" -ldl -o dist/editor
@@ -44,3 +44,7 @@ share() {
 
 share dist/c/liblanes.a
 share dist/c/liblanes.a -O2
+share dist/c/liblanes.a -O2 -fvisibility=hidden
+
+stet build --lib c --shared lanes.stet -o dist/shared
+share dist/shared/liblanes.so -DHAS_ONE_COPY '-Wl,-rpath,$ORIGIN/shared'

@@ -79,124 +79,168 @@ class Refused : public std::runtime_error {
   }
 };
 
+// One copy of the library. An editor and its plugins may each link their own, and each copy has its
+// own hash seed, so it can't find anything in a network that another made.
+struct Library {
+  decltype(&lanes_Network_new) make = lanes_Network_new;
+  decltype(&lanes_Network_road) road = lanes_Network_road;
+  decltype(&lanes_Network_put_roads) put_roads = lanes_Network_put_roads;
+  decltype(&lanes_Network_remove_road) remove_road = lanes_Network_remove_road;
+  decltype(&lanes_Network_split_road) split_road = lanes_Network_split_road;
+  decltype(&lanes_Network_join_roads) join_roads = lanes_Network_join_roads;
+  decltype(&lanes_Network_set_corner) set_corner = lanes_Network_set_corner;
+  decltype(&lanes_Network_add_exception) add_exception = lanes_Network_add_exception;
+  decltype(&lanes_Network_restore_exception) restore_exception = lanes_Network_restore_exception;
+  decltype(&lanes_Network_remove_exception) remove_exception = lanes_Network_remove_exception;
+  decltype(&lanes_Network_all_exceptions) all_exceptions = lanes_Network_all_exceptions;
+  decltype(&lanes_Network_suspended_exceptions) suspended_exceptions =
+      lanes_Network_suspended_exceptions;
+  decltype(&lanes_Network_doubtful_exceptions) doubtful_exceptions =
+      lanes_Network_doubtful_exceptions;
+  decltype(&lanes_Network_junctions) junctions = lanes_Network_junctions;
+  decltype(&lanes_Network_connections_from) connections_from = lanes_Network_connections_from;
+  decltype(&lanes_Network_connections_at) connections_at = lanes_Network_connections_at;
+  decltype(&lanes_Network_lanes_to_nowhere) lanes_to_nowhere = lanes_Network_lanes_to_nowhere;
+  decltype(&lanes_Network_tight_lanes) tight_lanes = lanes_Network_tight_lanes;
+  decltype(&lanes_Network_put_depot) put_depot = lanes_Network_put_depot;
+  decltype(&lanes_Network_remove_depot) remove_depot = lanes_Network_remove_depot;
+  decltype(&lanes_Network_unreachable_depots) unreachable_depots = lanes_Network_unreachable_depots;
+  decltype(&lanes_Network_best_route) best_route = lanes_Network_best_route;
+  decltype(&lanes_Network_depot_limits) depot_limits = lanes_Network_depot_limits;
+
+  decltype(&lanes_drop_Network) drop_network = lanes_drop_Network;
+  decltype(&lanes_drop_ExceptionList) drop_exceptions = lanes_drop_ExceptionList;
+  decltype(&lanes_drop_U64List) drop_ids = lanes_drop_U64List;
+  decltype(&lanes_drop_ConnectionList) drop_connections = lanes_drop_ConnectionList;
+  decltype(&lanes_drop_LaneList) drop_lanes = lanes_drop_LaneList;
+  decltype(&lanes_drop_Route) drop_route = lanes_drop_Route;
+  decltype(&lanes_drop_DepotLimitsList) drop_limits = lanes_drop_DepotLimitsList;
+};
+
+inline constexpr Library this_library;
+
 // Several threads may call the const methods at once. An edit needs the network to itself.
 class Network {
  public:
-  Network() { lanes_Network_new(&handle_); }
-  ~Network() { lanes_drop_Network(&handle_); }
-  Network(Network &&other) noexcept : Network() { std::swap(handle_, other.handle_); }
+  Network() : Network(&this_library) {}
+  ~Network() { library_->drop_network(&handle_); }
+  Network(Network &&other) noexcept : Network(other.library_) { std::swap(handle_, other.handle_); }
   Network &operator=(Network &&other) noexcept {
+    std::swap(library_, other.library_);
     std::swap(handle_, other.handle_);
     return *this;
   }
 
   std::optional<Road> road(uint64_t id) const {
-    lanes_RoadOrNone found = lanes_Network_road(&handle_, id);
+    lanes_RoadOrNone found = library_->road(&handle_, id);
     return found.is_some ? std::optional(found.value) : std::nullopt;
   }
 
   // These two return the exceptions that were dropped because they lost a lane.
   std::vector<Exception> put_roads(const std::vector<Road> &roads) {
-    auto result = lanes_Network_put_roads(&handle_, {roads.data(), roads.size()});
+    auto result = library_->put_roads(&handle_, {roads.data(), roads.size()});
     if (result.kind != lanes_ExceptionListOrProblem_ok) throw Refused(result.failed);
-    return take(result.ok, lanes_drop_ExceptionList);
+    return take(result.ok, library_->drop_exceptions);
   }
 
   std::vector<Exception> remove_road(uint64_t id) {
-    auto result = lanes_Network_remove_road(&handle_, id);
+    auto result = library_->remove_road(&handle_, id);
     if (result.kind != lanes_ExceptionListOrProblem_ok) throw Refused(result.failed);
-    return take(result.ok, lanes_drop_ExceptionList);
+    return take(result.ok, library_->drop_exceptions);
   }
 
-  void split_road(const Split &cut) { check(lanes_Network_split_road(&handle_, &cut)); }
+  void split_road(const Split &cut) { check(library_->split_road(&handle_, &cut)); }
 
   // Returns the exceptions that were dropped with the junction between the two roads.
   std::vector<Exception> join_roads(uint64_t first, uint64_t second) {
-    auto result = lanes_Network_join_roads(&handle_, first, second);
+    auto result = library_->join_roads(&handle_, first, second);
     if (result.kind != lanes_ExceptionListOrProblem_ok) throw Refused(result.failed);
-    return take(result.ok, lanes_drop_ExceptionList);
+    return take(result.ok, library_->drop_exceptions);
   }
 
   void set_corner(uint64_t junction, uint16_t radius_cm) {
-    lanes_Network_set_corner(&handle_, junction, radius_cm);
+    library_->set_corner(&handle_, junction, radius_cm);
   }
 
   void add_exception(const Exception &added) {
-    check(lanes_Network_add_exception(&handle_, checked(added)));
+    check(library_->add_exception(&handle_, checked(added)));
   }
 
   void restore_exception(const Exception &added) {
-    check(lanes_Network_restore_exception(&handle_, checked(added)));
+    check(library_->restore_exception(&handle_, checked(added)));
   }
 
   void remove_exception(const Exception &removed) {
-    check(lanes_Network_remove_exception(&handle_, checked(removed)));
+    check(library_->remove_exception(&handle_, checked(removed)));
   }
 
   std::vector<Exception> all_exceptions() const {
-    return take(lanes_Network_all_exceptions(&handle_), lanes_drop_ExceptionList);
+    return take(library_->all_exceptions(&handle_), library_->drop_exceptions);
   }
 
   std::vector<Exception> suspended_exceptions() const {
-    return take(lanes_Network_suspended_exceptions(&handle_), lanes_drop_ExceptionList);
+    return take(library_->suspended_exceptions(&handle_), library_->drop_exceptions);
   }
 
   std::vector<Exception> doubtful_exceptions() const {
-    return take(lanes_Network_doubtful_exceptions(&handle_), lanes_drop_ExceptionList);
+    return take(library_->doubtful_exceptions(&handle_), library_->drop_exceptions);
   }
 
   std::vector<uint64_t> junctions() const {
-    return take(lanes_Network_junctions(&handle_), lanes_drop_U64List);
+    return take(library_->junctions(&handle_), library_->drop_ids);
   }
 
   std::vector<Connection> connections_from(Way approach) const {
-    return take(lanes_Network_connections_from(&handle_, checked(approach)),
-                lanes_drop_ConnectionList);
+    return take(library_->connections_from(&handle_, checked(approach)),
+                library_->drop_connections);
   }
 
   std::vector<Connection> connections_at(uint64_t junction) const {
-    return take(lanes_Network_connections_at(&handle_, junction), lanes_drop_ConnectionList);
+    return take(library_->connections_at(&handle_, junction), library_->drop_connections);
   }
 
   std::vector<Lane> lanes_to_nowhere() const {
-    return take(lanes_Network_lanes_to_nowhere(&handle_), lanes_drop_LaneList);
+    return take(library_->lanes_to_nowhere(&handle_), library_->drop_lanes);
   }
 
   std::vector<Lane> tight_lanes(const Truck &truck) const {
-    return take(lanes_Network_tight_lanes(&handle_, &truck), lanes_drop_LaneList);
+    return take(library_->tight_lanes(&handle_, &truck), library_->drop_lanes);
   }
 
-  void put_depot(const Depot &depot) { lanes_Network_put_depot(&handle_, &depot); }
-  void remove_depot(uint64_t id) { check(lanes_Network_remove_depot(&handle_, id)); }
+  void put_depot(const Depot &depot) { library_->put_depot(&handle_, &depot); }
+  void remove_depot(uint64_t id) { check(library_->remove_depot(&handle_, id)); }
 
   std::vector<uint64_t> unreachable_depots(uint64_t from, const Truck &truck) const {
-    auto result = lanes_Network_unreachable_depots(&handle_, from, &truck);
+    auto result = library_->unreachable_depots(&handle_, from, &truck);
     if (result.kind != lanes_U64ListOrProblem_ok) throw Refused(result.failed);
-    return take(result.ok, lanes_drop_U64List);
+    return take(result.ok, library_->drop_ids);
   }
 
   // It's empty if the depots are side by side, and nullopt if there's no route.
   std::optional<Route> best_route(uint64_t from, uint64_t to, const Truck &truck) const {
-    auto result = lanes_Network_best_route(&handle_, from, to, &truck);
+    auto result = library_->best_route(&handle_, from, to, &truck);
     if (result.kind != lanes_RouteOrNoneOrProblem_ok) throw Refused(result.failed);
     if (!result.ok.is_some) return std::nullopt;
-    std::unique_ptr<lanes_Route, void (*)(lanes_Route *)> owner(&result.ok.value, lanes_drop_Route);
+    std::unique_ptr<lanes_Route, void (*)(lanes_Route *)> owner(&result.ok.value,
+                                                                library_->drop_route);
     return Route{copy(owner->ways), copy(owner->turns)};
   }
 
   std::vector<DepotLimits> depot_limits(uint64_t from) const {
-    auto result = lanes_Network_depot_limits(&handle_, from);
+    auto result = library_->depot_limits(&handle_, from);
     if (result.kind != lanes_DepotLimitsListOrProblem_ok) throw Refused(result.failed);
-    return take(result.ok, lanes_drop_DepotLimitsList);
+    return take(result.ok, library_->drop_limits);
   }
 
  private:
+  explicit Network(const Library *library) : library_(library) { library_->make(&handle_); }
+
   template <class List>
   using Item = std::decay_t<decltype(*std::declval<List>().data)>;
 
+  // If this is inlined, GCC 12 may wrongly warn of a bad delete in the caller at -O2.
   template <class List>
-  static std::vector<Item<List>> copy(const List &list) {
-    if (list.size == 0) return {};  // Otherwise GCC 12 may warn of a bad delete at -O2.
+  [[gnu::noinline]] static std::vector<Item<List>> copy(const List &list) {
     return std::vector<Item<List>>(list.data, list.data + list.size);
   }
 
@@ -238,6 +282,8 @@ class Network {
     throw Refused(problem);
   }
 
+  // The copy that made the handle. Every call has to go through it, whoever is calling.
+  const Library *library_;
   lanes_Network handle_;
 };
 

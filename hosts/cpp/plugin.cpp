@@ -24,5 +24,9 @@ void make_random_call(Network &network, uint64_t seed, std::string &answer) {
 
 void start_afresh(Network &network) { network = Network(); }
 
+bool has_road_in_c(const lanes_Network *handle, uint64_t id) {
+  return lanes_Network_road(handle, id).is_some;
+}
+
 }
 #pragma GCC visibility pop

@@ -13,7 +13,7 @@ static Out &operator<<(Out &out, lanes::Way way) { return out << way.road << "fb
 static Out &operator<<(Out &out, lanes::Lane lane) { return out << lane.way << int(lane.index); }
 
 static Out &operator<<(Out &out, const lanes::Road &road) {
-  return out << road.start.junction << " to " << road.end.junction << " with " << +road.forward_lanes;
+  return out << road.start.junction << ":" << road.end.junction << ":" << +road.forward_lanes;
 }
 
 static Out &operator<<(Out &out, const lanes::Connection &turn) {
