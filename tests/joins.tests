@@ -73,6 +73,37 @@ test "a ban between the two roads goes with their junction" {
   expect network.lanes_to_nowhere() == [] and there_and_back(network).0 == :any_truck
 }
 
+test "a join is refused rather than drop a hand-set U-turn that trucks rely on" {
+  var network = with_depots([
+    between(4, (10, 0), (15, 180)),
+    between(1, (15, 0), (20, 180), 3),
+    between(2, (20, 0), (30, 180), 3),
+    between(3, (15, 270), (40, 90)),
+  ])
+  network.put_depot(depot_at(40))
+  u_turn = connected(lane_in(1, 2), lane_out(1, 2))
+  network.add_exception(banned(inward(4), inward(3)))
+  network.add_exception(u_turn)
+  expect refusal(network)
+    == "the join would drop the hand-set connection from road 1 forward lane 2 to road 1 backward lane 2"
+  expect there_and_back(network, 40).0 == up_to(875)
+
+  network.remove_exception(u_turn)
+  expect join(edit network) == []
+}
+
+test "a suspended connection refuses a join too, and the first in the list is named" {
+  var network = line()
+  _ = network.put_roads([between(3, (20, 90), (40, 270))])
+  network.add_exception(connected(lane_out(3), lane_out(1)))
+  network.add_exception(connected(lane_in(1), lane_in(3)))
+  _ = network.put_roads([between(3, (21, 90), (40, 270))])
+  expect refusal(network)
+    == "the join would drop the hand-set connection from road 1 forward lane 0 to road 3 forward lane 0"
+  expect network.suspended_exceptions()
+    == [connected(lane_in(1), lane_in(3)), connected(lane_out(3), lane_out(1))]
+}
+
 test "U-turns at the junction are returned, and don't move to the joined road's ends" {
   var network = line()
   u_turns: List<Exception> = [
