@@ -35,6 +35,14 @@ pub type Network { map: RoadMap, exceptions: Exceptions, depots: Map<DepotId, De
       if (old @exceptions).has(item) and has_lanes(@map, item) { @exceptions.has(item) }
     }
   }
+  // A join may drop a ban or a disconnection with its junction, but not such a connection.
+  claim every method except [add_exception, restore_exception, remove_exception, split_road] {
+    every link: Link {
+      if (old @exceptions).has(:connected(link)) and has_lanes(@map, :connected(link)) {
+        @exceptions.has(:connected(link))
+      }
+    }
+  }
   // Roads, corners and depots are each left alone by all but their own edits.
   claim every method except [put_roads, remove_road, split_road, join_roads] {
     identical(@map.roads, (old @map).roads)
@@ -311,6 +319,13 @@ export fn Network.join_roads(edit self, first: RoadId, second: RoadId) -> List<E
   claim if succeeds and (old self).road(first) is some(was) {
     not @map.has_road_at(was.end.junction) and every item: Exception {
       result.has(item) == ((old @exceptions).has(item) and is_at(old @map, item, was.end.junction))
+    }
+  }
+
+  // A connection only goes if it has lost a lane, even if another would take its name.
+  claim if succeeds {
+    every link: Link {
+      if result.has(:connected(link)) { not has_lanes(@map, :connected(link)) }
     }
   }
 
