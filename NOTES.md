@@ -1,11 +1,11 @@
 # Notes
 ## Open questions
-- **Should a join drop a hand-set connection whose lanes' names are still in use?** One is a U-turn from the first road back onto itself, at the junction that goes. It's dropped and returned, as the ticket says of all that junction's exceptions. That's taken to agree with rule 3, since no lane arrives at or leaves the junction any more, and under the same names the U-turn would move to the joined road's far end. If rule 3 goes by names alone, such a join would have to be refused.
+None.
 
 ## Rules that must always hold
 1. Generated connections from one approach never cross each other.
 2. No connection enters a lane against its direction, or uses a lane that isn't there.
-3. A connection set by hand survives edits while both its lanes exist, unless the designer removes or replaces it. In a split or a reversal it follows its lanes.
+3. A connection set by hand survives every edit, a join included, while both its lanes exist, unless the designer removes or replaces it. In a split or a reversal it follows its lanes.
 4. Splitting a road in two never changes which depots are reachable.
 5. A depot is reported as unreachable exactly when no route that the truck can drive leads to it.
 6. An edit that's refused changes nothing.
@@ -58,7 +58,8 @@
 - A ban covers every lane of a turn, and lasts while both its ways have a lane. The other exits share out its lanes.
 - A ban or a disconnection on a turn that's too sharp to be generated is accepted and kept.
 - A lane is known by its road, direction and number, so narrowing a road removes its rightmost lanes. The edit returns the exceptions that it dropped, and widening the road again doesn't bring them back.
-- A join drops each exception from a lane that arrives at its junction, or to one that leaves it, even a suspended one. They're returned under their old names, in the order of `all_exceptions`. The rest stay at their road ends, under the joined road's id.
+- A join is refused if it would drop a connection set by hand, in force or suspended, that uses no lane of the second road. The refusal names the first in `all_exceptions`, and any other reason for refusing comes before it.
+- Otherwise a join drops each exception from a lane that arrives at its junction, or to one that leaves it, even a suspended one. They're returned under their old names, in the order of `all_exceptions`. The rest stay at their road ends, under the joined road's id.
 
 **Depots**
 - A truck starts at the depot that the caller names. `unreachable_depots` and `best_route` only check the way there.

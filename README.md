@@ -72,14 +72,15 @@ std::vector<lanes::Exception> dropped = network.join_roads(1, 3);  // Road 1 is 
 ```
 The second road starts at the junction where the first ends. The joined road has the first's id, start and lanes, and the second's end, and the second's id is free again. Exceptions at the two outer junctions stay there, under the joined road's id.
 
-The junction between them goes, though its corner setting is kept. Each exception from a lane that arrived there, or to one that left there, is dropped and returned under its old name, so only restore it after splitting the road again. A slight bend there is no longer a turn, so a depot's limit may rise. It may fall if trucks relied on a U-turn that was set there by hand.
+The junction between them goes, though its corner setting is kept. Each exception from a lane that arrived there, or to one that left there, is dropped and returned under its old name, so only restore it after splitting the road again. A slight bend there is no longer a turn, so a depot's limit may rise. It may fall if trucks relied on a U-turn that was set there by hand on the second road.
 
 A join is refused, with a message for the designer, if:
 - either road is unknown, or they're the same road;
 - the second doesn't start where the first ends;
 - that junction has any other road end, or a depot, at any height;
 - the roads differ in their number of forward lanes, or of backward ones;
-- the turn between them is more than 30 degrees, or their ends are more than 2 m apart in height.
+- the turn between them is more than 30 degrees, or their ends are more than 2 m apart in height;
+- none of those applies, but it would drop a connection set by hand that uses no lane of the second road, such as a U-turn on the first. That includes a suspended one. The message names the first in `all_exceptions`. Remove it, and join again.
 
 ## Finding what blocks a depot
 On the map above, a 25 m truck can't reach depot 200. `best_route` shows why, so the designer mends that turn and asks again.
@@ -200,7 +201,8 @@ A *way* is one direction of a road. It's an *approach* to the junction where it 
 - Splitting a road neither adds nor removes a tight lane, a lane to nowhere or a doubtful exception, though their lanes may take the new road's id.
 
 **Edits**
-- An exception is kept while both its lanes exist, unless the designer removes it, sets the opposite for the same two lanes, or makes a join that drops it. It may not stay in force or in place: moving or reversing a road can suspend it, or take it to another junction.
+- A connection set by hand survives every edit, a join included, while both its lanes exist, unless the designer removes it or disconnects those lanes. Lanes go by their names, so a join only drops one that uses a lane of the second road.
+- A ban or a disconnection is kept in the same way, except that a join drops all those at its junction. An exception that's kept may not stay in force or in place: moving or reversing a road can suspend it, or take it to another junction.
 - A split or a join leaves each exception that it keeps at the same road ends.
 - `join_roads` changes just its two roads, leaves no road at their junction, and adds no exception. It drops and returns just the exceptions from a lane that arrived there, or to one that left there. That includes a suspended one that was set at another junction, before its road was reversed.
 - Splitting a road and then joining its halves always succeeds, drops nothing, and gives back the same roads, corners, depots and exceptions. So the same lanes are connected, with the same radii, and the warnings, unreachable depots and limits are the same. That the routes, and the order of each list, are the same too is only tested.

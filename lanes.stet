@@ -306,13 +306,21 @@ fn carry_exceptions(edit all: Exceptions, cut: Split) {
 
 // Joins two roads into one, which undoes a split. The second has to carry straight on from the
 // first's end, level and with the same lanes, at a junction that has nothing else. The joined road
-// has the first's id. Returns the exceptions that were dropped with the junction.
+// has the first's id. Returns the exceptions that were dropped with the junction. It's refused if
+// one of those would be a connection set by hand that uses no lane of the second road.
 export fn Network.join_roads(edit self, first: RoadId, second: RoadId) -> List<Exception>
     fails Problem {
   claim if fails { identical(self, old self) }
   claim succeeds
     == (road_map.can_join(old @map, Join { first, second })
-      and every _, depot in @depots { depot.junction != (old @map).roads[first].end.junction })
+      and (every _, depot in @depots { depot.junction != (old @map).roads[first].end.junction })
+      and every link: Link {
+        if (old @exceptions).has(:connected(link))
+            and is_at(old @map, :connected(link), (old @map).roads[first].end.junction) {
+          link.from.way.road == second or link.to.way.road == second
+        }
+      })
+
   claim if succeeds { road_map.is_join(old @map, @map, Join { first, second }) }
 
   // The junction goes, and just its exceptions are returned.
@@ -357,6 +365,9 @@ export fn Network.join_roads(edit self, first: RoadId, second: RoadId) -> List<E
   pair = Join { first, second }
   middle = @map.check_join(pair)
   if @has_depot_at(middle) { fail :junction_has_depot(middle) }
+  if @exceptions.on_roads([first]).first_where(item => pair.is_blocked_by(item)) is some(item) {
+    fail :drops_connection(item.link())
+  }
 
   @map.join(pair)
   join_exceptions(edit @exceptions, pair)

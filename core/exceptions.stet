@@ -24,7 +24,7 @@ pub fn Exception.link(self) -> Link {
   }
 }
 
-pub spec fn Exception.is_on(self, id: RoadId) -> Bool {
+pub fn Exception.is_on(self, id: RoadId) -> Bool {
   @link().from.way.road == id or @link().to.way.road == id
 }
 
@@ -73,7 +73,7 @@ fn Exceptions.on_road(self, id: RoadId) -> List<Exception> {
 }
 
 // In order, and with no repeats.
-fn Exceptions.on_roads(self, ids: [RoadId]) -> List<Exception> {
+pub fn Exceptions.on_roads(self, ids: [RoadId]) -> List<Exception> {
   claim every item: Exception {
     result.has(item) == (@has(item) and any id in ids { item.is_on(id) })
   }

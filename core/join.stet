@@ -16,6 +16,11 @@ pub fn Join.drops(self, item: Exception) -> Bool {
   @is_inward(item.link().from.way) or @is_inward(item.link().to.way.opposite())
 }
 
+// A connection set by hand can't be dropped while its lanes exist, and only the second road's go.
+pub fn Join.is_blocked_by(self, item: Exception) -> Bool {
+  item is :connected(_) and @drops(item) and not item.is_on(@second)
+}
+
 // Any other stays where it is, under the joined road's id.
 pub fn Join.carry(self, item: Exception) -> Exception {
   match item {

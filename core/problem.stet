@@ -1,3 +1,4 @@
+import ./exceptions { Link }
 import ./join { Join }
 import ./road { DepotId, JunctionId, Lane, RoadId }
 
@@ -24,6 +25,7 @@ pub type Problem =
   | lanes_differ(Join)
   | not_straight(Join)
   | not_level(Join)
+  | drops_connection(Link)
 
 // A message to show the designer.
 export fn describe(problem: Problem) -> Text {
@@ -50,5 +52,11 @@ export fn describe(problem: Problem) -> Text {
       "the turn from road {pair.first} to road {pair.second} is more than 30 degrees"
     :not_level(pair) =>
       "the ends of roads {pair.first} and {pair.second} are more than 2 m apart in height"
+    :drops_connection(link) =>
+      "the join would drop the hand-set connection from {name_of(link.from)} to {name_of(link.to)}"
   }
+}
+
+fn name_of(lane: Lane) -> Text {
+  "road {lane.way.road} {lane.way.direction.name} lane {lane.index}"
 }

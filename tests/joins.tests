@@ -104,23 +104,36 @@ test "a suspended connection refuses a join too, and the first in the list is na
     == [connected(lane_in(1), lane_in(3)), connected(lane_out(3), lane_out(1))]
 }
 
-test "U-turns at the junction are returned, and don't move to the joined road's ends" {
+test "a join's other reasons for refusing come before a hand-set connection" {
   var network = line()
-  u_turns: List<Exception> = [
-    connected(lane_in(1), lane_out(1)),
+  network.add_exception(connected(lane_in(1), lane_out(1)))
+  network.put_depot(depot_at(20))
+  expect refusal(network) == "junction 20 has a depot"
+  _ = network.put_roads([between(2, (20, 31), (30, 180))])
+  expect refusal(network) == "the turn from road 1 to road 2 is more than 30 degrees"
+}
+
+test "the junction's other exceptions are returned, and don't move to the joined road's ends" {
+  var network = line()
+  items: List<Exception> = [
+    banned(inward(1), outward(1)),
+    connected(lane_in(1), lane_in(2)),
     connected(lane_out(2), lane_in(2)),
   ]
-  for item in u_turns { network.add_exception(item) }
-  expect join(edit network) == u_turns
+  for item in items { network.add_exception(item) }
+  expect join(edit network) == items
   expect network.all_exceptions() == []
 }
 
 test "U-turns at the outer junctions stay, even if one takes the name of one that's dropped" {
   var network = line()
-  middle = each(connected(lane_in(1), lane_out(1)), disconnected(lane_in(1), lane_out(1)))
-  network.add_exception(middle)
   network.add_exception(connected(lane_out(1), lane_in(1)))
   network.add_exception(connected(lane_in(2), lane_out(2)))
+  network.add_exception(connected(lane_in(1), lane_out(1)))
+  expect refusal(network).ends_with("from road 1 forward lane 0 to road 1 backward lane 0")
+
+  middle = disconnected(lane_in(1), lane_out(1))
+  network.add_exception(middle)
   expect join(edit network) == [middle]
   expect network.all_exceptions()
     == [connected(lane_in(1), lane_out(1)), connected(lane_out(1), lane_in(1))]
@@ -135,10 +148,16 @@ test "a suspended exception is dropped just if one of its ends is at the junctio
     network.restore_exception(connected(far, lane))
   }
 
+  // These two would refuse the join while they're connections.
+  expect refusal(network).ends_with("from road 1 forward lane 0 to road 3 forward lane 0")
+  network.restore_exception(disconnected(lane_in(1), far))
+  expect refusal(network).ends_with("from road 3 forward lane 0 to road 1 backward lane 0")
+  network.restore_exception(disconnected(far, lane_out(1)))
+
   expect join(edit network) == [
-    connected(lane_in(1), far),
+    disconnected(lane_in(1), far),
     connected(lane_out(2), far),
-    connected(far, lane_out(1)),
+    disconnected(far, lane_out(1)),
     connected(far, lane_in(2)),
   ]
   expect network.suspended_exceptions() == [

@@ -299,18 +299,38 @@ fn Session.can_join(self, first_id: RoadId, second_id: RoadId) -> Bool {
     and plain.step_cm(@roads, from, to) <= 200
 }
 
+fn Session.is_at_junction(self, item: Exception, id: JunctionId) -> Bool {
+  Link { from, to } = lanes_of(item)
+  head(@roads, from).junction == id or tail(@roads, to).junction == id
+}
+
+// The hand-set connections that a join would drop though their lanes would still exist.
+fn Session.in_the_way(self, first: RoadId, second: RoadId) -> List<Exception> {
+  if not @can_join(first, second) { return [] }
+  middle = head(@roads, lane_in(u64(first))).junction
+  left = @roads.filter(drawn => drawn.id != second)
+  @network.all_exceptions().filter(
+    item => item is :connected(_) and @is_at_junction(item, middle) and has_lanes(left, item)
+  )
+}
+
+// Like a designer, this removes each connection that a refusal names, and tries again.
 fn Session.join(edit self, first: RoadId, second: RoadId) {
+  for item in @in_the_way(first, second) {
+    before = copy @network
+    expect @network.join_roads(first, second) fails :drops_connection(lanes_of(item))
+    expect @network == before
+    @network.remove_exception(item)
+    @exceptions.retain(kept => kept != item)
+  }
+
   is_valid = @can_join(first, second)
   var returned = List<Exception>()
   @attempt(is_valid, network => { returned = network.join_roads(first, second) })
   if not is_valid { return }
 
   (middle, end) = plain.ends_of(@roads, lane_in(u64(second)))
-  dropped = @exceptions.filter(item => {
-    head(@roads, lanes_of(item).from).junction == middle.junction
-      or tail(@roads, lanes_of(item).to).junction == middle.junction
-  })
-
+  dropped = @exceptions.filter(item => @is_at_junction(item, middle.junction))
   expect have_same_items(returned, dropped)
   @exceptions.retain(item => not dropped.has(item))
   for edit item in @exceptions {

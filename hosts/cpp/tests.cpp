@@ -211,9 +211,15 @@ static void a_join_undoes_a_split() {
   Network network = crossroads();
   network.add_exception(banned(forward(3), backward(4)));
   network.split_road({3, 30, 31, 0, 0});
-  network.add_exception(connected({forward(3), 0}, {backward(3), 0}));
+  const Exception u_turn = connected({forward(3), 0}, {backward(3), 0});
+  network.add_exception(u_turn);
   assert(refusal([&] { network.join_roads(30, 3); }) == "road 3 doesn't start where road 30 ends");
+  assert(refusal([&] { network.join_roads(3, 30); }) ==
+         "the join would drop the hand-set connection from road 3 forward lane 0 to road 3 "
+         "backward lane 0");
 
+  network.remove_exception(u_turn);
+  network.add_exception(connected({forward(3), 0}, {forward(30), 0}));
   std::vector<Exception> dropped = network.join_roads(3, 30);
   assert(dropped.size() == 1 && dropped[0].kind == lanes_Exception_connected);
   assert(network.road(3)->end.junction == 0 && !network.road(30));
