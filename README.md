@@ -45,6 +45,16 @@ dist/c/lanes.h documents each call, and [NOTES.md](NOTES.md) has the rules for p
 
 On a map of 200,000 roads and 20,000 exceptions, an edit to one road takes a few microseconds, and a question about the whole map takes up to about 0.5 s. A route can take about 1 s, and the depots' limits about 1.5 s (hosts/cpp/scale.cpp). A split or a join also looks at every depot, which takes a microsecond or two for each 1,000.
 
+## Undoing an exception
+Connecting two lanes replaces their disconnection, and the reverse. `add_exception` and `restore_exception` return what they replaced, as other edits return what they drop. The list is empty if the exception replaced nothing, or was already there.
+```cpp
+auto closed = lanes::disconnected({lanes::forward(1), 0}, {lanes::forward(2), 0});
+std::vector<lanes::Exception> replaced = network.add_exception(closed);
+
+network.remove_exception(closed);  // Undo it, given that it wasn't there before.
+for (auto item : replaced) network.restore_exception(item);
+```
+
 ## Sharing a network with a plugin
 An editor can lend its `lanes::Network` to a plugin, which gets the same answers, and whose edits count. Each may link its own copy of the library, since every call goes to the copy that made the network. The plugin can be linked at the start or loaded later.
 ```sh
@@ -207,6 +217,7 @@ A *way* is one direction of a road. It's an *approach* to the junction where it 
 - `join_roads` changes just its two roads, leaves no road at their junction, and adds no exception. It drops and returns just the exceptions from a lane that arrived there, or to one that left there. That includes a suspended one that was set at another junction, before its road was reversed.
 - Splitting a road and then joining its halves always succeeds, drops nothing, and gives back the same roads, corners, depots and exceptions. So the same lanes are connected, with the same radii, and the warnings, unreachable depots and limits are the same. That the routes, and the order of each list, are the same too is only tested.
 - `put_roads` and `remove_road` change just the roads that they're given, and return just the exceptions that they dropped.
+- `add_exception` and `restore_exception` take away no exception but the opposite one for the same two lanes, and return just what they took away.
 - `set_corner`, `put_depot` and `remove_depot` change just the corner or depot that they name, and no other call changes one.
 - Two road ends with the same junction and bearing are always more than 4 m apart in height.
 - An edit is refused only if it breaks a rule in NOTES.md or names something that isn't there, and then it changes nothing.

@@ -425,9 +425,12 @@ fn drop_orphans(edit all: Exceptions, map: RoadMap, edited: [RoadId]) -> List<Ex
 
 // Records a designer's change. Its lanes have to exist, and the second has to leave the junction at
 // which the first arrives. Connecting two lanes replaces disconnecting them, and the reverse.
-export fn Network.add_exception(edit self, added: Exception) fails Problem {
+// Returns the exception that it replaced, if there was one, which can be restored to undo it.
+export fn Network.add_exception(edit self, added: Exception) -> ignorable List<Exception>
+    fails Problem {
   claim succeeds == junction.is_drivable(old @map, added.link())
   claim if fails { identical(self, old self) } else { is_added(old self, self, added) }
+  claim if succeeds { are_gone(old @exceptions, @exceptions, result) }
 
   link = added.link()
   @check_lanes(link)
@@ -436,13 +439,28 @@ export fn Network.add_exception(edit self, added: Exception) fails Problem {
 }
 
 // The same, but its lanes needn't meet. This is for loading a map, and for undo.
-export fn Network.restore_exception(edit self, added: Exception) fails Problem {
+export fn Network.restore_exception(edit self, added: Exception) -> ignorable List<Exception>
+    fails Problem {
   claim succeeds == has_lanes(old @map, added)
   claim if fails { identical(self, old self) } else { is_added(old self, self, added) }
+  claim if succeeds { are_gone(old @exceptions, @exceptions, result) }
 
   @check_lanes(added.link())
-  if added.contrary() is some(contrary) { @exceptions.remove(contrary) }
+  var replaced = List<Exception>()
+  if added.contrary() is some(contrary) and @exceptions.has(contrary) {
+    @exceptions.remove(contrary)
+    replaced.push(contrary)
+  }
+
   @exceptions.add(added)
+  replaced
+}
+
+// The list has just the exceptions that were there before, and no longer are.
+spec fn are_gone(before: Exceptions, after: Exceptions, listed: [Exception]) -> Bool {
+  every item: Exception {
+    listed.has(item) == (before.has(item) and not after.has(item))
+  }
 }
 
 spec fn is_added(before: Network, after: Network, added: Exception) -> Bool {

@@ -1,7 +1,7 @@
-import ../core/road { Lane, Road, RoadId }
+import ../core/road { JunctionId, Lane, Road, RoadId }
 import ./maps {
-  banned, connected, crossroads, disconnected, end_at, inward, lane_in, lane_out, network_of,
-  outward, spoke, turns_from,
+  banned, between, connected, crossroads, disconnected, end_at, inward, lane_in, lane_out,
+  network_of, outward, spoke, there_and_back, turns_from, up_to, with_depots,
 }
 
 test "a designer can add a U-turn, and take it back" {
@@ -21,6 +21,21 @@ test "of connecting and disconnecting two lanes, the later one holds" {
   expect turns_from(network, 1) == "" and network.lanes_to_nowhere().has(lane_in(1))
   network.add_exception(connected(lane_in(1), lane_out(2)))
   expect network.all_exceptions() == [connected(lane_in(1), lane_out(2))]
+}
+
+test "adding or restoring an exception returns the one that it replaced, for undo" {
+  var network = with_depots([between(1, (10, 0), (20, 180)), between(2, (20, 160), (30, 270))])
+  network.set_corner(JunctionId(20), 10_000)
+  by_hand = connected(lane_in(1), lane_in(2))
+  closed = disconnected(lane_in(1), lane_in(2))
+  expect network.add_exception(by_hand) == []
+  expect network.add_exception(by_hand) == []
+  expect there_and_back(network).0 == up_to(1_650)
+  expect network.add_exception(closed) == [by_hand]
+  expect there_and_back(network).0 == :no_truck
+  expect network.restore_exception(by_hand) == [closed]
+  expect there_and_back(network).0 == up_to(1_650)
+  expect network.add_exception(banned(inward(1), inward(2))) == []
 }
 
 test "a ban frees its lane for other exits, and outlasts a change of width" {

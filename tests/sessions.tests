@@ -182,13 +182,21 @@ fn Session.add_exception(edit self) {
   Link { from, to } = lanes_of(item)
   is_restored = @rng.below(4) == 0
   is_valid = has_lanes(@roads, item) and (is_restored or lanes_after(@roads, from).has(to))
+  opposites = [connected(from, to), disconnected(from, to)]
+  replaced =
+    @exceptions.filter(other => other != item and opposites.has(other) and opposites.has(item))
   @attempt(is_valid, network => {
-    if is_restored { network.restore_exception(item) } else { network.add_exception(item) }
+    returned = if is_restored {
+      network.restore_exception(item)
+    } else {
+      network.add_exception(item)
+    }
+
+    expect returned == replaced
   })
 
   if not is_valid { return }
-  if item is :connected(_) { @exceptions.retain(other => other != disconnected(from, to)) }
-  if item is :disconnected(_) { @exceptions.retain(other => other != connected(from, to)) }
+  @exceptions.retain(other => not replaced.has(other))
   @exceptions.push_unique(item)
 }
 

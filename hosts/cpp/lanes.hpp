@@ -138,36 +138,31 @@ class Network {
 
   // These two return the exceptions that were dropped because they lost a lane.
   std::vector<Exception> put_roads(const std::vector<Road> &roads) {
-    auto result = library_->put_roads(&handle_, {roads.data(), roads.size()});
-    if (result.kind != lanes_ExceptionListOrProblem_ok) throw Refused(result.failed);
-    return take(result.ok, library_->drop_exceptions);
+    return dropped(library_->put_roads(&handle_, {roads.data(), roads.size()}));
   }
 
   std::vector<Exception> remove_road(uint64_t id) {
-    auto result = library_->remove_road(&handle_, id);
-    if (result.kind != lanes_ExceptionListOrProblem_ok) throw Refused(result.failed);
-    return take(result.ok, library_->drop_exceptions);
+    return dropped(library_->remove_road(&handle_, id));
   }
 
   void split_road(const Split &cut) { check(library_->split_road(&handle_, &cut)); }
 
   // Returns the exceptions that were dropped with the junction between the two roads.
   std::vector<Exception> join_roads(uint64_t first, uint64_t second) {
-    auto result = library_->join_roads(&handle_, first, second);
-    if (result.kind != lanes_ExceptionListOrProblem_ok) throw Refused(result.failed);
-    return take(result.ok, library_->drop_exceptions);
+    return dropped(library_->join_roads(&handle_, first, second));
   }
 
   void set_corner(uint64_t junction, uint16_t radius_cm) {
     library_->set_corner(&handle_, junction, radius_cm);
   }
 
-  void add_exception(const Exception &added) {
-    check(library_->add_exception(&handle_, checked(added)));
+  // These two return the exception that was replaced, if there was one.
+  std::vector<Exception> add_exception(const Exception &added) {
+    return dropped(library_->add_exception(&handle_, checked(added)));
   }
 
-  void restore_exception(const Exception &added) {
-    check(library_->restore_exception(&handle_, checked(added)));
+  std::vector<Exception> restore_exception(const Exception &added) {
+    return dropped(library_->restore_exception(&handle_, checked(added)));
   }
 
   void remove_exception(const Exception &removed) {
@@ -253,6 +248,11 @@ class Network {
 
   static void check(const lanes_NothingOrProblem &result) {
     if (result.kind != lanes_NothingOrProblem_ok) throw Refused(result.failed);
+  }
+
+  std::vector<Exception> dropped(const lanes_ExceptionListOrProblem &result) const {
+    if (result.kind != lanes_ExceptionListOrProblem_ok) throw Refused(result.failed);
+    return take(result.ok, library_->drop_exceptions);
   }
 
   static bool is_valid(const Way &way) {

@@ -63,8 +63,8 @@ static std::string random_call(lanes::Network &network, uint64_t seed) {
       case 2: network.split_road({id, spare, spare, 0, 0}); break;
       case 3: out << network.join_roads(id, spare); break;
       case 4: network.set_corner(id, random() % 2000); break;
-      case 5: network.add_exception(item); break;
-      case 6: network.restore_exception(item); break;
+      case 5: out << network.add_exception(item); break;
+      case 6: out << network.restore_exception(item); break;
       case 7: network.remove_exception(item); break;
       case 8: out << network.all_exceptions(); break;
       case 9: out << network.suspended_exceptions(); break;

@@ -81,6 +81,16 @@ static void exceptions_are_kept_and_handed_back() {
   assert(network.connections_from(forward(3)).size() == 3);
 }
 
+static void a_replaced_exception_is_handed_back() {
+  Network network = crossroads();
+  const Lane from{forward(3), 0}, to{backward(3), 0};
+  assert(network.add_exception(connected(from, to)).empty());
+  std::vector<Exception> replaced = network.add_exception(disconnected(from, to));
+  assert(replaced.size() == 1 && replaced[0].kind == lanes_Exception_connected);
+  assert(network.restore_exception(replaced[0]).at(0).kind == lanes_Exception_disconnected);
+  assert(network.connections_from(from.way).back().is_by_hand);
+}
+
 static void a_damaged_saved_exception_is_refused() {
   Network network = crossroads();
   Exception saved = banned(forward(3), backward(4));
@@ -114,10 +124,10 @@ static void no_argument_ends_the_process() {
   for (Exception sound : {connected(from, to), disconnected(from, to), banned(from.way, to.way)}) {
     // If two lanes are read as a ban, the second road's id lies where a direction should be.
     const size_t misread = sound.kind != lanes_Exception_banned;
-    for (auto call :
-         {&Network::add_exception, &Network::restore_exception, &Network::remove_exception}) {
-      damage_each_byte(sound, bad_kinds + 2 * bad_directions + misread, std::mem_fn(call));
-    }
+    const size_t bad_values = bad_kinds + 2 * bad_directions + misread;
+    damage_each_byte(sound, bad_values, std::mem_fn(&Network::add_exception));
+    damage_each_byte(sound, bad_values, std::mem_fn(&Network::restore_exception));
+    damage_each_byte(sound, bad_values, std::mem_fn(&Network::remove_exception));
   }
   damage_each_byte(from.way, bad_directions, std::mem_fn(&Network::connections_from));
   damage_each_byte(Split{3, 30, 31, 0, 0}, 0, std::mem_fn(&Network::split_road));
@@ -231,6 +241,7 @@ int main() {
   bad_input_is_an_exception();
   a_crossroads_is_connected();
   exceptions_are_kept_and_handed_back();
+  a_replaced_exception_is_handed_back();
   no_argument_ends_the_process();
   a_damaged_saved_exception_is_refused();
   a_long_truck_misses_a_depot();
