@@ -33,7 +33,8 @@ Ids are the editor's own. Lengths are in centimeters. A bearing is the direction
 
 | To | Call |
 |-|-|
-| Edit roads | `put_roads`, `remove_road`, `split_road`, `join_roads`, `set_corner`, `road` |
+| Edit roads | `put_roads`, `remove_road`, `split_road`, `join_roads`, `road` |
+| Read, set or reset a junction's corner, in centimeters | `corner`, `set_corner`, `reset_corner` |
 | Connect or disconnect two lanes, or ban a turn | `add_exception`, `remove_exception`, `suspended_exceptions` |
 | Read the connections | `connections_at`, `connections_from`, `junctions`, `lanes_to_nowhere` |
 | Check depots | `put_depot`, `remove_depot`, `unreachable_depots` |
@@ -44,6 +45,9 @@ Ids are the editor's own. Lengths are in centimeters. A bearing is the direction
 dist/c/lanes.h documents each call, and [NOTES.md](NOTES.md) has the rules for pairing lanes. A refused call throws `lanes::Refused`. Running out of memory ends the process. So does a direction or a kind that isn't one of the header's constants, if you call lanes.h directly. lanes.hpp refuses those.
 
 On a map of 200,000 roads and 20,000 exceptions, an edit to one road takes a few microseconds, and a question about the whole map takes up to about 0.5 s. A route can take about 1 s, and the depots' limits about 1.5 s (hosts/cpp/scale.cpp). A split or a join also looks at every depot, which takes a microsecond or two for each 1,000.
+
+## Reusing a junction's id
+A corner outlasts its junction's roads, so a new junction with an old id has the old corner. `corner` gives any id's, and `reset_corner` puts it back to the default of 800 cm. Neither is ever refused.
 
 ## Undoing an exception
 Connecting two lanes replaces their disconnection, and the reverse. `add_exception` and `restore_exception` return what they replaced, as other edits return what they drop. The list is empty if the exception replaced nothing, or was already there.
@@ -218,7 +222,7 @@ A *way* is one direction of a road. It's an *approach* to the junction where it 
 - Splitting a road and then joining its halves always succeeds, drops nothing, and gives back the same roads, corners, depots and exceptions. So the same lanes are connected, with the same radii, and the warnings, unreachable depots and limits are the same. That the routes, and the order of each list, are the same too is only tested.
 - `put_roads` and `remove_road` change just the roads that they're given, and return just the exceptions that they dropped.
 - `add_exception` and `restore_exception` take away no exception but the opposite one for the same two lanes, and return just what they took away.
-- `set_corner`, `put_depot` and `remove_depot` change just the corner or depot that they name, and no other call changes one.
+- `set_corner`, `reset_corner`, `put_depot` and `remove_depot` change just the corner or depot that they name, and no other call changes one. `corner` then gives what was set, or 800 cm after a reset.
 - Two road ends with the same junction and bearing are always more than 4 m apart in height.
 - An edit is refused only if it breaks a rule in NOTES.md or names something that isn't there, and then it changes nothing.
 - No index or sum goes out of range.

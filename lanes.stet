@@ -47,7 +47,7 @@ pub type Network { map: RoadMap, exceptions: Exceptions, depots: Map<DepotId, De
   claim every method except [put_roads, remove_road, split_road, join_roads] {
     identical(@map.roads, (old @map).roads)
   }
-  claim every method except [set_corner] {
+  claim every method except [set_corner, reset_corner] {
     every at: JunctionId { @map.corner_cm(at) == (old @map).corner_cm(at) }
   }
   claim every method except [put_depot, remove_depot] { identical(@depots, old @depots) }
@@ -407,14 +407,27 @@ fn join_exceptions(edit all: Exceptions, pair: Join) -> List<Exception> {
   dropped
 }
 
+// The radius of a junction's curbs. A setting outlasts the junction's roads, so any id may have
+// one.
+export fn Network.corner(self, id: JunctionId) -> u16 { @map.corner_cm(id) }
+
 // Sets the radius of a junction's curbs. A larger one makes most turns wider, but not a U-turn, and
 // it can make a very tight turn's estimate a little smaller.
 export fn Network.set_corner(edit self, id: JunctionId, radius_cm: u16) {
   claim every other: JunctionId {
-    @map.corner_cm(other) == if other == id { radius_cm } else { (old @map).corner_cm(other) }
+    @corner(other) == if other == id { radius_cm } else { (old self).corner(other) }
   }
 
   @map.set_corner(id, radius_cm)
+}
+
+// Puts a junction's corner back to the default, as before its id is used for another junction.
+export fn Network.reset_corner(edit self, id: JunctionId) {
+  claim every other: JunctionId {
+    @corner(other) == if other == id { 800 } else { (old self).corner(other) }
+  }
+
+  @map.reset_corner(id)
 }
 
 fn drop_orphans(edit all: Exceptions, map: RoadMap, edited: [RoadId]) -> List<Exception> {

@@ -95,6 +95,8 @@ pub fn RoadMap.set_corner(edit self, junction: JunctionId, radius_cm: u16) {
   @corners_cm[junction] = radius_cm
 }
 
+pub fn RoadMap.reset_corner(edit self, junction: JunctionId) { @corners_cm.swap_remove(junction) }
+
 pub spec fn RoadMap.has_road_at(self, junction: JunctionId) -> Bool {
   any way: Way { arrives_at(@roads, way, junction) }
 }

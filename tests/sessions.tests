@@ -48,7 +48,7 @@ fn Session.any_junction(edit self) -> JunctionId {
 
 fn Session.edit_once(edit self) {
   id = RoadId(u64(@rng.below(12)))
-  match @rng.below(35) {
+  match @rng.below(36) {
     0..=7 => @put_roads([@any_road(id)])
     8..=9 => @put_several_roads()
     10 => @rotate_junction()
@@ -59,6 +59,7 @@ fn Session.edit_once(edit self) {
     25..=28 => @put_depot()
     29 => @remove_depot()
     30..=31 => @split(id)
+    32 => @reset_corner()
     else => @join_any(id)
   }
 
@@ -70,6 +71,8 @@ fn Session.expect_just_what_is_drawn(self) {
   for number in 0..24 {
     other = RoadId(u64(number))
     expect @network.road(other) == @roads.first_where(drawn => drawn.id == other)
+    junction = JunctionId(u64(number))
+    expect @network.corner(junction) == (@corners_cm.get(junction) else 800)
   }
 }
 
@@ -164,6 +167,12 @@ fn Session.set_corner(edit self) {
   radius_cm = u16(@pick([0, 300, 1_200, 5_000, 65_535]))
   @network.set_corner(junction, radius_cm)
   @corners_cm[junction] = radius_cm
+}
+
+fn Session.reset_corner(edit self) {
+  junction = @any_junction()
+  @network.reset_corner(junction)
+  @corners_cm.swap_remove(junction)
 }
 
 // Its lanes mostly meet, and are often connected already. Now and then one of them isn't there.

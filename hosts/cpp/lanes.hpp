@@ -88,7 +88,9 @@ struct Library {
   decltype(&lanes_Network_remove_road) remove_road = lanes_Network_remove_road;
   decltype(&lanes_Network_split_road) split_road = lanes_Network_split_road;
   decltype(&lanes_Network_join_roads) join_roads = lanes_Network_join_roads;
+  decltype(&lanes_Network_corner) corner = lanes_Network_corner;
   decltype(&lanes_Network_set_corner) set_corner = lanes_Network_set_corner;
+  decltype(&lanes_Network_reset_corner) reset_corner = lanes_Network_reset_corner;
   decltype(&lanes_Network_add_exception) add_exception = lanes_Network_add_exception;
   decltype(&lanes_Network_restore_exception) restore_exception = lanes_Network_restore_exception;
   decltype(&lanes_Network_remove_exception) remove_exception = lanes_Network_remove_exception;
@@ -151,6 +153,9 @@ class Network {
   std::vector<Exception> join_roads(uint64_t first, uint64_t second) {
     return dropped(library_->join_roads(&handle_, first, second));
   }
+
+  uint16_t corner(uint64_t junction) const { return library_->corner(&handle_, junction); }
+  void reset_corner(uint64_t junction) { library_->reset_corner(&handle_, junction); }
 
   void set_corner(uint64_t junction, uint16_t radius_cm) {
     library_->set_corner(&handle_, junction, radius_cm);

@@ -57,7 +57,7 @@ static std::string random_call(lanes::Network &network, uint64_t seed) {
 
   std::ostringstream out;
   try {
-    switch (random() % 30) {
+    switch (random() % 33) {
       case 0: out << network.road(id); break;
       case 1: out << network.remove_road(random() % 2 ? id : spare); break;
       case 2: network.split_road({id, spare, spare, 0, 0}); break;
@@ -79,7 +79,9 @@ static std::string random_call(lanes::Network &network, uint64_t seed) {
       case 18: out << network.unreachable_depots(id, truck); break;
       case 19: out << network.best_route(id, other, truck); break;
       case 20: out << network.depot_limits(id); break;
-      case 21: {
+      case 21: out << network.corner(id); break;
+      case 22: network.reset_corner(id); break;
+      case 23: {
         Network moved = std::move(network);
         network = std::move(moved);
         break;

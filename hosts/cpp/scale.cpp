@@ -203,6 +203,8 @@ static std::map<std::string, double> typical_times(uint64_t side) {
     time("connections_from", [&] { network.connections_from(forward(id)); });
     time("connections_at", [&] { network.connections_at(junction); });
     time("set_corner", [&] { network.set_corner(junction, 900); });
+    time("corner", [&] { assert(network.corner(junction) == 900); });
+    time("reset_corner", [&] { network.reset_corner(junction); });
     time("put_depot", [&] { network.put_depot({unused, junction, 0}); });
     time("remove_depot", [&] { network.remove_depot(unused); });
     time("add_exception", [&] { network.add_exception(ban); });

@@ -147,6 +147,14 @@ static void a_long_truck_misses_a_depot() {
   assert(refusal([&] { network.unreachable_depots(3, Truck{0}); }) == "there's no depot 3");
 }
 
+static void a_corner_is_read_and_reset() {
+  Network network;
+  network.set_corner(20, 0);
+  assert(network.corner(20) == 0 && network.corner(99) == lanes_default_corner_cm);
+  network.reset_corner(20);
+  assert(network.corner(20) == 800);
+}
+
 static void a_route_shows_what_blocks_it() {
   Network network = crossroads();
   for (uint64_t id : {2, 3, 9}) network.put_depot({id, id, 0});
@@ -245,6 +253,7 @@ int main() {
   no_argument_ends_the_process();
   a_damaged_saved_exception_is_refused();
   a_long_truck_misses_a_depot();
+  a_corner_is_read_and_reset();
   a_route_shows_what_blocks_it();
   each_depot_has_two_limits();
   a_lane_is_too_tight_for_a_truck();
