@@ -11,6 +11,7 @@ import ./core/junction { Connection, Splitting, are_crossing, is_sound, shows }
 import ./core/limits { DepotLimits, Limit }
 import ./core/problem { Problem }
 import ./core/reach { Depot, SplitTrip, Trip, Truck }
+import ./core/reversal { Reversal }
 import ./core/road { DepotId, JunctionId, Lane, Road, RoadId, Way }
 import ./core/road_map { RoadMap }
 import ./core/routes { Route }
@@ -23,20 +24,27 @@ pub type Network { map: RoadMap, exceptions: Exceptions, depots: Map<DepotId, De
   }
   claim every id, depot in @depots { depot.id == id }
   // An exception survives every edit that leaves both its lanes, unless the designer takes it back.
-  // Splits and joins rename lanes, so they have claims of their own.
+  // Splits, joins and reversals rename lanes, so they have claims of their own.
   claim every method except [
     add_exception,
     restore_exception,
     remove_exception,
     split_road,
     join_roads,
+    reverse_road,
   ] {
     every item: Exception {
       if (old @exceptions).has(item) and has_lanes(@map, item) { @exceptions.has(item) }
     }
   }
   // A join may drop a ban or a disconnection with its junction, but not such a connection.
-  claim every method except [add_exception, restore_exception, remove_exception, split_road] {
+  claim every method except [
+    add_exception,
+    restore_exception,
+    remove_exception,
+    split_road,
+    reverse_road,
+  ] {
     every link: Link {
       if (old @exceptions).has(:connected(link)) and has_lanes(@map, :connected(link)) {
         @exceptions.has(:connected(link))
@@ -44,7 +52,7 @@ pub type Network { map: RoadMap, exceptions: Exceptions, depots: Map<DepotId, De
     }
   }
   // Roads, corners and depots are each left alone by all but their own edits.
-  claim every method except [put_roads, remove_road, split_road, join_roads] {
+  claim every method except [put_roads, remove_road, split_road, join_roads, reverse_road] {
     identical(@map.roads, (old @map).roads)
   }
   claim every method except [set_corner, reset_corner] {
@@ -405,6 +413,19 @@ fn join_exceptions(edit all: Exceptions, pair: Join) -> List<Exception> {
   moving = all.extract([pair.second], _ => true)
   for item in moving { all.add(pair.carry(item)) }
   dropped
+}
+
+// Swaps a road's start and end, and its forward and backward lanes. Each exception follows its
+// lanes, so nothing changes but their names.
+export fn Network.reverse_road(edit self, id: RoadId) fails Problem {
+  @map.reverse(id)
+  reverse_exceptions(edit @exceptions, Reversal { road: id })
+}
+
+// They're all taken out first, since two may trade names.
+fn reverse_exceptions(edit all: Exceptions, reversal: Reversal) {
+  moving = all.extract([reversal.road], _ => true)
+  for item in moving { all.add(reversal.carry(item)) }
 }
 
 // The radius of a junction's curbs. A setting outlasts the junction's roads, so any id may have

@@ -49,6 +49,17 @@ pub fn Road.arrival(self, direction: Direction) -> RoadEnd {
   if direction is :forward { @end } else { @start }
 }
 
+// The same road, drawn from its other end.
+pub fn Road.reversed(self) -> Road {
+  Road {
+    id: @id,
+    start: @end,
+    end: @start,
+    forward_lanes: @backward_lanes,
+    backward_lanes: @forward_lanes,
+  }
+}
+
 // Road ends that differ by more than this are on different levels, as at a bridge.
 const max_step_cm = 200
 

@@ -372,6 +372,11 @@ pub fn RoadMap.join(edit self, pair: Join) {
   put(edit @roads, edit @arrivals, whole)
 }
 
+pub fn RoadMap.reverse(edit self, id: RoadId) fails Problem {
+  drawn = @roads.get(id) else fail :unknown_road(id)
+  put(edit @roads, edit @arrivals, drawn.reversed())
+}
+
 pub fn RoadMap.remove(edit self, id: RoadId) {
   claim not @roads.has(id)
   claim every other: RoadId { other == id or @roads.get(other) == (old @roads).get(other) }

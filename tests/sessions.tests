@@ -11,7 +11,7 @@ import ../core/road { DepotId, Direction, JunctionId, Lane, Road, RoadEnd, RoadI
 import ../core/routes { Route }
 import ../core/split { Split }
 import ../lanes { Network }
-import ./maps { banned, connected, disconnected, end_at, lane_in, network_of }
+import ./maps { banned, connected, disconnected, end_at, lane_in, lane_out, network_of }
 import ./plain {
   all_lanes, has_lane, has_lanes, head, is_at, is_too_sharp, lanes_after, lanes_of, tail,
 }
@@ -48,7 +48,7 @@ fn Session.any_junction(edit self) -> JunctionId {
 
 fn Session.edit_once(edit self) {
   id = RoadId(u64(@rng.below(12)))
-  match @rng.below(36) {
+  match @rng.below(38) {
     0..=7 => @put_roads([@any_road(id)])
     8..=9 => @put_several_roads()
     10 => @rotate_junction()
@@ -60,6 +60,7 @@ fn Session.edit_once(edit self) {
     29 => @remove_depot()
     30..=31 => @split(id)
     32 => @reset_corner()
+    33..=34 => @reverse(id)
     else => @join_any(id)
   }
 
@@ -371,6 +372,35 @@ fn Session.split_and_bend(edit self, drawn: Road) {
   rotate(edit second.start, @pick([0, 1, 1_500, 3_000, 3_001, 32_999, 33_000]))
   second.start.height_cm += i32(@pick([0, 0, 0, 200, -200, 201, -201]))
   @put_roads([second])
+}
+
+fn Session.reverse(edit self, id: RoadId) {
+  @attempt(@roads.any(drawn => drawn.id == id), network => network.reverse_road(id))
+  for edit drawn in @roads {
+    if drawn.id == id {
+      swap(edit drawn.start, edit drawn.end)
+      swap(edit drawn.forward_lanes, edit drawn.backward_lanes)
+    }
+  }
+
+  @exceptions = @exceptions.map(item => turned_exception(item, id))
+}
+
+// A lane's name once a road has been reversed.
+fn turned(lane: Lane, id: RoadId) -> Lane {
+  if lane.way.road != id { return lane }
+  if lane.way.direction is :forward {
+    lane_out(u64(id), lane.index)
+  } else {
+    lane_in(u64(id), lane.index)
+  }
+}
+
+fn turned_exception(item: Exception, id: RoadId) -> Exception {
+  with_lanes(item, Link {
+    from: turned(lanes_of(item).from, id),
+    to: turned(lanes_of(item).to, id),
+  })
 }
 
 // Whether each exception that's drawn is listed as doubtful.
@@ -790,6 +820,42 @@ fn is_no_lower(now: Limit, was: Limit) -> Bool {
     :up_to(largest) => is_within(largest, now)
     :any_truck => now is :any_truck
   }
+}
+
+// Rule 15.
+test "reversing any road changes nothing but its lanes' names" (seed: u64) {
+  var session = each(spoiled(seed), town(seed))
+  truck = session.pick(trucks)
+  for drawn in copy session.roads.first_items(4) {
+    before = copy session
+    id = drawn.id
+    session.reverse(id)
+    session.expect_just_what_is_drawn()
+
+    expect Set.of(all_connections(session.network))
+      == Set.of(all_connections(before.network).map(found => {
+        Connection { ..found, from: turned(found.from, id), to: turned(found.to, id) }
+      }))
+
+    expect have_same_items(
+      session.network.suspended_exceptions(),
+      before.network.suspended_exceptions().map(item => turned_exception(item, id)),
+    )
+    expect session.lane_warnings()
+      == before.lane_warnings().map(lanes => lanes.map(lane => turned(lane, id)))
+    expect session.doubts() == before.doubts()
+    expect session.all_limits() == before.all_limits()
+    expect session.all_mending(truck) == before.all_mending(truck)
+  }
+}
+
+test "reversing roads twice, in any order, changes no answer" (seed: u64) {
+  var session = each(spoiled(seed), town(seed))
+  var network = copy session.network, ids = (session.roads + session.roads).map(drawn => drawn.id)
+  session.rng.shuffle(edit ids)
+  for id in ids { network.reverse_road(id) }
+  expect network == session.network
+  session.expect_same_answers(network)
 }
 
 test "answers go junction by junction, and clockwise from north, with no repeats" (seed: u64) {

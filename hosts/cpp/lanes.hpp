@@ -88,6 +88,7 @@ struct Library {
   decltype(&lanes_Network_remove_road) remove_road = lanes_Network_remove_road;
   decltype(&lanes_Network_split_road) split_road = lanes_Network_split_road;
   decltype(&lanes_Network_join_roads) join_roads = lanes_Network_join_roads;
+  decltype(&lanes_Network_reverse_road) reverse_road = lanes_Network_reverse_road;
   decltype(&lanes_Network_corner) corner = lanes_Network_corner;
   decltype(&lanes_Network_set_corner) set_corner = lanes_Network_set_corner;
   decltype(&lanes_Network_reset_corner) reset_corner = lanes_Network_reset_corner;
@@ -153,6 +154,8 @@ class Network {
   std::vector<Exception> join_roads(uint64_t first, uint64_t second) {
     return dropped(library_->join_roads(&handle_, first, second));
   }
+
+  void reverse_road(uint64_t id) { check(library_->reverse_road(&handle_, id)); }
 
   uint16_t corner(uint64_t junction) const { return library_->corner(&handle_, junction); }
   void reset_corner(uint64_t junction) { library_->reset_corner(&handle_, junction); }

@@ -57,7 +57,7 @@ static std::string random_call(lanes::Network &network, uint64_t seed) {
 
   std::ostringstream out;
   try {
-    switch (random() % 33) {
+    switch (random() % 34) {
       case 0: out << network.road(id); break;
       case 1: out << network.remove_road(random() % 2 ? id : spare); break;
       case 2: network.split_road({id, spare, spare, 0, 0}); break;
@@ -81,7 +81,8 @@ static std::string random_call(lanes::Network &network, uint64_t seed) {
       case 20: out << network.depot_limits(id); break;
       case 21: out << network.corner(id); break;
       case 22: network.reset_corner(id); break;
-      case 23: {
+      case 23: network.reverse_road(id); break;
+      case 24: {
         Network moved = std::move(network);
         network = std::move(moved);
         break;

@@ -106,6 +106,13 @@ static void a_continent() {
     }
   });
   assert(joining < 20 * listing);
+  double reversing = timed("reverse all the other roads twice", [&] {
+    for (uint64_t i = 300; i < roads.size(); i++) {
+      network.reverse_road(roads[i].id);
+      network.reverse_road(roads[i].id);
+    }
+  });
+  assert(reversing < 20 * listing);
   double editing = timed("split and remove all the other roads", [&] {
     for (uint64_t i = 300; i < roads.size(); i++) {
       network.split_road({roads[i].id, unused + i, unused + i, 0, 0});
@@ -210,6 +217,8 @@ static std::map<std::string, double> typical_times(uint64_t side) {
     time("add_exception", [&] { network.add_exception(ban); });
     time("remove_exception", [&] { network.remove_exception(ban); });
     time("restore_exception", [&] { network.restore_exception(ban); });
+    time("reverse_road", [&] { network.reverse_road(id); });
+    network.reverse_road(id);
     road.forward_lanes = 3;
     time("put_roads, widening", [&] { network.put_roads({road}); });
     road.forward_lanes = 1;

@@ -244,6 +244,15 @@ static void a_join_undoes_a_split() {
   assert(network.all_exceptions().size() == 1 && network.all_exceptions()[0].banned.from.road == 3);
 }
 
+static void a_ban_follows_a_reversed_road() {
+  Network network = crossroads();
+  network.add_exception(banned(forward(3), backward(4)));
+  network.reverse_road(3);
+  assert(network.road(3)->start.junction == 0 && network.suspended_exceptions().empty());
+  assert(network.all_exceptions().at(0).banned.from.direction == lanes_Direction_backward);
+  assert(refusal([&] { network.reverse_road(9); }) == "there's no road 9");
+}
+
 int main() {
   roads_are_edited();
   bad_input_is_an_exception();
@@ -260,4 +269,5 @@ int main() {
   edits_make_exceptions_doubtful();
   a_split_moves_an_exception_to_the_new_half();
   a_join_undoes_a_split();
+  a_ban_follows_a_reversed_road();
 }
