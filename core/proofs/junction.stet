@@ -169,6 +169,31 @@ proof fn exits_are_the_same(
   }
 }
 
+// A radius depends on the shape of its two road ends, and not on their names.
+pub proof fn radius_is_the_same(a: RoadMap, was: Link, b: RoadMap, now: Link) {
+  require are_alike(a, was.from.way, b, now.from.way)
+  require are_alike(a, was.to.way.opposite(), b, now.to.way.opposite())
+  require was.from.index == now.from.index, was.to.index == now.to.index
+  require every at: JunctionId { a.corner_cm(at) == b.corner_cm(at) }
+  claim every radius: Int? { has_radius(a, was, radius) == has_radius(b, now, radius) }
+
+  if a.roads.has(was.from.way.road) and a.roads.has(was.to.way.road) {
+    approach = arm_of(a, was.from.way)
+    exit = arm_of(a, was.to.way.opposite())
+    prove arm_of(b, now.from.way) == Arm { ..approach, way_in: now.from.way }
+    prove arm_of(b, now.to.way.opposite()) == Arm { ..exit, way_in: now.to.way.opposite() }
+    turns.radius_ignores_ids(
+      approach,
+      was.from.index,
+      exit,
+      was.to.index,
+      a.corner_cm(approach.end.junction),
+      now.from.way,
+      now.to.way.opposite(),
+    )
+  }
+}
+
 // Neither the order in which a map was built, nor a corner, nor any exception but the approach's
 // own bans changes how its lanes are paired.
 pub proof fn only_roads_and_bans_matter(

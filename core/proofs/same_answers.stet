@@ -1,20 +1,39 @@
-// Why two networks that hold the same things give the same answers, however each came by them.
+// Why two networks that hold the same things give the same answers, however each came by them, and
+// whichever way round their roads are drawn.
 
 part of lanes
 
+// The second network has the first's lanes, corners, depots and exceptions, though some ways may
+// have traded names with their opposites.
+spec fn are_twins(a: Network, b: Network, rename: pure fn(Way) -> Way) -> Bool {
+  (every way: Way {
+    rename(rename(way)) == way
+      and rename(way.opposite()) == rename(way).opposite()
+      and junction.are_alike(a.map, way, b.map, rename(way))
+  })
+    and (every at: JunctionId { a.map.corner_cm(at) == b.map.corner_cm(at) })
+    and (every item: Exception {
+      a.exceptions.has(item) == b.exceptions.has(renamed_exception(item, rename))
+    })
+    and identical(a.depots, b.depots)
+}
+
+spec fn renamed_exception(item: Exception, rename: pure fn(Way) -> Way) -> Exception {
+  match item {
+    :connected(link) => :connected(junction.renamed(link, rename))
+    :disconnected(link) => :disconnected(junction.renamed(link, rename))
+    :banned(turn) => :banned(exceptions.Turn { from: rename(turn.from), to: rename(turn.to) })
+  }
+}
+
 pub proof fn same_map_gives_same_answers(a: Network, b: Network) {
   require hold_the_same(a, b)
-  claim every link: Link { have_same_link(a, b, link) } by { link_is_the_same(a, b, link) }
+  claim every link: Link { have_same_link(a, link, b, link) }
   claim every flaw: Flaw {
     every lane: Lane { a.warns_of(lane, flaw) == b.warns_of(lane, flaw) }
-  } by {
-    warning_is_the_same(a, b, lane, flaw)
   }
 
-  claim every item: Exception { a.is_doubtful(item) == b.is_doubtful(item) } by {
-    doubt_is_the_same(a, b, item)
-  }
-
+  claim every item: Exception { a.is_doubtful(item) == b.is_doubtful(item) }
   claim have_same_reach(a, b)
   claim every from: DepotId {
     if a.depot_limits(from) returns first and b.depot_limits(from) returns second {
@@ -24,16 +43,40 @@ pub proof fn same_map_gives_same_answers(a: Network, b: Network) {
     }
   }
 
-  reach_is_the_same(a, b)
+  twins_give_same_answers(a, b, same => same)
   same_reach_gives_same_limits(a, b)
 }
 
+proof fn twins_give_same_answers(a: Network, b: Network, rename: pure fn(Way) -> Way) {
+  require are_twins(a, b, rename)
+  claim every link: Link { have_same_link(a, link, b, junction.renamed(link, rename)) } by {
+    link_is_the_same(a, b, rename, link)
+  }
+
+  claim every flaw: Flaw {
+    every lane: Lane {
+      a.warns_of(lane, flaw) == b.warns_of(Lane { ..lane, way: rename(lane.way) }, flaw)
+    }
+  } by {
+    warning_is_the_same(a, b, rename, lane, flaw)
+  }
+
+  claim every item: Exception {
+    a.is_doubtful(item) == b.is_doubtful(renamed_exception(item, rename))
+  } by {
+    doubt_is_the_same(a, b, rename, item)
+  }
+
+  claim have_same_reach(a, b)
+
+  reach_is_the_same(a, b, rename)
+}
+
 // The lanes are connected in both or in neither, and have the same radius.
-spec fn have_same_link(a: Network, b: Network, link: Link) -> Bool {
-  junction.is_connected(a.map, a.exceptions, link)
-      == junction.is_connected(b.map, b.exceptions, link)
+spec fn have_same_link(a: Network, was: Link, b: Network, now: Link) -> Bool {
+  junction.is_connected(a.map, a.exceptions, was) == junction.is_connected(b.map, b.exceptions, now)
     and every radius: Int? {
-      junction.has_radius(a.map, link, radius) == junction.has_radius(b.map, link, radius)
+      junction.has_radius(a.map, was, radius) == junction.has_radius(b.map, now, radius)
     }
 }
 
@@ -47,35 +90,86 @@ spec fn have_same_reach(a: Network, b: Network) -> Bool {
   }
 }
 
-proof fn link_is_the_same(a: Network, b: Network, link: Link) {
-  require hold_the_same(a, b)
-  claim have_same_link(a, b, link)
+proof fn twins_are_mutual(a: Network, b: Network, rename: pure fn(Way) -> Way) {
+  require are_twins(a, b, rename)
+  claim are_twins(b, a, rename)
 
-  junction.only_roads_and_bans_matter(a.map, a.exceptions, b.map, b.exceptions, link.from.way)
+  prove every item: Exception {
+    renamed_exception(renamed_exception(item, rename), rename) == item
+  }
 }
 
-proof fn warning_is_the_same(a: Network, b: Network, lane: Lane, flaw: Flaw) {
-  require hold_the_same(a, b)
-  claim a.warns_of(lane, flaw) == b.warns_of(lane, flaw)
+proof fn pairing_is_the_same(a: Network, b: Network, rename: pure fn(Way) -> Way, way: Way) {
+  require are_twins(a, b, rename)
+  claim every link: Link {
+    junction.generate(a.map, a.exceptions, way).has(link)
+      == junction.generate(b.map, b.exceptions, rename(way)).has(junction.renamed(link, rename))
+  }
 
-  prove every link: Link { have_same_link(a, b, link) } by { link_is_the_same(a, b, link) }
-  prove a.ends_at_depot(lane.way) == b.ends_at_depot(lane.way)
+  twins_are_mutual(a, b, rename)
+  if a.map.arrival(way) is some(end) {
+    junction.generates_the_same(a.map, a.exceptions, b.map, b.exceptions, end.junction, way, rename)
+  }
 }
 
-proof fn doubt_is_the_same(a: Network, b: Network, item: Exception) {
-  require hold_the_same(a, b)
-  claim a.is_doubtful(item) == b.is_doubtful(item)
+proof fn link_is_the_same(a: Network, b: Network, rename: pure fn(Way) -> Way, link: Link) {
+  require are_twins(a, b, rename)
+  claim have_same_link(a, link, b, junction.renamed(link, rename))
 
+  pairing_is_the_same(a, b, rename, link.from.way)
+  junction.radius_is_the_same(a.map, link, b.map, junction.renamed(link, rename))
+}
+
+proof fn warning_is_the_same(
+  a: Network,
+  b: Network,
+  rename: pure fn(Way) -> Way,
+  lane: Lane,
+  flaw: Flaw,
+) {
+  spec twin = Lane { ..lane, way: rename(lane.way) }
+
+  require are_twins(a, b, rename)
+
+  claim a.warns_of(lane, flaw) == b.warns_of(twin, flaw)
+
+  prove every to: Lane {
+    have_same_link(a, Link { from: lane, to }, b, Link {
+      from: twin,
+      to: Lane { ..to, way: rename(to.way) },
+    })
+  } by {
+    link_is_the_same(a, b, rename, Link { from: lane, to })
+  }
+
+  prove every to: Lane {
+    have_same_link(a, Link { from: lane, to: Lane { ..to, way: rename(to.way) } }, b, Link {
+      from: twin,
+      to,
+    })
+  } by {
+    link_is_the_same(a, b, rename, Link { from: lane, to: Lane { ..to, way: rename(to.way) } })
+  }
+
+  prove a.ends_at_depot(lane.way) == b.ends_at_depot(twin.way)
+}
+
+proof fn doubt_is_the_same(a: Network, b: Network, rename: pure fn(Way) -> Way, item: Exception) {
+  require are_twins(a, b, rename)
+  claim a.is_doubtful(item) == b.is_doubtful(renamed_exception(item, rename))
+
+  twins_are_mutual(a, b, rename)
   approach = item.link().from.way
-  junction.only_roads_and_bans_matter(a.map, a.exceptions, b.map, b.exceptions, approach)
+  pairing_is_the_same(a, b, rename, approach)
+  pairing_is_the_same(b, a, rename, rename(approach))
 }
 
 spec fn Network.trip(self, origin: Depot, truck: Truck) -> Trip {
   Trip { map: @map, exceptions: @exceptions, origin, truck }
 }
 
-proof fn reach_is_the_same(a: Network, b: Network) {
-  require hold_the_same(a, b)
+proof fn reach_is_the_same(a: Network, b: Network, rename: pure fn(Way) -> Way) {
+  require are_twins(a, b, rename)
   claim have_same_reach(a, b)
 
   prove every origin: Depot {
@@ -85,31 +179,40 @@ proof fn reach_is_the_same(a: Network, b: Network) {
       }
     }
   } by {
-    depot_is_reached_too(a, b, origin, truck, depot)
+    depot_is_reached_too(a, b, rename, origin, truck, depot)
 
     // The other direction is the same argument, with the networks swapped.
-    depot_is_reached_too(b, a, origin, truck, depot)
+    twins_are_mutual(a, b, rename)
+    depot_is_reached_too(b, a, rename, origin, truck, depot)
   }
 }
 
-proof fn depot_is_reached_too(a: Network, b: Network, origin: Depot, truck: Truck, depot: Depot) {
-  require hold_the_same(a, b)
+proof fn depot_is_reached_too(
+  a: Network,
+  b: Network,
+  rename: pure fn(Way) -> Way,
+  origin: Depot,
+  truck: Truck,
+  depot: Depot,
+) {
+  require are_twins(a, b, rename)
   claim if a.trip(origin, truck).reaches(depot) { b.trip(origin, truck).reaches(depot) }
 
   prove every way: Way {
     every steps: reach.Steps {
       if a.trip(origin, truck).reaches_within(way, steps.count) {
-        b.trip(origin, truck).reaches_within(way, steps.count)
+        b.trip(origin, truck).reaches_within(rename(way), steps.count)
       }
     }
   } by {
-    way_is_reached_too(a, b, origin, truck, way, steps.count)
+    way_is_reached_too(a, b, rename, origin, truck, way, steps.count)
   }
 }
 
 proof fn way_is_reached_too(
   a: Network,
   b: Network,
+  rename: pure fn(Way) -> Way,
   origin: Depot,
   truck: Truck,
   way: Way,
@@ -117,35 +220,39 @@ proof fn way_is_reached_too(
 ) {
   spec trip = a.trip(origin, truck)
 
-  require hold_the_same(a, b), trip.reaches_within(way, steps)
+  require are_twins(a, b, rename), trip.reaches_within(way, steps)
 
-  claim b.trip(origin, truck).reaches_within(way, steps)
+  claim b.trip(origin, truck).reaches_within(rename(way), steps)
 
   decreases steps
 
-  turns_are_the_same(a, b, truck)
-  prove trip.starts_on(way) == b.trip(origin, truck).starts_on(way)
+  prove trip.starts_on(way) == b.trip(origin, truck).starts_on(rename(way))
   prove every last: Way {
     if steps > 0 and trip.can_turn(last, way) and trip.reaches_within(last, steps - 1) {
-      b.trip(origin, truck).reaches_within(way, steps)
+      b.trip(origin, truck).reaches_within(rename(way), steps)
     }
   } by {
-    way_is_reached_too(a, b, origin, truck, last, steps - 1)
-    prove b.trip(origin, truck).can_turn(last, way)
+    way_is_reached_too(a, b, rename, origin, truck, last, steps - 1)
+    turn_is_taken_too(a, b, rename, truck, last, way)
+    prove b.trip(origin, truck).can_turn(rename(last), rename(way))
   }
 }
 
-proof fn turns_are_the_same(a: Network, b: Network, truck: Truck) {
-  require hold_the_same(a, b)
-  claim every from: Way {
-    every to: Way {
-      truck.can_turn(a.map, a.exceptions, from, to) == truck.can_turn(b.map, b.exceptions, from, to)
-    }
-  }
+proof fn turn_is_taken_too(
+  a: Network,
+  b: Network,
+  rename: pure fn(Way) -> Way,
+  truck: Truck,
+  from: Way,
+  to: Way,
+) {
+  require are_twins(a, b, rename), truck.can_turn(a.map, a.exceptions, from, to)
+  claim truck.can_turn(b.map, b.exceptions, rename(from), rename(to))
 
   prove every link: Link {
-    truck.can_take(a.map, a.exceptions, link) == truck.can_take(b.map, b.exceptions, link)
+    truck.can_take(a.map, a.exceptions, link)
+      == truck.can_take(b.map, b.exceptions, junction.renamed(link, rename))
   } by {
-    link_is_the_same(a, b, link)
+    link_is_the_same(a, b, rename, link)
   }
 }

@@ -233,21 +233,7 @@ proof fn radius_is_carried(change: Splitting, link: Link) {
       == has_radius(change.map, change.cut.carry_link(link), radius)
   }
 
-  now = change.cut.carry_link(link)
-  approach = arm_of(change.old_map, link.from.way)
-  exit = arm_of(change.old_map, link.to.way.opposite())
-  corner_cm = change.old_map.corner_cm(approach.end.junction)
-  prove arm_of(change.map, now.from.way) == Arm { ..approach, way_in: now.from.way }
-  prove arm_of(change.map, now.to.way.opposite()) == Arm { ..exit, way_in: now.to.way.opposite() }
-  turns.radius_ignores_ids(
-    approach,
-    link.from.index,
-    exit,
-    link.to.index,
-    corner_cm,
-    now.from.way,
-    now.to.way.opposite(),
-  )
+  radius_is_the_same(change.old_map, link, change.map, change.cut.carry_link(link))
 }
 
 // A turn at an old junction has the same radii as before, and is no more or less possible.
