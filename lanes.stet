@@ -3,7 +3,7 @@
 // A panic would take the editor down with it.
 must only panic explicitly
 
-part core/proofs/split_and_join, core/proofs/same_answers
+part core/proofs/split_and_join, core/proofs/same_answers, core/proofs/reversal
 
 import ./core/exceptions { Exception, Exceptions, Link }
 import ./core/join { Join }
@@ -418,14 +418,85 @@ fn join_exceptions(edit all: Exceptions, pair: Join) -> List<Exception> {
 // Swaps a road's start and end, and its forward and backward lanes. Each exception follows its
 // lanes, so nothing changes but their names.
 export fn Network.reverse_road(edit self, id: RoadId) fails Problem {
+  spec names = Reversal { road: id }
+
+  claim if fails { identical(self, old self) } else { road_map.is_reversal(old @map, @map, id) }
+  claim succeeds == ((old self).road(id) is not none)
+
+  // Each exception survives at the same road ends, in force or suspended as before.
+  claim if succeeds {
+    every item: Exception {
+      if (old @exceptions).has(item) {
+        now = names.carry(item)
+        @exceptions.has(now)
+          and are_same_kind(item, now)
+          and is_in_same_place(old @map, item, @map, now)
+          and junction.is_drivable(old @map, item.link()) == junction.is_drivable(@map, now.link())
+      }
+    }
+  }
+
+  // No exception is added.
+  claim if succeeds {
+    every item: Exception {
+      @exceptions.has(item) == (old @exceptions).has(names.carry(item))
+    }
+  }
+
+  // The connections, their radii and the warnings are the old ones, under their new names.
+  claim if succeeds {
+    every link: Link { have_same_link(old self, link, self, names.carry_link(link)) }
+  }
+
+  claim if succeeds {
+    every flaw: Flaw {
+      every lane: Lane {
+        (old self).warns_of(lane, flaw) == @warns_of(names.carry_lane(lane), flaw)
+      }
+    }
+  }
+
+  claim if succeeds {
+    every item: Exception {
+      (old self).is_doubtful(item) == @is_doubtful(names.carry(item))
+    }
+  }
+
+  claim have_same_reach(old self, self)
+  claim every from: DepotId {
+    if (old self).depot_limits(from) returns before and @depot_limits(from) returns after {
+      every was in before {
+        every now in after { was.depot != now.depot or was == now }
+      }
+    }
+  } by {
+    same_reach_gives_same_limits(old self, self)
+  }
+
   @map.reverse(id)
   reverse_exceptions(edit @exceptions, Reversal { road: id })
+  proof reversal_keeps_answers(old self, self, names)
 }
 
 // They're all taken out first, since two may trade names.
 fn reverse_exceptions(edit all: Exceptions, reversal: Reversal) {
+  claim every item: Exception { all.has(item) == (old all).has(reversal.carry(item)) }
+
   moving = all.extract([reversal.road], _ => true)
-  for item in moving { all.add(reversal.carry(item)) }
+  spec staying = all
+  for at, item in moving {
+    invariant every other: Exception {
+      all.has(other) == (staying.has(other) or moving[..at].has(reversal.carry(other)))
+    }
+
+    all.add(reversal.carry(item))
+  }
+
+  prove every item: Exception {
+    reversal.carry(reversal.carry(item)) == item
+      and reversal.carry(item).is_on(reversal.road) == item.is_on(reversal.road)
+      and (item.is_on(reversal.road) or reversal.carry(item) == item)
+  }
 }
 
 // The radius of a junction's curbs. A setting outlasts the junction's roads, so any id may have

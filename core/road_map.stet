@@ -372,7 +372,22 @@ pub fn RoadMap.join(edit self, pair: Join) {
   put(edit @roads, edit @arrivals, whole)
 }
 
+// One road's ends have swapped, as have its numbers of lanes, and nothing else has changed.
+pub spec fn is_reversal(before: RoadMap, after: RoadMap, id: RoadId) -> Bool {
+  before.roads.get(id) is some(was)
+    and after.roads.get(id) is some(now)
+    and (now.start, now.end) == (was.end, was.start)
+    and (now.forward_lanes, now.backward_lanes) == (was.backward_lanes, was.forward_lanes)
+    and identical(after.corners_cm, before.corners_cm)
+    and every other: RoadId {
+      other == id or after.roads.get(other) == before.roads.get(other)
+    }
+}
+
 pub fn RoadMap.reverse(edit self, id: RoadId) fails Problem {
+  claim if fails { identical(self, old self) } else { is_reversal(old self, self, id) }
+  claim succeeds == (old @roads).has(id)
+
   drawn = @roads.get(id) else fail :unknown_road(id)
   put(edit @roads, edit @arrivals, drawn.reversed())
 }

@@ -68,7 +68,7 @@ pub spec fn is_steep(map: RoadMap, link: Link) -> Bool {
 }
 
 // A generated connection is in force from this approach to this exit.
-spec fn is_open(map: RoadMap, exceptions: Exceptions, from: Way, to: Way) -> Bool {
+pub spec fn is_open(map: RoadMap, exceptions: Exceptions, from: Way, to: Way) -> Bool {
   any link in junction.generate(map, exceptions, from) {
     link.to.way == to and not junction.is_decided(exceptions, link)
   }

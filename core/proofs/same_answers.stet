@@ -133,6 +133,28 @@ proof fn warning_is_the_same(
 
   claim a.warns_of(lane, flaw) == b.warns_of(twin, flaw)
 
+  twins_are_mutual(a, b, rename)
+  lane_leads_on_too(a, b, rename, lane)
+  lane_leads_on_too(b, a, rename, twin)
+  prove a.map.has_lane(lane) == b.map.has_lane(twin)
+  prove a.ends_at_depot(lane.way) == b.ends_at_depot(twin.way)
+}
+
+proof fn lane_leads_on_too(a: Network, b: Network, rename: pure fn(Way) -> Way, lane: Lane) {
+  spec twin = Lane { ..lane, way: rename(lane.way) }
+
+  require are_twins(a, b, rename)
+
+  claim if warnings.has_connection(a.map, a.exceptions, lane) {
+    warnings.has_connection(b.map, b.exceptions, twin)
+  }
+
+  claim every truck: Truck {
+    if warnings.can_leave(a.map, a.exceptions, lane, truck) {
+      warnings.can_leave(b.map, b.exceptions, twin, truck)
+    }
+  }
+
   prove every to: Lane {
     have_same_link(a, Link { from: lane, to }, b, Link {
       from: twin,
@@ -141,27 +163,33 @@ proof fn warning_is_the_same(
   } by {
     link_is_the_same(a, b, rename, Link { from: lane, to })
   }
-
-  prove every to: Lane {
-    have_same_link(a, Link { from: lane, to: Lane { ..to, way: rename(to.way) } }, b, Link {
-      from: twin,
-      to,
-    })
-  } by {
-    link_is_the_same(a, b, rename, Link { from: lane, to: Lane { ..to, way: rename(to.way) } })
-  }
-
-  prove a.ends_at_depot(lane.way) == b.ends_at_depot(twin.way)
 }
 
 proof fn doubt_is_the_same(a: Network, b: Network, rename: pure fn(Way) -> Way, item: Exception) {
   require are_twins(a, b, rename)
   claim a.is_doubtful(item) == b.is_doubtful(renamed_exception(item, rename))
 
+  was = item.link()
+  now = junction.renamed(was, rename)
   twins_are_mutual(a, b, rename)
-  approach = item.link().from.way
-  pairing_is_the_same(a, b, rename, approach)
-  pairing_is_the_same(b, a, rename, rename(approach))
+  pairing_is_the_same(a, b, rename, was.from.way)
+  turn_is_open_too(a, b, rename, was.from.way, was.to.way)
+  turn_is_open_too(b, a, rename, now.from.way, now.to.way)
+  prove a.map.meet(was.from.way, was.to.way) == b.map.meet(now.from.way, now.to.way)
+  prove warnings.is_steep(a.map, was) == warnings.is_steep(b.map, now)
+}
+
+proof fn turn_is_open_too(a: Network, b: Network, rename: pure fn(Way) -> Way, from: Way, to: Way) {
+  require are_twins(a, b, rename)
+  claim if warnings.is_open(a.map, a.exceptions, from, to) {
+    warnings.is_open(b.map, b.exceptions, rename(from), rename(to))
+  }
+
+  pairing_is_the_same(a, b, rename, from)
+  prove every link: Link {
+    junction.is_decided(a.exceptions, link)
+      == junction.is_decided(b.exceptions, junction.renamed(link, rename))
+  }
 }
 
 spec fn Network.trip(self, origin: Depot, truck: Truck) -> Trip {
