@@ -491,12 +491,6 @@ fn reverse_exceptions(edit all: Exceptions, reversal: Reversal) {
 
     all.add(reversal.carry(item))
   }
-
-  prove every item: Exception {
-    reversal.carry(reversal.carry(item)) == item
-      and reversal.carry(item).is_on(reversal.road) == item.is_on(reversal.road)
-      and (item.is_on(reversal.road) or reversal.carry(item) == item)
-  }
 }
 
 // The radius of a junction's curbs. A setting outlasts the junction's roads, so any id may have

@@ -177,6 +177,7 @@ pub proof fn radius_is_the_same(a: RoadMap, was: Link, b: RoadMap, now: Link) {
   require every at: JunctionId { a.corner_cm(at) == b.corner_cm(at) }
   claim every radius: Int? { has_radius(a, was, radius) == has_radius(b, now, radius) }
 
+  // The estimate is given the same two arms, apart from their ids.
   if a.roads.has(was.from.way.road) and a.roads.has(was.to.way.road) {
     approach = arm_of(a, was.from.way)
     exit = arm_of(a, was.to.way.opposite())

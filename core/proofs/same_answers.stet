@@ -93,10 +93,6 @@ spec fn have_same_reach(a: Network, b: Network) -> Bool {
 proof fn twins_are_mutual(a: Network, b: Network, rename: pure fn(Way) -> Way) {
   require are_twins(a, b, rename)
   claim are_twins(b, a, rename)
-
-  prove every item: Exception {
-    renamed_exception(renamed_exception(item, rename), rename) == item
-  }
 }
 
 proof fn pairing_is_the_same(a: Network, b: Network, rename: pure fn(Way) -> Way, way: Way) {
@@ -133,11 +129,8 @@ proof fn warning_is_the_same(
 
   claim a.warns_of(lane, flaw) == b.warns_of(twin, flaw)
 
-  twins_are_mutual(a, b, rename)
   lane_leads_on_too(a, b, rename, lane)
   lane_leads_on_too(b, a, rename, twin)
-  prove a.map.has_lane(lane) == b.map.has_lane(twin)
-  prove a.ends_at_depot(lane.way) == b.ends_at_depot(twin.way)
 }
 
 proof fn lane_leads_on_too(a: Network, b: Network, rename: pure fn(Way) -> Way, lane: Lane) {
@@ -208,9 +201,9 @@ proof fn reach_is_the_same(a: Network, b: Network, rename: pure fn(Way) -> Way) 
     }
   } by {
     depot_is_reached_too(a, b, rename, origin, truck, depot)
+    twins_are_mutual(a, b, rename)
 
     // The other direction is the same argument, with the networks swapped.
-    twins_are_mutual(a, b, rename)
     depot_is_reached_too(b, a, rename, origin, truck, depot)
   }
 }
@@ -254,7 +247,6 @@ proof fn way_is_reached_too(
 
   decreases steps
 
-  prove trip.starts_on(way) == b.trip(origin, truck).starts_on(rename(way))
   prove every last: Way {
     if steps > 0 and trip.can_turn(last, way) and trip.reaches_within(last, steps - 1) {
       b.trip(origin, truck).reaches_within(rename(way), steps)
@@ -262,7 +254,6 @@ proof fn way_is_reached_too(
   } by {
     way_is_reached_too(a, b, rename, origin, truck, last, steps - 1)
     turn_is_taken_too(a, b, rename, truck, last, way)
-    prove b.trip(origin, truck).can_turn(rename(last), rename(way))
   }
 }
 
