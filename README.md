@@ -33,7 +33,7 @@ Ids are the editor's own. Lengths are in centimeters. A bearing is the direction
 
 | To | Call |
 |-|-|
-| Edit roads | `put_roads`, `remove_road`, `split_road`, `join_roads`, `road` |
+| Edit roads | `put_roads`, `remove_road`, `split_road`, `join_roads`, `reverse_road`, `road` |
 | Read, set or reset a junction's corner, in centimeters | `corner`, `set_corner`, `reset_corner` |
 | Connect or disconnect two lanes, or ban a turn | `add_exception`, `remove_exception`, `suspended_exceptions` |
 | Read the connections | `connections_at`, `connections_from`, `junctions`, `lanes_to_nowhere` |
@@ -45,6 +45,13 @@ Ids are the editor's own. Lengths are in centimeters. A bearing is the direction
 dist/c/lanes.h documents each call, and [NOTES.md](NOTES.md) has the rules for pairing lanes. A refused call throws `lanes::Refused`. Running out of memory ends the process. So does a direction or a kind that isn't one of the header's constants, if you call lanes.h directly. lanes.hpp refuses those.
 
 On a map of 200,000 roads and 20,000 exceptions, an edit to one road takes a few microseconds, and a question about the whole map takes up to about 0.5 s. A route can take about 1 s, and the depots' limits about 1.5 s (hosts/cpp/scale.cpp). A split or a join also looks at every depot, which takes a microsecond or two for each 1,000.
+
+## Reversing a road
+`reverse_road` turns a road round, as when it has to be joined to one that was drawn the other way. Its start and end swap, as do its numbers of forward and backward lanes. No lane moves, but each takes a new name, so forward lane 2 becomes backward lane 2. Each exception follows its lanes and stays at the same road ends, in force or suspended as before. Only an unknown road is refused.
+```cpp
+network.reverse_road(2);  // A ban from backward(2) to forward(3) is now from forward(2).
+```
+**Use it rather than sending the road again with its ends swapped.** `put_roads` leaves exceptions under their old names, which suspends most of them, and moves a U-turn to the road's other end.
 
 ## Reusing a junction's id
 A corner outlasts its junction's roads, so a new junction with an old id has the old corner. `corner` gives any id's, and `reset_corner` puts it back to the default of 800 cm. Neither is ever refused.
@@ -90,7 +97,7 @@ The junction between them goes, though its corner setting is kept. Each exceptio
 
 A join is refused, with a message for the designer, if:
 - either road is unknown, or they're the same road;
-- the second doesn't start where the first ends;
+- the second doesn't start where the first ends, which [reversing one](#reversing-a-road) may mend;
 - that junction has any other road end, or a depot, at any height;
 - the roads differ in their number of forward lanes, or of backward ones;
 - the turn between them is more than 30 degrees, or their ends are more than 2 m apart in height;
@@ -215,11 +222,14 @@ A *way* is one direction of a road. It's an *approach* to the junction where it 
 - Splitting a road neither adds nor removes a tight lane, a lane to nowhere or a doubtful exception, though their lanes may take the new road's id.
 
 **Edits**
-- A connection set by hand survives every edit, a join included, while both its lanes exist, unless the designer removes it or disconnects those lanes. Lanes go by their names, so a join only drops one that uses a lane of the second road.
-- A ban or a disconnection is kept in the same way, except that a join drops all those at its junction. An exception that's kept may not stay in force or in place: moving or reversing a road can suspend it, or take it to another junction.
-- A split or a join leaves each exception that it keeps at the same road ends.
-- `join_roads` changes just its two roads, leaves no road at their junction, and adds no exception. It drops and returns just the exceptions from a lane that arrived there, or to one that left there. That includes a suspended one that was set at another junction, before its road was reversed.
+- A connection set by hand survives every edit, a join included, while both its lanes exist, unless the designer removes it or disconnects those lanes. Lanes go by their names, so a join only drops one that uses a lane of the second road. In a split or a reversal it follows its lanes.
+- A ban or a disconnection is kept while both its lanes exist, unless the designer removes or replaces it, or a join drops it with its junction.
+- An exception that's kept may not stay in force or in place: sending a road again, moved or with its ends swapped, can suspend it or take it to another junction.
+- A split, a join or a reversal leaves each exception that it keeps at the same road ends.
+- `join_roads` changes just its two roads, leaves no road at their junction, and adds no exception. It drops and returns just the exceptions from a lane that arrived there, or to one that left there. That includes a suspended one that was set at another junction, before its road was sent again with its ends swapped.
 - Splitting a road and then joining its halves always succeeds, drops nothing, and gives back the same roads, corners, depots and exceptions. So the same lanes are connected, with the same radii, and the warnings, unreachable depots and limits are the same. That the routes, and the order of each list, are the same too is only tested.
+- `reverse_road` swaps just its road's ends and numbers of lanes, and keeps every exception, in force or suspended as before. It changes no connection, radius, warning, unreachable depot or limit, except in its lanes' names.
+- Reversing a road twice gives back the same roads, corners, depots and exceptions. As with a split and a join, that the routes and the order of each list are the same too is only tested.
 - `put_roads` and `remove_road` change just the roads that they're given, and return just the exceptions that they dropped.
 - `add_exception` and `restore_exception` take away no exception but the opposite one for the same two lanes, and return just what they took away.
 - `set_corner`, `reset_corner`, `put_depot` and `remove_depot` change just the corner or depot that they name, and no other call changes one. `corner` then gives what was set, or 800 cm after a reset.
@@ -242,10 +252,11 @@ Random sessions make every kind of edit on small, crowded maps. They predict eac
 - Which of several equally good routes is chosen, and which of a turn's equally wide connections.
 - The list of suspended exceptions.
 - A join that drops no exception lowers no limit.
+- A reversal changes no connection's kind or angle, and no best route's number of closed turns, number of tight turns or total shortfall.
 - Lists are in their stated order, have no repeats, and are the same in whatever order the map was loaded.
-- Which reason a refusal gives, in fixed examples.
+- Which reason a refusal gives, in fixed examples, and which connection a refused join names.
 - The C++ wrapper, by hosts/cpp/tests.cpp. test/hosts.sh runs all the C++ programs.
-- A network gives the same answers when an editor shares it with a plugin, linked in each of the ways above, by hosts/cpp/editor.cpp.
+- A network gives the same answers when an editor shares it with a plugin, with a copy of the library each or one shared library, by hosts/cpp/editor.cpp.
 - A call about one road or junction stays fast as the map grows, by hosts/cpp/scale.cpp.
 - Each list of warnings takes less than twice as long as `lanes_to_nowhere` on 200,000 roads, even with 1.6 million exceptions, by the same program.
 - A route and the limits each take less than five times as long as an `unreachable_depots` that searches the whole map, on 200,000 roads with 1,000 depots, by the same program. If the truck is stuck near its origin, that list comes at once, but these two may still search everything.
