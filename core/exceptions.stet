@@ -24,7 +24,7 @@ pub fn Exception.link(self) -> Link {
   }
 }
 
-pub fn Exception.is_on(self, id: RoadId) -> Bool {
+pub spec fn Exception.is_on(self, id: RoadId) -> Bool {
   @link().from.way.road == id or @link().to.way.road == id
 }
 

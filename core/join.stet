@@ -16,9 +16,10 @@ pub fn Join.drops(self, item: Exception) -> Bool {
   @is_inward(item.link().from.way) or @is_inward(item.link().to.way.opposite())
 }
 
-// A connection set by hand can't be dropped while its lanes exist, and only the second road's go.
+// A connection set by hand can't go unless it loses a lane, and only the second road's lanes go.
 pub fn Join.is_blocked_by(self, item: Exception) -> Bool {
-  item is :connected(_) and @drops(item) and not item.is_on(@second)
+  :connected(link) = item else return false
+  @drops(item) and link.from.way.road != @second and link.to.way.road != @second
 }
 
 // Any other stays where it is, under the joined road's id.
