@@ -1,24 +1,19 @@
 # Notes
-## Open questions
-None.
-
 ## Rules that must always hold
+Comments in tests/ cite these by number.
+
 1. Generated connections from one approach never cross each other.
 2. No connection enters a lane against its direction, or uses a lane that isn't there.
 3. A connection set by hand survives every edit, a join included, while both its lanes exist, unless the designer removes or replaces it. In a split or a reversal it follows its lanes.
-4. Splitting a road in two never changes which depots are reachable.
-5. A depot is reported as unreachable exactly when no route that the truck can drive leads to it.
+4. Splitting a road never changes which depots are reachable, any limit, or a best route's number of closed turns, number of tight turns or total shortfall. It neither adds nor removes a warning, though a warning's lanes may take the new road's id.
+5. A depot is reported as unreachable exactly when no route that the truck can drive leads to it. It's reachable exactly when its best route exists and has only open turns, and exactly when the truck is within its limit.
 6. An edit that's refused changes nothing.
 7. The same map gives the same answers, in whatever order it was built.
-8. No generated connection turns by more than 150 degrees.
-9. A turn that's too sharp to be generated never takes a lane from the other exits.
-10. For any truck, a lane that doesn't end at a depot is exactly one of these: it has a connection that the truck can take, it's listed as tight, or it's listed as leading nowhere.
-11. Splitting a road neither adds nor removes a warning, though its lanes may take the new road's id.
-12. A depot is reachable for a truck exactly when its best route exists and has only open turns, and exactly when the truck is within its limit.
-13. Splitting a road changes no limit, and no best route's number of closed turns, number of tight turns or total shortfall.
-14. Splitting a road and then joining its halves always succeeds, drops nothing, and leaves every answer as it was before the split.
-15. Reversing a road changes no connection, radius, warning or limit, except in its lanes' names. Reversing it twice leaves every answer as it was.
-16. A `lanes::Network` gives the same answers to an editor and to its plugins, and each one's edits count, even if each has its own copy of the library.
+8. A turn of more than 150 degrees is never generated, and never takes a lane from the other exits.
+9. For any truck, a lane that doesn't end at a depot is exactly one of these: it has a connection that the truck can take, it's listed as tight, or it's listed as leading nowhere.
+10. Splitting a road and then joining its halves always succeeds, drops nothing, and leaves every answer as it was before the split.
+11. Reversing a road changes no connection, radius, warning or limit, except in its lanes' names. Reversing it twice leaves every answer as it was.
+12. A `lanes::Network` gives the same answers to an editor and to its plugins, and each one's edits count, even if each has its own copy of the library.
 
 ## Other rules
 **Roads**

@@ -238,7 +238,7 @@ fn Session.split(edit self, id: RoadId) {
   @split_at(Split { road: id, new_road, junction, bearing, height_cm })
 }
 
-// Rules 4 and 11.
+// Rule 4.
 fn Session.split_at(edit self, cut: Split) {
   Split { road: id, new_road, junction, bearing, height_cm } = cut
   ahead = RoadEnd { junction, bearing, height_cm }
@@ -709,7 +709,7 @@ test "the limits are the largest trucks that a plain search gets there and back"
   }
 }
 
-// Rule 12.
+// Rule 5.
 test "the answers about a depot agree" (seed: u64) {
   var session = each(played(seed), town(seed))
   truck = session.pick(trucks)
@@ -724,7 +724,7 @@ test "the answers about a depot agree" (seed: u64) {
   }
 }
 
-// Rule 10.
+// Rule 9.
 test "a lane with no depot has a way out for a truck, is tight, or leads nowhere" (seed: u64) {
   session = played(seed)
   connections = all_connections(session.network)
@@ -767,7 +767,7 @@ test "splitting any road neither adds nor removes a warning" (seed: u64) {
   for drawn in copy session.roads { session.split(drawn.id) }
 }
 
-// Rule 13.
+// Rule 4.
 test "splitting any road changes no limit, and no route's mending" (seed: u64) {
   var session = each(played(seed), town(seed))
   truck = session.pick(trucks)
@@ -778,7 +778,7 @@ test "splitting any road changes no limit, and no route's mending" (seed: u64) {
   }
 }
 
-// Rule 14.
+// Rule 10.
 test "splitting roads and joining their halves, in any order, changes no answer" (seed: u64) {
   var session = each(spoiled(seed), town(seed))
   var network = copy session.network, cuts = session.roads.map(drawn => fresh_cut(drawn))
@@ -822,7 +822,7 @@ fn is_no_lower(now: Limit, was: Limit) -> Bool {
   }
 }
 
-// Rule 15.
+// Rule 11.
 test "reversing any road changes nothing but its lanes' names" (seed: u64) {
   var session = each(spoiled(seed), town(seed))
   truck = session.pick(trucks)
