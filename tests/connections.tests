@@ -1,5 +1,7 @@
 import ../core/road { Road, RoadId }
-import ./maps { crossroads, end_at, hub, inward, lane_in, lane_out, network_of, spoke, turns_from }
+import ./maps {
+  backward_lane, crossroads, end_at, forward, forward_lane, hub, network_of, spoke, turns_from,
+}
 
 test "a crossroads has a left, a straight and a right from each side" {
   network = crossroads(2)
@@ -41,12 +43,12 @@ test "a hundredth of a degree decides which exit is on the left" {
 
 test "a loop leads back into itself" {
   ring = Road { ..spoke(1, 0, 1, 0), start: end_at(0, 180) }
-  expect network_of([ring]).connections_at(hub).map(found => found.to) == [lane_in(1)]
+  expect network_of([ring]).connections_at(hub).map(found => found.to) == [forward_lane(1)]
 }
 
 test "lanes lead nowhere at a dead end, and where every road points inward" {
   network = network_of([spoke(1, 0, 2, 0), spoke(2, 90, 1, 1)])
-  expect network.lanes_to_nowhere() == [lane_in(2), lane_out(2)]
+  expect network.lanes_to_nowhere() == [forward_lane(2), backward_lane(2)]
 }
 
 test "connections follow an edit" {
@@ -54,6 +56,6 @@ test "connections follow an edit" {
   _ = network.remove_road(RoadId(4))
   _ = network.put_roads([spoke(2, 300)])
   expect turns_from(network, 3) == "0 left 2.0, 0 straight 1.0"
-  expect network.connections_from(inward(4)) == []
+  expect network.connections_from(forward(4)) == []
   expect network.junctions().size == 4
 }

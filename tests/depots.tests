@@ -2,8 +2,8 @@ import ../core/reach { Truck }
 import ../core/road { DepotId, Road, RoadId }
 import ../lanes { Network }
 import ./maps {
-  banned, connected, crossroads, depot_at, end_at, hub, inward, lane_in, lane_out, missed, outward,
-  spoke,
+  backward, backward_lane, banned, connected, crossroads, depot_at, end_at, forward, forward_lane,
+  hub, missed, spoke,
 }
 
 fn crossroads_with_depots() -> Network {
@@ -40,9 +40,9 @@ test "a one-way road can be driven one way" {
 
 test "a truck goes round a ban if there's a U-turn that it can make" {
   var network = crossroads_with_depots()
-  network.add_exception(banned(inward(3), outward(4)))
+  network.add_exception(banned(forward(3), backward(4)))
   expect missed(network, 3) == [4]
-  network.add_exception(connected(lane_out(1), lane_in(1)))
+  network.add_exception(connected(backward_lane(1), forward_lane(1)))
   expect missed(network, 3, 175) == []
   expect missed(network, 3, 176) == [4]
 }
@@ -80,5 +80,5 @@ test "a lane that ends at a depot leads somewhere, unless it's on another level"
   var network = crossroads_with_depots()
   expect network.lanes_to_nowhere() == []
   network.put_depot(depot_at(2, height_cm: 600))
-  expect network.lanes_to_nowhere() == [lane_out(2)]
+  expect network.lanes_to_nowhere() == [backward_lane(2)]
 }

@@ -4,12 +4,12 @@ import ../core/road { JunctionId, Road, RoadId }
 import ../core/split { Split }
 import ../lanes { Network }
 import ./maps {
-  banned, connected, depot_at, disconnected, end_at, inward, lane_in, lane_out, missed, network_of,
-  outward, spoke, turns_from,
+  backward, backward_lane, banned, connected, depot_at, disconnected, end_at, forward, forward_lane,
+  missed, network_of, spoke, turns_from,
 }
 
-const closed = disconnected(lane_in(1), lane_out(2))
-const joined = connected(lane_in(1), lane_out(2))
+const closed = disconnected(forward_lane(1), backward_lane(2))
+const joined = connected(forward_lane(1), backward_lane(2))
 
 // A right turn whose one connection is disconnected.
 fn closed_turn() -> Network {
@@ -42,18 +42,18 @@ test "a disconnection is doubtful once its turn comes back in a new lane" {
 
 test "closing the turn again clears the doubt" {
   var network = reopened_turn()
-  network.add_exception(disconnected(lane_in(1), lane_out(2, 1)))
+  network.add_exception(disconnected(forward_lane(1), backward_lane(2, 1)))
   expect network.doubtful_exceptions() == []
-  network.remove_exception(disconnected(lane_in(1), lane_out(2, 1)))
+  network.remove_exception(disconnected(forward_lane(1), backward_lane(2, 1)))
   expect network.doubtful_exceptions() == [closed]
 
-  network.add_exception(banned(inward(1), outward(2)))
+  network.add_exception(banned(forward(1), backward(2)))
   expect network.doubtful_exceptions() == [] and network.all_exceptions().has(closed)
 }
 
 test "setting the new connection by hand clears the doubt" {
   var network = reopened_turn()
-  network.add_exception(connected(lane_in(1), lane_out(2, 1)))
+  network.add_exception(connected(forward_lane(1), backward_lane(2, 1)))
   expect network.doubtful_exceptions() == []
 }
 
@@ -98,7 +98,7 @@ test "a suspended connection isn't doubtful" {
 test "both kinds share one list, and a split keeps them" {
   var network = reopened_turn()
   _ = network.put_roads([spoke(3, 0, height_cm: 800)])
-  step = connected(lane_in(2), lane_out(3))
+  step = connected(forward_lane(2), backward_lane(3))
   network.add_exception(step)
   expect network.doubtful_exceptions() == [closed, step]
 
@@ -111,5 +111,5 @@ test "both kinds share one list, and a split keeps them" {
   }
 
   network.split_road(cut)
-  expect network.doubtful_exceptions() == [step, disconnected(lane_in(4), lane_out(2))]
+  expect network.doubtful_exceptions() == [step, disconnected(forward_lane(4), backward_lane(2))]
 }

@@ -1,33 +1,35 @@
 import ../core/road { JunctionId, Lane, Road, RoadId }
 import ./maps {
-  banned, between, connected, crossroads, disconnected, end_at, inward, lane_in, lane_out,
-  network_of, outward, spoke, there_and_back, turns_from, up_to, with_depots,
+  backward, backward_lane, banned, between, connected, crossroads, disconnected, end_at, forward,
+  forward_lane, network_of, spoke, there_and_back, turns_from, up_to, with_depots,
 }
 
 test "a designer can add a U-turn, and take it back" {
   var network = crossroads()
-  network.add_exception(connected(lane_in(3), lane_out(3)))
+  network.add_exception(connected(forward_lane(3), backward_lane(3)))
   expect turns_from(network, 3) == "0 left 4.0, 0 straight 1.0, 0 right 2.0, 0 u_turn 3.0 by hand"
-  network.remove_exception(connected(lane_in(3), lane_out(3)))
+  network.remove_exception(connected(forward_lane(3), backward_lane(3)))
   expect turns_from(network, 3) == turns_from(crossroads(), 3)
-  expect network.remove_exception(connected(lane_in(3), lane_out(3))) fails :unknown_exception
+  expect network.remove_exception(
+    connected(forward_lane(3), backward_lane(3))
+  ) fails :unknown_exception
 }
 
 test "of connecting and disconnecting two lanes, the later one holds" {
   var network = network_of([spoke(1, 0), spoke(2, 180)])
-  network.add_exception(connected(lane_in(1), lane_out(2)))
+  network.add_exception(connected(forward_lane(1), backward_lane(2)))
   expect turns_from(network, 1) == "0 straight 2.0 by hand"
-  network.add_exception(disconnected(lane_in(1), lane_out(2)))
-  expect turns_from(network, 1) == "" and network.lanes_to_nowhere().has(lane_in(1))
-  network.add_exception(connected(lane_in(1), lane_out(2)))
-  expect network.all_exceptions() == [connected(lane_in(1), lane_out(2))]
+  network.add_exception(disconnected(forward_lane(1), backward_lane(2)))
+  expect turns_from(network, 1) == "" and network.lanes_to_nowhere().has(forward_lane(1))
+  network.add_exception(connected(forward_lane(1), backward_lane(2)))
+  expect network.all_exceptions() == [connected(forward_lane(1), backward_lane(2))]
 }
 
 test "adding or restoring an exception returns the one that it replaced, for undo" {
   var network = with_depots([between(1, (10, 0), (20, 180)), between(2, (20, 160), (30, 270))])
   network.set_corner(JunctionId(20), 10_000)
-  by_hand = connected(lane_in(1), lane_in(2))
-  closed = disconnected(lane_in(1), lane_in(2))
+  by_hand = connected(forward_lane(1), forward_lane(2))
+  closed = disconnected(forward_lane(1), forward_lane(2))
   expect network.add_exception(by_hand) == []
   expect network.add_exception(by_hand) == []
   expect there_and_back(network).0 == up_to(1_650)
@@ -35,29 +37,33 @@ test "adding or restoring an exception returns the one that it replaced, for und
   expect there_and_back(network).0 == :no_truck
   expect network.restore_exception(by_hand) == [closed]
   expect there_and_back(network).0 == up_to(1_650)
-  expect network.add_exception(banned(inward(1), inward(2))) == []
+  expect network.add_exception(banned(forward(1), forward(2))) == []
 }
 
 test "a ban frees its lane for other exits, and outlasts a change of width" {
   var network = crossroads(2)
-  network.add_exception(banned(inward(3), outward(4)))
+  network.add_exception(banned(forward(3), backward(4)))
   _ = network.put_roads([spoke(3, 180, 3), spoke(4, 270, 1, 3)])
   expect turns_from(network, 3) == "0 straight 1.0, 1 straight 1.1, 2 right 2.1"
-  network.add_exception(connected(lane_in(3, 1), lane_out(4, 2)))
+  network.add_exception(connected(forward_lane(3, 1), backward_lane(4, 2)))
   expect turns_from(network, 3).ends_with("1 left 4.2 by hand")
 }
 
 test "a lane can't be connected against its direction, or if it isn't there" {
   var network = crossroads()
-  expect network.add_exception(connected(lane_in(3), lane_in(1))) fails :lanes_apart
-  expect network.add_exception(connected(lane_in(3), lane_out(1, 1))) fails :unknown_lane(_)
-  expect network.restore_exception(connected(lane_in(9), lane_out(1))) fails :unknown_lane(_)
+  expect network.add_exception(connected(forward_lane(3), forward_lane(1))) fails :lanes_apart
+  expect network.add_exception(connected(forward_lane(3), backward_lane(1, 1))) fails :unknown_lane(
+    _
+  )
+  expect network.restore_exception(
+    connected(forward_lane(9), backward_lane(1))
+  ) fails :unknown_lane(_)
   expect network.all_exceptions() == []
 }
 
 test "a connection survives turning, raising and narrowing, until it loses a lane" {
   var network = crossroads(3)
-  by_hand = connected(lane_in(3, 1), lane_out(4, 1))
+  by_hand = connected(forward_lane(3, 1), backward_lane(4, 1))
   network.add_exception(by_hand)
   expect network.put_roads([spoke(4, 120, 0, 2, height_cm: 900)]) == []
   expect network.remove_road(RoadId(1)) == []
@@ -70,7 +76,7 @@ test "a connection survives turning, raising and narrowing, until it loses a lan
 
 test "a connection is suspended while its roads are apart, and can be saved like that" {
   var network = crossroads()
-  by_hand = connected(lane_in(3), lane_out(4))
+  by_hand = connected(forward_lane(3), backward_lane(4))
   network.add_exception(by_hand)
   moved = Road { ..spoke(4, 270), end: end_at(9, 270) }
   expect network.put_roads([moved]) == []
@@ -87,8 +93,8 @@ test "a connection is suspended while its roads are apart, and can be saved like
 test "an edit returns what it dropped in order and once, wherever the other road is" {
   var network = crossroads(2)
   for id in [4, 3, 2] {
-    network.add_exception(connected(lane_in(u64(id), 1), lane_out(4, 1)))
-    network.add_exception(connected(lane_in(4, 1), lane_out(u64(id), 1)))
+    network.add_exception(connected(forward_lane(u64(id), 1), backward_lane(4, 1)))
+    network.add_exception(connected(forward_lane(4, 1), backward_lane(u64(id), 1)))
   }
 
   _ = network.put_roads([Road { ..spoke(2, 90, 2, 2), end: end_at(9, 90) }])

@@ -6,8 +6,8 @@ import ../core/road { JunctionId, Road, RoadId }
 import ../core/split { Split }
 import ../lanes { Network }
 import ./maps {
-  banned, between, connected, depot_at, disconnected, end_at, inward, lane_in, lane_out, network_of,
-  outward, route, there_and_back, turns_from, up_to, with_depots,
+  backward, backward_lane, banned, between, connected, depot_at, disconnected, end_at, forward,
+  forward_lane, network_of, route, there_and_back, turns_from, up_to, with_depots,
 }
 
 const cut = Split {
@@ -54,21 +54,21 @@ test "exceptions at the far junction pass to the joined road" {
   var network = line()
   _ = network.put_roads([between(3, (30, 90), (40, 270))])
   network.put_depot(depot_at(40))
-  network.add_exception(banned(inward(2), inward(3)))
-  network.add_exception(disconnected(lane_out(3), lane_out(2)))
+  network.add_exception(banned(forward(2), forward(3)))
+  network.add_exception(disconnected(backward_lane(3), backward_lane(2)))
   expect there_and_back(network, 40) == (:no_truck, :no_truck)
   expect join(edit network) == []
   expect network.all_exceptions()
-    == [banned(inward(1), inward(3)), disconnected(lane_out(3), lane_out(1))]
+    == [banned(forward(1), forward(3)), disconnected(backward_lane(3), backward_lane(1))]
   expect there_and_back(network, 40) == (:no_truck, :no_truck)
   expect route(network, 0, to: 40) == "1f closed 3f"
 }
 
 test "a ban between the two roads goes with their junction" {
   var network = line()
-  network.add_exception(banned(inward(1), inward(2)))
-  expect network.lanes_to_nowhere() == [lane_in(1)] and there_and_back(network).0 == :no_truck
-  expect join(edit network) == [banned(inward(1), inward(2))]
+  network.add_exception(banned(forward(1), forward(2)))
+  expect network.lanes_to_nowhere() == [forward_lane(1)] and there_and_back(network).0 == :no_truck
+  expect join(edit network) == [banned(forward(1), forward(2))]
   expect network.all_exceptions() == []
   expect network.lanes_to_nowhere() == [] and there_and_back(network).0 == :any_truck
 }
@@ -81,8 +81,8 @@ test "a join is refused rather than drop a hand-set U-turn that trucks rely on" 
     between(3, (15, 270), (40, 90)),
   ])
   network.put_depot(depot_at(40))
-  u_turn = connected(lane_in(1, 2), lane_out(1, 2))
-  network.add_exception(banned(inward(4), inward(3)))
+  u_turn = connected(forward_lane(1, 2), backward_lane(1, 2))
+  network.add_exception(banned(forward(4), forward(3)))
   network.add_exception(u_turn)
   expect refusal(network)
     == "the join would drop the hand-set connection from road 1 forward lane 2 to road 1 backward lane 2"
@@ -95,18 +95,18 @@ test "a join is refused rather than drop a hand-set U-turn that trucks rely on" 
 test "a suspended connection refuses a join too, and the first in the list is named" {
   var network = line()
   _ = network.put_roads([between(3, (20, 90), (40, 270))])
-  network.add_exception(connected(lane_out(3), lane_out(1)))
-  network.add_exception(connected(lane_in(1), lane_in(3)))
+  network.add_exception(connected(backward_lane(3), backward_lane(1)))
+  network.add_exception(connected(forward_lane(1), forward_lane(3)))
   _ = network.put_roads([between(3, (21, 90), (40, 270))])
   expect refusal(network)
     == "the join would drop the hand-set connection from road 1 forward lane 0 to road 3 forward lane 0"
   expect network.suspended_exceptions()
-    == [connected(lane_in(1), lane_in(3)), connected(lane_out(3), lane_out(1))]
+    == [connected(forward_lane(1), forward_lane(3)), connected(backward_lane(3), backward_lane(1))]
 }
 
 test "a join's other reasons for refusing come before a hand-set connection" {
   var network = line()
-  network.add_exception(connected(lane_in(1), lane_out(1)))
+  network.add_exception(connected(forward_lane(1), backward_lane(1)))
   network.put_depot(depot_at(20))
   expect refusal(network) == "junction 20 has a depot"
   _ = network.put_roads([between(2, (20, 31), (30, 180))])
@@ -116,9 +116,9 @@ test "a join's other reasons for refusing come before a hand-set connection" {
 test "the junction's other exceptions are returned, and don't move to the joined road's ends" {
   var network = line()
   items: List<Exception> = [
-    banned(inward(1), outward(1)),
-    connected(lane_in(1), lane_in(2)),
-    connected(lane_out(2), lane_in(2)),
+    banned(forward(1), backward(1)),
+    connected(forward_lane(1), forward_lane(2)),
+    connected(backward_lane(2), forward_lane(2)),
   ]
   for item in items { network.add_exception(item) }
   expect join(edit network) == items
@@ -127,44 +127,44 @@ test "the junction's other exceptions are returned, and don't move to the joined
 
 test "U-turns at the outer junctions stay, even if one takes the name of one that's dropped" {
   var network = line()
-  network.add_exception(connected(lane_out(1), lane_in(1)))
-  network.add_exception(connected(lane_in(2), lane_out(2)))
-  network.add_exception(connected(lane_in(1), lane_out(1)))
+  network.add_exception(connected(backward_lane(1), forward_lane(1)))
+  network.add_exception(connected(forward_lane(2), backward_lane(2)))
+  network.add_exception(connected(forward_lane(1), backward_lane(1)))
   expect refusal(network).ends_with("from road 1 forward lane 0 to road 1 backward lane 0")
 
-  middle = disconnected(lane_in(1), lane_out(1))
+  middle = disconnected(forward_lane(1), backward_lane(1))
   network.add_exception(middle)
   expect join(edit network) == [middle]
   expect network.all_exceptions()
-    == [connected(lane_in(1), lane_out(1)), connected(lane_out(1), lane_in(1))]
+    == [connected(forward_lane(1), backward_lane(1)), connected(backward_lane(1), forward_lane(1))]
 }
 
 test "a suspended exception is dropped just if one of its ends is at the junction" {
   var network = line()
   _ = network.put_roads([between(3, (40, 0), (50, 180))])
-  far = lane_in(3)
-  for lane in [lane_in(1), lane_out(1), lane_in(2), lane_out(2)] {
+  far = forward_lane(3)
+  for lane in [forward_lane(1), backward_lane(1), forward_lane(2), backward_lane(2)] {
     network.restore_exception(connected(lane, far))
     network.restore_exception(connected(far, lane))
   }
 
   // These two would refuse the join while they're connections.
   expect refusal(network).ends_with("from road 1 forward lane 0 to road 3 forward lane 0")
-  network.restore_exception(disconnected(lane_in(1), far))
+  network.restore_exception(disconnected(forward_lane(1), far))
   expect refusal(network).ends_with("from road 3 forward lane 0 to road 1 backward lane 0")
-  network.restore_exception(disconnected(far, lane_out(1)))
+  network.restore_exception(disconnected(far, backward_lane(1)))
 
   expect join(edit network) == [
-    disconnected(lane_in(1), far),
-    connected(lane_out(2), far),
-    disconnected(far, lane_out(1)),
-    connected(far, lane_in(2)),
+    disconnected(forward_lane(1), far),
+    connected(backward_lane(2), far),
+    disconnected(far, backward_lane(1)),
+    connected(far, forward_lane(2)),
   ]
   expect network.suspended_exceptions() == [
-    connected(lane_in(1), far),
-    connected(lane_out(1), far),
-    connected(far, lane_in(1)),
-    connected(far, lane_out(1)),
+    connected(forward_lane(1), far),
+    connected(backward_lane(1), far),
+    connected(far, forward_lane(1)),
+    connected(far, backward_lane(1)),
   ]
 }
 
@@ -217,7 +217,7 @@ test "a join is refused if the roads' lanes differ" {
 
 test "a ring of two roads becomes a loop" {
   var network = network_of([between(1, (10, 0), (20, 180)), between(2, (20, 0), (10, 180))])
-  network.add_exception(connected(lane_in(2), lane_in(1)))
+  network.add_exception(connected(forward_lane(2), forward_lane(1)))
   expect join(edit network) == []
   expect network.road(RoadId(1)) == between(1, (10, 0), (10, 180))
   expect network.junctions() == [JunctionId(10)]

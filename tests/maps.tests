@@ -13,7 +13,8 @@ pub fn end_at(junction: u64, degrees: Int, height_cm: i32 = 0) -> RoadEnd {
   RoadEnd { junction: JunctionId(junction), bearing: u16(degrees * 100), height_cm }
 }
 
-// A road to the hub from a junction that has the road's own number.
+// A road to the hub from a junction that has the road's own number. So its forward lanes arrive at
+// the hub, and its backward ones leave it.
 pub fn spoke(
   id: u64,
   degrees: Int,
@@ -36,12 +37,12 @@ pub fn network_of(roads: [Road]) -> Network {
   network
 }
 
-// A spoke's way to the hub, and its way back.
-pub fn inward(id: u64) -> Way { Way { road: RoadId(id), direction: :forward } }
-pub fn outward(id: u64) -> Way { Way { road: RoadId(id), direction: :backward } }
+// Forward is from a road's start to its end.
+pub fn forward(id: u64) -> Way { Way { road: RoadId(id), direction: :forward } }
+pub fn backward(id: u64) -> Way { Way { road: RoadId(id), direction: :backward } }
 
-pub fn lane_in(id: u64, index: u8 = 0) -> Lane { Lane { way: inward(id), index } }
-pub fn lane_out(id: u64, index: u8 = 0) -> Lane { Lane { way: outward(id), index } }
+pub fn forward_lane(id: u64, index: u8 = 0) -> Lane { Lane { way: forward(id), index } }
+pub fn backward_lane(id: u64, index: u8 = 0) -> Lane { Lane { way: backward(id), index } }
 
 // Roads 1 to 4 come from the north, east, south and west.
 pub fn crossroads(lanes: u8 = 1) -> Network {
@@ -50,7 +51,7 @@ pub fn crossroads(lanes: u8 = 1) -> Network {
 
 // "0 left 4.1" says that lane 0 of the spoke turns left into lane 1 of road 4.
 pub fn turns_from(network: Network, id: u64) -> Text {
-  network.connections_from(inward(id)).map(summary).join(", ")
+  network.connections_from(forward(id)).map(summary).join(", ")
 }
 
 fn summary(found: Connection) -> Text {

@@ -1,7 +1,7 @@
 import ../core/road { JunctionId, Road, RoadId }
 import ./maps {
-  banned, between, connected, depot_at, disconnected, inward, lane_in, lane_out, network_of,
-  outward, there_and_back, with_depots,
+  backward, backward_lane, banned, between, connected, depot_at, disconnected, forward,
+  forward_lane, network_of, there_and_back, with_depots,
 }
 
 test "a road can be reversed and then joined, and keeps the ban at its far end" {
@@ -11,29 +11,29 @@ test "a road can be reversed and then joined, and keeps the ban at its far end" 
     between(3, (30, 90), (40, 270)),
   ])
   network.put_depot(depot_at(40))
-  network.add_exception(banned(outward(2), inward(3)))
+  network.add_exception(banned(backward(2), forward(3)))
   expect there_and_back(network, 40).0 == :no_truck
 
   network.reverse_road(RoadId(2))
   expect network.road(RoadId(2)) == between(2, (20, 0), (30, 180))
-  expect network.all_exceptions() == [banned(inward(2), inward(3))]
+  expect network.all_exceptions() == [banned(forward(2), forward(3))]
   expect network.suspended_exceptions() == [] and there_and_back(network, 40).0 == :no_truck
 
   expect network.join_roads(RoadId(1), RoadId(2)) == []
-  expect network.all_exceptions() == [banned(inward(1), inward(3))]
+  expect network.all_exceptions() == [banned(forward(1), forward(3))]
   expect there_and_back(network, 40).0 == :no_truck
 }
 
 test "a U-turn stays at its junction, and a second reversal puts everything back" {
   var network = network_of([Road { ..between(1, (10, 0), (20, 180), 2), forward_lanes: 3 }])
-  network.add_exception(connected(lane_in(1, 2), lane_out(1, 1)))
+  network.add_exception(connected(forward_lane(1, 2), backward_lane(1, 1)))
   before = copy network
 
   network.reverse_road(RoadId(1))
   expect network.road(RoadId(1)) == Road { ..between(1, (20, 180), (10, 0), 2), backward_lanes: 3 }
-  expect network.all_exceptions() == [connected(lane_out(1, 2), lane_in(1, 1))]
+  expect network.all_exceptions() == [connected(backward_lane(1, 2), forward_lane(1, 1))]
   expect network.connections_at(JunctionId(20)).map(found => (found.from, found.to))
-    == [(lane_out(1, 2), lane_in(1, 1))]
+    == [(backward_lane(1, 2), forward_lane(1, 1))]
 
   network.reverse_road(RoadId(1))
   expect network == before
@@ -43,16 +43,18 @@ test "a U-turn stays at its junction, and a second reversal puts everything back
 
 test "exceptions at a road's two ends can trade names" {
   var network = network_of([between(1, (10, 0), (each(10, 20), 180))])
-  network.add_exception(connected(lane_in(1), lane_out(1)))
-  network.add_exception(disconnected(lane_out(1), lane_in(1)))
+  network.add_exception(connected(forward_lane(1), backward_lane(1)))
+  network.add_exception(disconnected(backward_lane(1), forward_lane(1)))
   network.reverse_road(RoadId(1))
-  expect network.all_exceptions()
-    == [disconnected(lane_in(1), lane_out(1)), connected(lane_out(1), lane_in(1))]
+  expect network.all_exceptions() == [
+    disconnected(forward_lane(1), backward_lane(1)),
+    connected(backward_lane(1), forward_lane(1)),
+  ]
 }
 
 test "a suspended exception stays suspended, though its old name would be in force" {
   var network = network_of([between(1, (10, 0), (20, 180)), between(2, (30, 180), (20, 0))])
-  network.restore_exception(connected(lane_in(1), lane_in(2)))
+  network.restore_exception(connected(forward_lane(1), forward_lane(2)))
   network.reverse_road(RoadId(2))
-  expect network.suspended_exceptions() == [connected(lane_in(1), lane_out(2))]
+  expect network.suspended_exceptions() == [connected(forward_lane(1), backward_lane(2))]
 }

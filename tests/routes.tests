@@ -7,8 +7,8 @@ import ../core/road { DepotId, JunctionId, Road, RoadId }
 import ../core/split { Split }
 import ../lanes { Network }
 import ./maps {
-  banned, between, connected, depot_at, disconnected, end_at, inward, lane_in, lane_out, route,
-  there_and_back, up_to, with_depots,
+  backward_lane, banned, between, connected, depot_at, disconnected, end_at, forward, forward_lane,
+  route, there_and_back, up_to, with_depots,
 }
 
 fn bend() -> List<Road> {
@@ -45,9 +45,9 @@ test "a bend is open for a truck that just fits, before and after a split" {
   expect widest(network, 975) == (0, 0, 975) and widest(network, 976) == (0, 0, 975)
   expect only_turn(network, 975) == RouteTurn {
     junction: JunctionId(20),
-    from: inward(1),
-    to: inward(2),
-    passage: :open(network.connections_from(inward(1))[0]),
+    from: forward(1),
+    to: forward(2),
+    passage: :open(network.connections_from(forward(1))[0]),
   }
 
   expect route(network, 976, from: 30, to: 10) == "2b open 1b"
@@ -76,21 +76,21 @@ test "a detour is taken while it has fewer tight turns" {
 
 test "a ban is respected if it can be, and a connection set by hand goes through it" {
   var network = bend_with_detour()
-  network.add_exception(banned(inward(1), inward(2)))
+  network.add_exception(banned(forward(1), forward(2)))
   expect route(network, 1_818) == "1f open 3f tight 4f tight 5f"
 
-  network.add_exception(banned(inward(1), inward(3)))
+  network.add_exception(banned(forward(1), forward(3)))
   expect route(network, 825) == "1f closed 2f"
   expect there_and_back(network) == (:no_truck, up_to(2_167))
 
-  network.add_exception(connected(lane_in(1), lane_in(2)))
+  network.add_exception(connected(forward_lane(1), forward_lane(2)))
   expect route(network, 825) == "1f open 2f"
   expect there_and_back(network) == (up_to(975), up_to(2_167))
 }
 
 test "a turn is only closed if it would be generated" {
   var network = with_depots(bend())
-  network.add_exception(disconnected(lane_in(1), lane_in(2)))
+  network.add_exception(disconnected(forward_lane(1), forward_lane(2)))
   expect route(network, 825) == "1f closed 2f"
   expect there_and_back(network) == (:no_truck, up_to(1_325))
 
@@ -100,7 +100,7 @@ test "a turn is only closed if it would be generated" {
   _ = network.put_roads([between(2, (20, 151), (30, 270))])
   expect route(network, 825) == "no route"
 
-  network.add_exception(connected(lane_in(1), lane_in(2)))
+  network.add_exception(connected(forward_lane(1), forward_lane(2)))
   expect route(network, 825) == "1f tight 2f"
   expect there_and_back(network) == (up_to(122), :no_truck)
 }
@@ -151,7 +151,7 @@ test "a turn comes with the first of its widest connections" {
   expect there_and_back(network) == (:any_truck, :any_truck)
 
   // A connection that's set by hand comes after the generated ones.
-  network.add_exception(connected(lane_in(1), lane_in(2)))
+  network.add_exception(connected(forward_lane(1), forward_lane(2)))
   expect widest(network, 825) == (1, 1, none)
 }
 
@@ -173,7 +173,7 @@ test "a route may drive a road both ways, and goes forward round a loop if it ca
   expect route(network, 1_000) == "1f open 3f open 4f open 3b open 2f"
 
   _ = network.remove_road(RoadId(4))
-  network.add_exception(connected(lane_in(3), lane_out(3)))
-  network.add_exception(banned(inward(1), inward(2)))
+  network.add_exception(connected(forward_lane(3), backward_lane(3)))
+  network.add_exception(banned(forward(1), forward(2)))
   expect route(network, 1_000) == "1f open 3f tight 3b open 2f"
 }

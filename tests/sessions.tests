@@ -11,7 +11,7 @@ import ../core/road { DepotId, Direction, JunctionId, Lane, Road, RoadEnd, RoadI
 import ../core/routes { Route }
 import ../core/split { Split }
 import ../lanes { Network }
-import ./maps { banned, connected, disconnected, end_at, lane_in, lane_out, network_of }
+import ./maps { backward_lane, banned, connected, disconnected, end_at, forward_lane, network_of }
 import ./plain {
   all_lanes, has_lane, has_lanes, head, is_at, is_too_sharp, lanes_after, lanes_of, tail,
 }
@@ -178,7 +178,7 @@ fn Session.reset_corner(edit self) {
 
 // Its lanes mostly meet, and are often connected already. Now and then one of them isn't there.
 fn Session.any_exception(edit self) -> Exception {
-  lanes = all_lanes(@roads) + [lane_in(u64(@rng.below(12)), 3)]
+  lanes = all_lanes(@roads) + [forward_lane(u64(@rng.below(12)), 3)]
   from = @pick(lanes)
   onward = if has_lane(@roads, from) { lanes_after(@roads, from) } else { [] }
   joined = @network.connections_from(from.way).filter(found => found.from == from)
@@ -307,7 +307,7 @@ fn Session.can_join(self, first_id: RoadId, second_id: RoadId) -> Bool {
   second = @roads.first_where(drawn => drawn.id == second_id) else return false
   middle = first.end.junction
   ends = @roads.map(drawn => drawn.start) + @roads.map(drawn => drawn.end)
-  (from, to) = (lane_in(u64(first_id)), lane_in(u64(second_id)))
+  (from, to) = (forward_lane(u64(first_id)), forward_lane(u64(second_id)))
   first_id != second_id
     and second.start.junction == middle
     and ends.count(end => end.junction == middle) == 2
@@ -325,7 +325,7 @@ fn Session.is_at_junction(self, item: Exception, id: JunctionId) -> Bool {
 // The hand-set connections that a join would drop though their lanes would still exist.
 fn Session.in_the_way(self, first: RoadId, second: RoadId) -> List<Exception> {
   if not @can_join(first, second) { return [] }
-  middle = head(@roads, lane_in(u64(first))).junction
+  middle = head(@roads, forward_lane(u64(first))).junction
   left = @roads.filter(drawn => drawn.id != second)
   @network.all_exceptions().filter(
     item => item is :connected(_) and @is_at_junction(item, middle) and has_lanes(left, item)
@@ -347,7 +347,7 @@ fn Session.join(edit self, first: RoadId, second: RoadId) {
   @attempt(is_valid, network => { returned = network.join_roads(first, second) })
   if not is_valid { return }
 
-  (middle, end) = plain.ends_of(@roads, lane_in(u64(second)))
+  (middle, end) = plain.ends_of(@roads, forward_lane(u64(second)))
   dropped = @exceptions.filter(item => @is_at_junction(item, middle.junction))
   expect have_same_items(returned, dropped)
   @exceptions.retain(item => not dropped.has(item))
@@ -390,9 +390,9 @@ fn Session.reverse(edit self, id: RoadId) {
 fn turned(lane: Lane, id: RoadId) -> Lane {
   if lane.way.road != id { return lane }
   if lane.way.direction is :forward {
-    lane_out(u64(id), lane.index)
+    backward_lane(u64(id), lane.index)
   } else {
-    lane_in(u64(id), lane.index)
+    forward_lane(u64(id), lane.index)
   }
 }
 

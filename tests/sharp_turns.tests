@@ -4,8 +4,8 @@ import ../core/reach { Truck }
 import ../core/road { DepotId }
 import ../lanes { Network }
 import ./maps {
-  banned, connected, depot_at, disconnected, hub, inward, lane_in, lane_out, network_of, outward,
-  spoke, turns_from,
+  backward, backward_lane, banned, connected, depot_at, disconnected, forward, forward_lane, hub,
+  network_of, spoke, turns_from,
 }
 
 // Road 1 is the ordinary road. One carriageway leaves as road 2, and the other arrives as road 3.
@@ -15,7 +15,7 @@ fn end_of_dual_carriageway(lanes: u8 = 2, degrees_apart: Int = 10) -> Network {
 }
 
 fn radii_from(network: Network, id: u64) -> List<Int?> {
-  network.connections_from(inward(id)).map(found => found.radius_cm)
+  network.connections_from(forward(id)).map(found => found.radius_cm)
 }
 
 test "both lanes merge where a dual carriageway ends" {
@@ -48,22 +48,23 @@ test "a bend of 150 degrees is connected, and a sharper one is a dead end whatev
   _ = network.put_roads([bend])
   network.set_corner(hub, each(0, 800, 65_535))
   expect network.connections_at(hub) == []
-  expect network.lanes_to_nowhere() == [lane_in(2), lane_in(1), lane_out(1), lane_out(2)]
+  expect network.lanes_to_nowhere()
+    == [forward_lane(2), forward_lane(1), backward_lane(1), backward_lane(2)]
 }
 
 test "a sharp turn can be banned, and connected by hand" {
   var network = end_of_dual_carriageway()
-  network.add_exception(banned(inward(3), outward(2)))
-  expect network.all_exceptions() == [banned(inward(3), outward(2))]
+  network.add_exception(banned(forward(3), backward(2)))
+  expect network.all_exceptions() == [banned(forward(3), backward(2))]
   expect network.connections_at(hub) == end_of_dual_carriageway().connections_at(hub)
 
-  network.add_exception(connected(lane_in(3), lane_out(2)))
+  network.add_exception(connected(forward_lane(3), backward_lane(2)))
   expect turns_from(network, 3) == "0 straight 1.0, 1 straight 1.0, 0 left 2.0 by hand"
   expect radii_from(network, 3) == [3_380, 26_164, 0]
 }
 
 test "a ban or a disconnection on a sharp turn is kept, and can be saved and loaded" {
-  item = each(banned(inward(3), outward(2)), disconnected(lane_in(3), lane_out(2)))
+  item = each(banned(forward(3), backward(2)), disconnected(forward_lane(3), backward_lane(2)))
   var network = end_of_dual_carriageway(), loaded = end_of_dual_carriageway()
   network.add_exception(item)
   for saved in network.all_exceptions() { loaded.restore_exception(saved) }
@@ -79,7 +80,7 @@ test "a truck takes a wide hairpin only once it's connected by hand" {
   truck = Truck.of_length(1_650)
   expect network.unreachable_depots(DepotId(1), truck) == [DepotId(2)]
 
-  network.add_exception(connected(lane_in(1), lane_out(2)))
+  network.add_exception(connected(forward_lane(1), backward_lane(2)))
   expect radii_from(network, 1) == [1_650]
   expect network.unreachable_depots(DepotId(1), truck) == []
 }

@@ -1,7 +1,8 @@
 import ../core/road { JunctionId, Road, RoadId }
 import ../core/split { Split }
 import ./maps {
-  connected, crossroads, depot_at, end_at, lane_in, lane_out, missed, network_of, spoke, turns_from,
+  backward_lane, connected, crossroads, depot_at, end_at, forward_lane, missed, network_of, spoke,
+  turns_from,
 }
 
 fn cut(road: u64, new_road: u64 = 10, junction: u64 = 11, bearing: u16 = 1_234) -> Split {
@@ -26,21 +27,21 @@ test "each lane runs straight through a cut, and nothing turns round there" {
 
 test "connections set by hand stay at both ends of a split road" {
   var network = crossroads()
-  network.add_exception(connected(lane_in(3), lane_out(3)))
-  network.add_exception(connected(lane_out(3), lane_in(3)))
-  network.add_exception(connected(lane_in(1), lane_out(3)))
+  network.add_exception(connected(forward_lane(3), backward_lane(3)))
+  network.add_exception(connected(backward_lane(3), forward_lane(3)))
+  network.add_exception(connected(forward_lane(1), backward_lane(3)))
   network.split_road(cut(3))
   expect network.all_exceptions() == [
-    connected(lane_in(1), lane_out(10)),
-    connected(lane_out(3), lane_in(3)),
-    connected(lane_in(10), lane_out(10)),
+    connected(forward_lane(1), backward_lane(10)),
+    connected(backward_lane(3), forward_lane(3)),
+    connected(forward_lane(10), backward_lane(10)),
   ]
   expect network.suspended_exceptions() == []
 }
 
 test "a loop can be split" {
   var network = network_of([Road { ..spoke(1, 0), start: end_at(0, 180) }])
-  network.add_exception(connected(lane_in(1), lane_in(1)))
+  network.add_exception(connected(forward_lane(1), forward_lane(1)))
   network.split_road(cut(1))
   expect turns_from(network, 10) == "0 straight 1.0 by hand"
 }
