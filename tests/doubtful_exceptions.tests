@@ -1,11 +1,10 @@
 // Disconnections whose turn has come back, and connections set by hand between two levels.
 
-import ../core/road { JunctionId, Road, RoadId }
-import ../core/split { Split }
+import ../core/road { Road }
 import ../lanes { Network }
 import ./maps {
-  backward, backward_lane, banned, connected, depot_at, disconnected, end_at, forward, forward_lane,
-  missed, network_of, spoke, turns_from,
+  backward, backward_lane, banned, connected, cut, depot_at, disconnected, end_at, forward,
+  forward_lane, missed, network_of, spoke, turns_from,
 }
 
 const closed = disconnected(forward_lane(1), backward_lane(2))
@@ -63,7 +62,7 @@ test "a connection to another exit raises no doubt" {
   expect turns_from(network, 1) == "0 straight 3.0" and network.doubtful_exceptions() == []
 }
 
-// This is the open question in NOTES.md.
+// README.md warns of this. The map is the same as one where a designer closed one lane of two.
 test "a disconnection whose lanes are still paired isn't doubtful, though a new lane turns" {
   var network = closed_turn()
   _ = network.put_roads([spoke(1, 180, 2, 1)])
@@ -102,14 +101,6 @@ test "both kinds share one list, and a split keeps them" {
   network.add_exception(step)
   expect network.doubtful_exceptions() == [closed, step]
 
-  cut = Split {
-    road: RoadId(1),
-    new_road: RoadId(4),
-    junction: JunctionId(9),
-    bearing: 0,
-    height_cm: 800,
-  }
-
-  network.split_road(cut)
+  network.split_road(cut(1, new_road: 4, junction: 9, height_cm: 800))
   expect network.doubtful_exceptions() == [step, disconnected(forward_lane(4), backward_lane(2))]
 }

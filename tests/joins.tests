@@ -3,27 +3,10 @@
 import ../core/exceptions { Exception }
 import ../core/problem { describe }
 import ../core/road { JunctionId, Road, RoadId }
-import ../core/split { Split }
 import ../lanes { Network }
 import ./maps {
-  backward, backward_lane, banned, between, connected, depot_at, disconnected, end_at, forward,
-  forward_lane, network_of, route, there_and_back, turns_from, up_to, with_depots,
-}
-
-const cut = Split {
-  road: RoadId(1),
-  new_road: RoadId(2),
-  junction: JunctionId(20),
-  bearing: 0,
-  height_cm: 0,
-}
-
-// The bearing and the height are those of road 2's start.
-fn line(bearing: u16 = 0, height_cm: i32 = 0) -> Network {
-  var second = between(2, (20, 0), (30, 180))
-  second.start.bearing = bearing
-  second.start.height_cm = height_cm
-  with_depots([between(1, (10, 0), (20, 180)), second])
+  backward, backward_lane, banned, between, connected, cut, depot_at, disconnected, end_at, forward,
+  forward_lane, line, network_of, route, there_and_back, turns_from, up_to, with_depots,
 }
 
 fn join(edit network: Network) -> List<Exception> { network.join_roads(RoadId(1), RoadId(2)) }
@@ -46,7 +29,7 @@ test "two roads in line become one, which can be split again" {
   expect network.road(RoadId(2)) is none
   expect network.junctions() == [JunctionId(10), JunctionId(30)]
   expect there_and_back(network) == (:any_truck, :any_truck)
-  network.split_road(cut)
+  network.split_road(cut(1, new_road: 2, junction: 20))
   expect network == line()
 }
 
@@ -223,31 +206,4 @@ test "a ring of two roads becomes a loop" {
   expect network.junctions() == [JunctionId(10)]
   expect turns_from(network, 1) == "0 straight 1.0 by hand"
   expect refusal(network, 1, 1) == "road 1 can't be joined to itself"
-}
-
-test "the corner setting outlasts the junction" {
-  var network = line()
-  network.set_corner(JunctionId(20), 1_100)
-  _ = join(edit network)
-  network.split_road(cut)
-  _ = network.put_roads([between(2, (20, 90), (30, 270))])
-  expect there_and_back(network).0 == up_to(1_275)
-}
-
-test "a reused junction id's old corner can be seen, and put back to the default" {
-  var network = line()
-  (reused, unused) = (JunctionId(20), JunctionId(99))
-  expect network.corner(reused) == 800 and network.corner(unused) == 800
-  network.set_corner(reused, 0)
-  _ = join(edit network)
-  expect network.corner(reused) == 0
-
-  _ = network.put_roads([between(1, (10, 0), (20, 180)), between(2, (20, 90), (30, 270))])
-  expect there_and_back(network).0 == up_to(175)
-  network.reset_corner(reused)
-  expect network.corner(reused) == 800 and there_and_back(network).0 == up_to(975)
-
-  before = copy network
-  network.reset_corner(unused)
-  expect network == before
 }

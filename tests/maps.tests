@@ -5,6 +5,7 @@ import ../core/junction { Connection }
 import ../core/limits { Limit }
 import ../core/reach { Depot, Truck }
 import ../core/road { DepotId, JunctionId, Lane, Road, RoadEnd, RoadId, Way }
+import ../core/split { Split }
 import ../lanes { Network }
 
 pub const hub = JunctionId(0)
@@ -59,9 +60,25 @@ fn summary(found: Connection) -> Text {
   "{found.from.index} {found.kind.name} {found.to.way.road}.{found.to.index}{note}"
 }
 
+pub fn radii_from(network: Network, lane: Lane) -> List<Int?> {
+  network.connections_from(lane.way)
+    .filter(found => found.from == lane)
+    .map(found => found.radius_cm)
+}
+
 pub fn connected(from: Lane, to: Lane) -> Exception { :connected(Link { from, to }) }
 pub fn disconnected(from: Lane, to: Lane) -> Exception { :disconnected(Link { from, to }) }
 pub fn banned(from: Way, to: Way) -> Exception { :banned(Turn { from, to }) }
+
+pub fn cut(road: u64, new_road: u64, junction: u64, bearing: u16 = 0, height_cm: i32 = 0) -> Split {
+  Split {
+    road: RoadId(road),
+    new_road: RoadId(new_road),
+    junction: JunctionId(junction),
+    bearing,
+    height_cm,
+  }
+}
 
 // A depot that has its junction's number.
 pub fn depot_at(junction: u64, height_cm: i32 = 0) -> Depot {
@@ -89,6 +106,15 @@ pub fn with_depots(roads: [Road]) -> Network {
   network.put_depot(depot_at(10))
   network.put_depot(depot_at(30))
   network
+}
+
+// Roads 1 and 2 lead from depot 10, through junction 20, to depot 30. The bearing and the height
+// are those of road 2's start.
+pub fn line(bearing: u16 = 0, height_cm: i32 = 0) -> Network {
+  var second = between(2, (20, 0), (30, 180))
+  second.start.bearing = bearing
+  second.start.height_cm = height_cm
+  with_depots([between(1, (10, 0), (20, 180)), second])
 }
 
 // "1f open 2b" drives road 1 forward, takes an open turn, and drives road 2 backward.

@@ -4,11 +4,10 @@ import ../core/limits { DepotLimits }
 import ../core/passages { RouteTurn }
 import ../core/reach { Depot, Truck }
 import ../core/road { DepotId, JunctionId, Road, RoadId }
-import ../core/split { Split }
 import ../lanes { Network }
 import ./maps {
-  backward_lane, banned, between, connected, depot_at, disconnected, end_at, forward, forward_lane,
-  route, there_and_back, up_to, with_depots,
+  backward_lane, banned, between, connected, cut, depot_at, disconnected, end_at, forward,
+  forward_lane, route, there_and_back, up_to, with_depots,
 }
 
 fn bend() -> List<Road> {
@@ -54,14 +53,7 @@ test "a bend is open for a truck that just fits, before and after a split" {
   expect there_and_back(network) == (up_to(975), up_to(1_325))
   expect there_and_back(network, 10) == (:any_truck, :any_truck)
 
-  network.split_road(Split {
-    road: RoadId(1),
-    new_road: RoadId(6),
-    junction: JunctionId(60),
-    bearing: 0,
-    height_cm: 0,
-  })
-
+  network.split_road(cut(1, new_road: 6, junction: 60))
   expect route(network, 976) == "1f open 6f tight 2f"
   expect there_and_back(network) == (up_to(975), up_to(1_325))
 }

@@ -232,10 +232,10 @@ fn Session.remove_depot(edit self) {
 }
 
 fn Session.split(edit self, id: RoadId) {
-  new_road = RoadId(u64(@rng.below(24)))
-  junction = JunctionId(u64(@rng.below(24)))
+  new_road = u64(@rng.below(24))
+  junction = u64(@rng.below(24))
   RoadEnd { bearing, height_cm, .. } = @any_end()
-  @split_at(Split { road: id, new_road, junction, bearing, height_cm })
+  @split_at(maps.cut(u64(id), new_road, junction, bearing, height_cm))
 }
 
 // Rule 4.
@@ -282,13 +282,7 @@ fn with_lanes(item: Exception, link: Link) -> Exception {
 // A split whose ids no random edit uses.
 fn fresh_cut(drawn: Road) -> Split {
   unused = 100 + u64(drawn.id)
-  Split {
-    road: drawn.id,
-    new_road: RoadId(unused),
-    junction: JunctionId(unused),
-    bearing: drawn.end.bearing,
-    height_cm: drawn.end.height_cm,
-  }
+  maps.cut(u64(drawn.id), unused, unused, drawn.end.bearing, drawn.end.height_cm)
 }
 
 // The two roads mostly meet.

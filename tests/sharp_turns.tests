@@ -5,7 +5,7 @@ import ../core/road { DepotId }
 import ../lanes { Network }
 import ./maps {
   backward, backward_lane, banned, connected, depot_at, disconnected, forward, forward_lane, hub,
-  network_of, spoke, turns_from,
+  network_of, radii_from, spoke, turns_from,
 }
 
 // Road 1 is the ordinary road. One carriageway leaves as road 2, and the other arrives as road 3.
@@ -14,17 +14,14 @@ fn end_of_dual_carriageway(lanes: u8 = 2, degrees_apart: Int = 10) -> Network {
   network_of([spoke(1, 180), spoke(2, half, 0, lanes), spoke(3, 360 - half, lanes, 0)])
 }
 
-fn radii_from(network: Network, id: u64) -> List<Int?> {
-  network.connections_from(forward(id)).map(found => found.radius_cm)
-}
-
 test "both lanes merge where a dual carriageway ends" {
   network = end_of_dual_carriageway(degrees_apart: each(2, 4, 10, 20))
   expect turns_from(network, 3) == "0 straight 1.0, 1 straight 1.0"
   expect turns_from(network, 1) == "0 straight 2.0"
 }
 
-expect radii_from(end_of_dual_carriageway(), 3) == [3_380, 26_164]
+expect radii_from(end_of_dual_carriageway(), forward_lane(3, 0)) == [3_380]
+  and radii_from(end_of_dual_carriageway(), forward_lane(3, 1)) == [26_164]
 
 test "three lanes merge where a dual carriageway ends" {
   network = end_of_dual_carriageway(lanes: 3)
@@ -41,8 +38,8 @@ test "no lane is sent back up the other branch of a narrow fork" {
 test "a bend of 150 degrees is connected, and a sharper one is a dead end whatever its corner" {
   var bend = spoke(2, 150)
   var network = network_of([spoke(1, 180), bend])
-  expect turns_from(network, 1) == "0 right 2.0" and radii_from(network, 1) == [133]
-  expect turns_from(network, 2) == "0 left 1.0" and radii_from(network, 2) == [483]
+  expect turns_from(network, 1) == "0 right 2.0" and radii_from(network, forward_lane(1)) == [133]
+  expect turns_from(network, 2) == "0 left 1.0" and radii_from(network, forward_lane(2)) == [483]
 
   bend.end.bearing = 15_001
   _ = network.put_roads([bend])
@@ -60,7 +57,8 @@ test "a sharp turn can be banned, and connected by hand" {
 
   network.add_exception(connected(forward_lane(3), backward_lane(2)))
   expect turns_from(network, 3) == "0 straight 1.0, 1 straight 1.0, 0 left 2.0 by hand"
-  expect radii_from(network, 3) == [3_380, 26_164, 0]
+  expect radii_from(network, forward_lane(3, 0)) == [3_380, 0]
+  expect radii_from(network, forward_lane(3, 1)) == [26_164]
 }
 
 test "a ban or a disconnection on a sharp turn is kept, and can be saved and loaded" {
@@ -81,6 +79,6 @@ test "a truck takes a wide hairpin only once it's connected by hand" {
   expect network.unreachable_depots(DepotId(1), truck) == [DepotId(2)]
 
   network.add_exception(connected(forward_lane(1), backward_lane(2)))
-  expect radii_from(network, 1) == [1_650]
+  expect radii_from(network, forward_lane(1)) == [1_650]
   expect network.unreachable_depots(DepotId(1), truck) == []
 }

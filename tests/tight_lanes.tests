@@ -1,22 +1,15 @@
 // Lanes that have a connection, but none that a truck can take.
 
 import ../core/reach { Truck }
-import ../core/road { JunctionId, Lane, RoadId }
-import ../core/split { Split }
+import ../core/road { Lane }
 import ../lanes { Network }
 import ./maps {
-  backward, backward_lane, banned, connected, depot_at, disconnected, forward, forward_lane, hub,
-  missed, network_of, spoke,
+  backward, backward_lane, banned, connected, cut, depot_at, disconnected, forward, forward_lane,
+  hub, missed, network_of, radii_from, spoke,
 }
 
 fn tight(network: Network, turn_radius_cm: u32) -> List<Lane> {
   network.tight_lanes(Truck { turn_radius_cm })
-}
-
-fn radii_from(network: Network, lane: Lane) -> List<Int?> {
-  network.connections_from(lane.way)
-    .filter(found => found.from == lane)
-    .map(found => found.radius_cm)
 }
 
 // Road 1 narrows into road 2, so its right lane only turns into road 3.
@@ -49,14 +42,7 @@ test "a lane isn't tight if the truck just fits, or if it ends at a depot" {
 
 test "a split passes a tight lane to the new half" {
   var network = side_road(120, lanes: 1)
-  network.split_road(Split {
-    road: RoadId(1),
-    new_road: RoadId(4),
-    junction: JunctionId(9),
-    bearing: 0,
-    height_cm: 0,
-  })
-
+  network.split_road(cut(1, new_road: 4, junction: 9))
   expect tight(network, 373) == [forward_lane(4, 1)]
 }
 
