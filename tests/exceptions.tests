@@ -1,7 +1,7 @@
-import ../core/road { JunctionId, Lane, Road, RoadId }
+import ../core/road { JunctionId, Road, RoadId }
 import ./maps {
-  backward, backward_lane, banned, between, connected, crossroads, disconnected, end_at, forward,
-  forward_lane, network_of, spoke, there_and_back, turns_from, up_to, with_depots,
+  all_connections, backward, backward_lane, banned, between, connected, crossroads, disconnected,
+  end_at, forward, forward_lane, network_of, spoke, there_and_back, turns_from, up_to, with_depots,
 }
 
 test "a designer can add a U-turn, and take it back" {
@@ -47,6 +47,21 @@ test "a ban frees its lane for other exits, and outlasts a change of width" {
   expect turns_from(network, 3) == "0 straight 1.0, 1 straight 1.1, 2 right 2.1"
   network.add_exception(connected(forward_lane(3, 1), backward_lane(4, 2)))
   expect turns_from(network, 3).ends_with("1 left 4.2 by hand")
+}
+
+test "a ban doesn't move the connections of another approach that merges with it" {
+  var network = network_of([
+    Road { ..between(1, (10, 0), (20, 180)), backward_lanes: 0 },
+    Road { ..between(2, (20, 0), (30, 180), 2), backward_lanes: 0 },
+    Road { ..between(3, (40, 345), (20, 165)), backward_lanes: 0 },
+  ])
+  expect all_connections(network).map(found => (found.from, found.to))
+    == [(forward_lane(3), forward_lane(2, 1)), (forward_lane(1), forward_lane(2, 0))]
+
+  network.add_exception(banned(forward(1), forward(2)))
+  expect all_connections(network).map(found => (found.from, found.to))
+    == [(forward_lane(3), forward_lane(2, 1))]
+  expect network.lanes_to_nowhere() == [forward_lane(1), forward_lane(2, 0), forward_lane(2, 1)]
 }
 
 test "a lane can't be connected against its direction, or if it isn't there" {

@@ -1,25 +1,17 @@
 // Joins road 1 to road 2, which meet at junction 20.
 
 import ../core/exceptions { Exception }
-import ../core/problem { describe }
 import ../core/road { JunctionId, Road, RoadId }
 import ../lanes { Network }
 import ./maps {
   backward, backward_lane, banned, between, connected, cut, depot_at, disconnected, end_at, forward,
-  forward_lane, line, network_of, route, there_and_back, turns_from, up_to, with_depots,
+  forward_lane, line, network_of, refusal_of, route, there_and_back, turns_from, up_to, with_depots,
 }
 
 fn join(edit network: Network) -> List<Exception> { network.join_roads(RoadId(1), RoadId(2)) }
 
-// Also checks that the refusal changes nothing.
 fn refusal(network: Network, first: u64 = 1, second: u64 = 2) -> Text {
-  var edited = copy network
-  _ = edited.join_roads(RoadId(first), RoadId(second)) catch why {
-    expect edited == network
-    return describe(why)
-  }
-
-  "accepted"
+  refusal_of(network, edited => { _ = edited.join_roads(RoadId(first), RoadId(second)) })
 }
 
 test "two roads in line become one, which can be split again" {
@@ -73,6 +65,29 @@ test "a join is refused rather than drop a hand-set U-turn that trucks rely on" 
 
   network.remove_exception(u_turn)
   expect join(edit network) == []
+}
+
+test "a U-turn on the second road is dropped, and can only be restored after a split" {
+  var network = with_depots([
+    between(1, (10, 0), (20, 180), 3),
+    between(2, (20, 0), (25, 180), 3),
+    between(3, (25, 90), (40, 270)),
+    between(4, (25, 0), (30, 180)),
+  ])
+  network.put_depot(depot_at(40))
+  u_turn = connected(backward_lane(2, 2), forward_lane(2, 2))
+  network.add_exception(banned(backward(4), forward(3)))
+  network.add_exception(u_turn)
+  expect there_and_back(network, 40, from: 30).0 == up_to(875)
+
+  expect join(edit network) == [u_turn]
+  expect there_and_back(network, 40, from: 30).0 == :no_truck
+  expect refusal_of(network, edited => { _ = edited.restore_exception(u_turn) })
+    == "road 2 has no backward lane 2"
+
+  network.split_road(cut(1, new_road: 2, junction: 20))
+  network.restore_exception(u_turn)
+  expect there_and_back(network, 40, from: 30).0 == up_to(875)
 }
 
 test "a suspended connection refuses a join too, and the first in the list is named" {
@@ -156,6 +171,18 @@ test "a slight bend is no longer a turn" {
   expect there_and_back(network) == (up_to(4_117), up_to(4_467))
   expect join(edit network) == []
   expect there_and_back(network) == (:any_truck, :any_truck)
+}
+
+test "a split doesn't bring back a joined bend, but sending both roads again does" {
+  bend = [between(1, (10, 0), (20, 180)), between(2, (20, 30), (30, 180))]
+  var network = with_depots(bend)
+  network.set_corner(JunctionId(20), 0)
+  expect there_and_back(network).0 == up_to(1_131)
+  expect join(edit network) == []
+  network.split_road(cut(1, new_road: 2, junction: 20))
+  expect there_and_back(network).0 == :any_truck
+  _ = network.put_roads(bend)
+  expect there_and_back(network).0 == up_to(1_131)
 }
 
 test "a join is refused beyond 30 degrees or 2 m, either way" {

@@ -3,6 +3,7 @@
 import ../core/exceptions { Exception, Link, Turn }
 import ../core/junction { Connection }
 import ../core/limits { Limit }
+import ../core/problem { Problem, describe }
 import ../core/reach { Depot, Truck }
 import ../core/road { DepotId, JunctionId, Lane, Road, RoadEnd, RoadId, Way }
 import ../core/split { Split }
@@ -58,6 +59,10 @@ pub fn turns_from(network: Network, id: u64) -> Text {
 fn summary(found: Connection) -> Text {
   note = if found.is_by_hand { " by hand" } else { "" }
   "{found.from.index} {found.kind.name} {found.to.way.road}.{found.to.index}{note}"
+}
+
+pub fn all_connections(network: Network) -> List<Connection> {
+  network.junctions().flat_map(id => network.connections_at(id))
 }
 
 pub fn radii_from(network: Network, lane: Lane) -> List<Int?> {
@@ -140,8 +145,19 @@ pub fn route(network: Network, turn_radius_cm: u32, from: u64 = 10, to: u64 = 30
 
 pub fn up_to(turn_radius_cm: u32) -> Limit { :up_to(Truck { turn_radius_cm }) }
 
-pub fn there_and_back(network: Network, id: u64 = 30) -> (Limit, Limit) {
-  listed = network.depot_limits(DepotId(10)).first_where(item => item.depot == DepotId(id))
+pub fn there_and_back(network: Network, to: u64 = 30, from: u64 = 10) -> (Limit, Limit) {
+  listed = network.depot_limits(DepotId(from)).first_where(item => item.depot == DepotId(to))
     else panic("the depot is listed")
   (listed.there, listed.back)
+}
+
+// The message that an edit is refused with. This also checks that the refusal changes nothing.
+pub fn refusal_of(network: Network, change: fn(edit Network) fails Problem) -> Text {
+  var edited = copy network
+  change(edit edited) catch why {
+    expect edited == network
+    return describe(why)
+  }
+
+  "accepted"
 }

@@ -24,6 +24,17 @@ fn bend_with_detour() -> Network {
   )
 }
 
+fn bend_with_loop() -> Network {
+  with_depots(bend() + [between(3, (20, 0), (40, 180)), between(4, (40, 350), (40, 10))])
+}
+
+// How far the route turns to the right as it enters that loop.
+fn angle_into_loop(network: Network, turn_radius_cm: u32) -> Int? {
+  found = try network.best_route(DepotId(10), DepotId(30), Truck { turn_radius_cm })
+  turn = try found.turns.first_where(other => other.to.road == RoadId(4))
+  if turn.passage is :open(connection) { connection.angle } else { none }
+}
+
 fn only_turn(network: Network, turn_radius_cm: u32) -> RouteTurn {
   found = network.best_route(DepotId(10), DepotId(30), Truck { turn_radius_cm })
   [turn] = (found else panic("there's a route")).turns else panic("it has one turn")
@@ -160,12 +171,21 @@ test "a turn with a radius of 0 is open for a truck of 0" {
 }
 
 test "a route may drive a road both ways, and goes forward round a loop if it can go either way" {
-  var network =
-    with_depots(bend() + [between(3, (20, 0), (40, 180)), between(4, (40, 350), (40, 10))])
+  var network = bend_with_loop()
   expect route(network, 1_000) == "1f open 3f open 4f open 3b open 2f"
 
   _ = network.remove_road(RoadId(4))
   network.add_exception(connected(forward_lane(3), backward_lane(3)))
   network.add_exception(banned(forward(1), forward(2)))
   expect route(network, 1_000) == "1f open 3f tight 3b open 2f"
+}
+
+test "a reversal can change which of two equally good routes is shown" {
+  var network = bend_with_loop()
+  expect route(network, 1_000) == "1f open 3f open 4f open 3b open 2f"
+  expect angle_into_loop(network, 1_000) == -1_000 and there_and_back(network).0 == up_to(1_325)
+
+  network.reverse_road(RoadId(4))
+  expect route(network, 1_000) == "1f open 3f open 4f open 3b open 2f"
+  expect angle_into_loop(network, 1_000) == 1_000 and there_and_back(network).0 == up_to(1_325)
 }

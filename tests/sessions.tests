@@ -11,7 +11,9 @@ import ../core/road { DepotId, Direction, JunctionId, Lane, Road, RoadEnd, RoadI
 import ../core/routes { Route }
 import ../core/split { Split }
 import ../lanes { Network }
-import ./maps { backward_lane, banned, connected, disconnected, end_at, forward_lane, network_of }
+import ./maps {
+  all_connections, backward_lane, banned, connected, disconnected, end_at, forward_lane, network_of,
+}
 import ./plain {
   all_lanes, has_lane, has_lanes, head, is_at, is_too_sharp, lanes_after, lanes_of, tail,
 }
@@ -496,10 +498,6 @@ fn town(seed: u64) -> Session {
   for _ in 0..session.rng.below(20) { session.set_corner() }
   for _ in 0..5 { session.put_depot() }
   session
-}
-
-fn all_connections(network: Network) -> List<Connection> {
-  network.junctions().flat_map(id => network.connections_at(id))
 }
 
 // Draws a connection as a straight line between two points on a circle round its junction. Lanes
