@@ -2,9 +2,10 @@
 
 import ../core/exceptions { Exception, Link }
 import ../core/junction { Connection }
+import ../core/limits { Limit }
 import ../core/passages { Passage, RouteTurn }
 import ../core/reach { Depot, Truck }
-import ../core/road { Lane, Road, RoadEnd, Way }
+import ../core/road { DepotId, Lane, Road, RoadEnd, Way }
 import ../core/routes { Route }
 import ./maps { banned }
 
@@ -21,6 +22,14 @@ pub fn all_lanes(roads: [Road]) -> List<Lane> {
   }
 
   lanes
+}
+
+// Junction by junction, and then clockwise from north, from the lowest and from the left.
+pub fn lanes_in_order(roads: [Road]) -> List<Lane> {
+  all_lanes(roads).sorted_by(lane => {
+    end = head(roads, lane)
+    (end.junction, end.bearing, end.height_cm, lane.index)
+  })
 }
 
 pub fn has_lane(roads: [Road], lane: Lane) -> Bool { all_lanes(roads).has(lane) }
@@ -165,6 +174,58 @@ pub fn is_at(end: RoadEnd, depot: Depot) -> Bool {
   end.junction == depot.junction and (end.height_cm - depot.height_cm).abs() <= 200
 }
 
+fn are_side_by_side(a: Depot, b: Depot) -> Bool {
+  is_at(RoadEnd { junction: a.junction, bearing: 0, height_cm: a.height_cm }, b)
+}
+
+pub fn fits(truck: Truck, connection: Connection) -> Bool {
+  (connection.radius_cm else Int.max_value()) >= truck.turn_radius_cm
+}
+
+// The depots that a truck can't reach. It spreads out lane by lane until nothing changes.
+pub fn missed(
+  roads: [Road],
+  connections: [Connection],
+  origin: Depot,
+  depots: [Depot],
+  truck: Truck,
+) -> List<DepotId> {
+  lanes = all_lanes(roads)
+  var reached = Set.of(lanes.filter(lane => is_at(tail(roads, lane), origin))), size = 0
+  while size < reached.size {
+    size = reached.size
+    for found in connections {
+      if fits(truck, found) and reached.has(found.from) {
+        reached.extend(lanes.filter(lane => lane.way == found.to.way))
+      }
+    }
+  }
+
+  ends = reached.map(lane => head(roads, lane))
+  depots
+    .filter(depot => not are_side_by_side(origin, depot) and not ends.any(end => is_at(end, depot)))
+    .map(depot => depot.id)
+}
+
+// A limit can only be the radius of some connection, so this searches among those.
+pub fn limit_between(roads: [Road], connections: [Connection], from: Depot, to: Depot) -> Limit {
+  radii = Set.of(connections.filter_map(found => found.radius_cm) + [1 << 31]).keys().sorted()
+  fitting = radii.partition_point(radius => {
+    missed(roads, connections, from, [to], Truck { turn_radius_cm: u32(radius) }).is_empty()
+  })
+
+  if fitting == radii.size { return :any_truck }
+  if fitting == 0 { :no_truck } else { :up_to(Truck { turn_radius_cm: u32(radii[fitting - 1]) }) }
+}
+
+pub fn is_within(truck: Truck, limit: Limit) -> Bool {
+  match limit {
+    :no_truck => false
+    :up_to(largest) => truck.turn_radius_cm <= largest.turn_radius_cm
+    :any_truck => true
+  }
+}
+
 pub fn all_turns(roads: [Road], connections: [Connection], truck: Truck) -> List<RouteTurn> {
   var turns = List<RouteTurn>()
   for from in all_lanes(roads).filter(lane => lane.index == 0) {
@@ -172,9 +233,9 @@ pub fn all_turns(roads: [Road], connections: [Connection], truck: Truck) -> List
       joining = connections.filter(found => found.from.way == from.way and found.to.way == to.way)
       widest = joining.sorted_by(found => -(found.radius_cm else Int.max_value())).first()
       if widest is none and not is_possible(roads, from, to) { continue }
-      fits = joining.any(found => (found.radius_cm else Int.max_value()) >= truck.turn_radius_cm)
+      is_open = joining.any(found => fits(truck, found))
       passage: Passage = match widest {
-        some(found) => if fits { :open(found) } else { :tight(found) }
+        some(found) => if is_open { :open(found) } else { :tight(found) }
         none => :closed
       }
 
@@ -216,4 +277,12 @@ pub fn best_routes(roads: [Road], turns: [RouteTurn], origin: Depot, truck: Truc
 
     if best == before { return best.values().sorted_by(route => rank(route, truck)) }
   }
+}
+
+// The first of an origin's best routes that ends at a depot.
+pub fn route_between(roads: [Road], candidates: [Route], from: Depot, to: Depot) -> Route? {
+  if are_side_by_side(from, to) { return Route { ways: [], turns: [] } }
+  candidates.first_where(route => {
+    is_at(head(roads, Lane { way: route.ways[route.turns.size], index: 0 }), to)
+  })
 }

@@ -15,7 +15,8 @@ import ./maps {
   all_connections, backward_lane, banned, connected, disconnected, end_at, forward_lane, network_of,
 }
 import ./plain {
-  all_lanes, has_lane, has_lanes, head, is_at, is_too_sharp, lanes_after, lanes_of, tail,
+  all_lanes, has_lane, has_lanes, head, is_at, is_too_sharp, is_within, lanes_after, lanes_in_order,
+  lanes_of, tail,
 }
 
 const trucks: List<Truck> =
@@ -443,14 +444,6 @@ fn Session.all_limits(self) -> List<DepotLimits> {
   @depots.flat_map(origin => limits_from(@network, origin))
 }
 
-fn is_within(truck: Truck, limit: Limit) -> Bool {
-  match limit {
-    :no_truck => false
-    :up_to(largest) => truck.turn_radius_cm <= largest.turn_radius_cm
-    :any_truck => true
-  }
-}
-
 fn played(seed: u64) -> Session {
   var session = Session { rng: random.new(seed) }
   for _ in 0..session.rng.below(110) { session.edit_once() }
@@ -518,37 +511,6 @@ fn separates(a: ((F64, F64), (F64, F64)), b: ((F64, F64), (F64, F64))) -> Bool {
   (p, q) = a
   sides = [b.0, b.1].map(r => (q.0 - p.0) * (r.1 - p.1) - (q.1 - p.1) * (r.0 - p.0))
   sides[0] * sides[1] < 0.0
-}
-
-fn lanes_in_order(roads: [Road]) -> List<Lane> {
-  all_lanes(roads).sorted_by(lane => {
-    end = head(roads, lane)
-    (end.junction, end.bearing, end.height_cm, lane.index)
-  })
-}
-
-// Spreads out lane by lane until nothing changes.
-fn Session.plainly_missed(
-  self,
-  connections: [Connection],
-  origin: Depot,
-  truck: Truck,
-) -> List<DepotId> {
-  lanes = all_lanes(@roads)
-  var reached = Set.of(lanes.filter(lane => is_at(tail(@roads, lane), origin))), size = 0
-  while size < reached.size {
-    size = reached.size
-    for found in connections {
-      fits = (found.radius_cm else Int.max_value()) >= truck.turn_radius_cm
-      if fits and reached.has(found.from) {
-        reached.extend(lanes.filter(lane => lane.way == found.to.way))
-      }
-    }
-  }
-
-  yard = RoadEnd { junction: origin.junction, bearing: 0, height_cm: origin.height_cm }
-  ends = [yard] + reached.map(lane => head(@roads, lane))
-  @depots.filter(depot => not ends.any(end => is_at(end, depot))).map(depot => depot.id)
 }
 
 test "drawn on paper, generated connections from one approach don't cross" (seed: u64) {
@@ -652,7 +614,7 @@ test "the unreachable depots are those that a plain search misses" (seed: u64) {
   for origin in session.depots {
     for truck in trucks {
       expect missed_by(session.network, origin, truck)
-        == session.plainly_missed(connections, origin, truck)
+        == plain.missed(session.roads, connections, origin, session.depots, truck)
     }
   }
 }
@@ -663,30 +625,11 @@ test "the best routes are the plain version's" (seed: u64) {
   turns = plain.all_turns(session.roads, all_connections(session.network), truck)
   for from in session.depots {
     candidates = plain.best_routes(session.roads, turns, from, truck)
-    yard = RoadEnd { junction: from.junction, bearing: 0, height_cm: from.height_cm }
     for to in session.depots {
-      expected: Route? = if is_at(yard, to) {
-        Route { ways: [], turns: [] }
-      } else {
-        candidates.first_where(route => {
-          is_at(head(session.roads, Lane { way: route.ways[route.turns.size], index: 0 }), to)
-        })
-      }
-
-      expect route_of(session.network, from, to, truck) == expected
+      expect route_of(session.network, from, to, truck)
+        == plain.route_between(session.roads, candidates, from, to)
     }
   }
-}
-
-// A limit can only be the radius of some connection, so this searches among those.
-fn Session.plain_limit(self, connections: [Connection], from: Depot, to: Depot) -> Limit {
-  radii = Set.of(connections.filter_map(found => found.radius_cm) + [1 << 31]).keys().sorted()
-  fitting = radii.partition_point(radius => {
-    not @plainly_missed(connections, from, Truck { turn_radius_cm: u32(radius) }).has(to.id)
-  })
-
-  if fitting == radii.size { return :any_truck }
-  if fitting == 0 { :no_truck } else { :up_to(Truck { turn_radius_cm: u32(radii[fitting - 1]) }) }
 }
 
 test "the limits are the largest trucks that a plain search gets there and back" (seed: u64) {
@@ -695,8 +638,8 @@ test "the limits are the largest trucks that a plain search gets there and back"
   for origin in session.depots {
     expect limits_from(session.network, origin) == session.depots.map(depot => DepotLimits {
       depot: depot.id,
-      there: session.plain_limit(connections, origin, depot),
-      back: session.plain_limit(connections, depot, origin),
+      there: plain.limit_between(session.roads, connections, origin, depot),
+      back: plain.limit_between(session.roads, connections, depot, origin),
     })
   }
 }
@@ -726,8 +669,7 @@ test "a lane with no depot has a way out for a truck, is tight, or leads nowhere
   })
 
   for truck in trucks {
-    wide =
-      connections.filter(found => (found.radius_cm else Int.max_value()) >= truck.turn_radius_cm)
+    wide = connections.filter(found => plain.fits(truck, found))
     stuck = lanes.filter(lane => not wide.any(found => found.from == lane))
     expect stranded.all(lane => stuck.has(lane))
     expect session.network.tight_lanes(truck) == stuck.filter(lane => not stranded.has(lane))
