@@ -61,7 +61,7 @@ fn Session.edit_once(edit self) {
     24 => @remove_exception()
     25..=28 => @put_depot()
     29 => @remove_depot()
-    30..=31 => @split(id)
+    30..=31 => @split(@any_cut(id))
     32 => @reset_corner()
     33..=34 => @reverse(id)
     else => @join_any(id)
@@ -234,31 +234,29 @@ fn Session.remove_depot(edit self) {
   @depots.retain(depot => depot.id != id)
 }
 
-fn Session.split(edit self, id: RoadId) {
+fn Session.any_cut(edit self, id: RoadId) -> Split {
   new_road = u64(@rng.below(24))
   junction = u64(@rng.below(24))
   RoadEnd { bearing, height_cm, .. } = @any_end()
-  @split_at(maps.cut(u64(id), new_road, junction, bearing, height_cm))
+  maps.cut(u64(id), new_road, junction, bearing, height_cm)
 }
 
-// Rule 4.
-fn Session.split_at(edit self, cut: Split) {
-  Split { road: id, new_road, junction, bearing, height_cm } = cut
-  ahead = RoadEnd { junction, bearing, height_cm }
-  is_valid = @roads.any(drawn => drawn.id == id)
+fn Session.can_split(self, cut: Split) -> Bool {
+  Split { road: id, new_road, junction, bearing, .. } = cut
+  @roads.any(drawn => drawn.id == id)
     and @roads.all(drawn => drawn.id != new_road)
     and @roads.all(drawn => drawn.start.junction != junction and drawn.end.junction != junction)
     and @depots.all(depot => depot.junction != junction)
-    and cut.bearing < 36_000
+    and bearing < 36_000
+}
 
-  before = @all_missed()
-  warned = @lane_warnings()
-  doubts = @doubts()
+fn Session.split(edit self, cut: Split) {
+  is_valid = @can_split(cut)
   @attempt(is_valid, network => network.split_road(cut))
   if not is_valid { return }
-  expect @all_missed() == before
-  expect @lane_warnings() == warned.map(lanes => lanes.map(lane => last_half(lane, cut)))
 
+  Split { road: id, new_road, junction, bearing, height_cm } = cut
+  ahead = RoadEnd { junction, bearing, height_cm }
   at = @roads.find_where(drawn => drawn.id == id) else panic("the road is drawn")
   @roads.push(Road { ..@roads[at], id: new_road, start: ahead })
   @roads[at].end = ahead
@@ -270,8 +268,6 @@ fn Session.split_at(edit self, cut: Split) {
     if link.to.way == Way { road: id, direction: :backward } { link.to.way.road = new_road }
     item = with_lanes(item, link)
   }
-
-  expect @doubts() == doubts
 }
 
 fn with_lanes(item: Exception, link: Link) -> Exception {
@@ -364,7 +360,7 @@ fn Session.join(edit self, first: RoadId, second: RoadId) {
 // Few sessions have two roads that can be joined. This splits a road, and then bends and raises the
 // cut, at times by just too much for a join.
 fn Session.split_and_bend(edit self, drawn: Road) {
-  @split_at(fresh_cut(drawn))
+  @split(fresh_cut(drawn))
   var second = @roads[@roads.size - 1]
   rotate(edit second.start, @pick([0, 1, 1_500, 3_000, 3_001, 32_999, 33_000]))
   second.start.height_cm += i32(@pick([0, 0, 0, 200, -200, 201, -201]))
@@ -691,14 +687,34 @@ test "removing the doubtful exceptions takes away just the connections between l
     .filter(found => { plain.step_cm(session.roads, found.from, found.to) <= 200 })
 }
 
+// Rule 4. A random cut is often refused, so each road gets a fresh one too.
 test "splitting any road changes no depot's reach" (seed: u64) {
-  var session = played(seed)
-  for drawn in copy session.roads { session.split(drawn.id) }
+  var session = each(played(seed), spoiled(seed), town(seed))
+  before = session.all_missed()
+  for drawn in copy session.roads {
+    for cut in [session.any_cut(drawn.id), fresh_cut(drawn)] {
+      session.split(cut)
+      expect session.all_missed() == before
+    }
+  }
 }
 
+// Rule 4.
 test "splitting any road neither adds nor removes a warning" (seed: u64) {
-  var session = spoiled(seed)
-  for drawn in copy session.roads { session.split(drawn.id) }
+  var session = each(played(seed), spoiled(seed), town(seed))
+  var warned = session.lane_warnings()
+  doubted = session.doubts()
+  for drawn in copy session.roads {
+    for cut in [session.any_cut(drawn.id), fresh_cut(drawn)] {
+      if session.can_split(cut) {
+        warned = warned.map(lanes => lanes.map(lane => last_half(lane, cut)))
+      }
+
+      session.split(cut)
+      expect session.lane_warnings() == warned
+      expect session.doubts() == doubted
+    }
+  }
 }
 
 // Rule 4.
