@@ -1,28 +1,19 @@
-// Plays random editing sessions on small, crowded maps, and holds the network to the rules in
-// NOTES.md. What the designer has drawn is kept here too, in plain lists.
+// Plays random editing sessions on small, crowded maps, for the tests in random/. What the designer
+// has drawn is kept here too, in plain lists.
 
 import random
 import ../core/exceptions { Exception, Link }
-import ../core/junction { Connection }
-import ../core/limits { DepotLimits, Limit }
 import ../core/problem { Problem }
-import ../core/reach { Depot, Truck }
-import ../core/road { DepotId, Direction, JunctionId, Lane, Road, RoadEnd, RoadId, Way }
-import ../core/routes { Route }
+import ../core/reach { Depot }
+import ../core/road { DepotId, JunctionId, Lane, Road, RoadEnd, RoadId, Way }
 import ../core/split { Split }
 import ../lanes { Network }
 import ./maps {
-  all_connections, backward_lane, banned, connected, disconnected, end_at, forward_lane, network_of,
+  all_connections, backward_lane, banned, connected, disconnected, end_at, forward_lane,
 }
-import ./plain {
-  all_lanes, has_lane, has_lanes, head, is_at, is_too_sharp, is_within, lanes_after, lanes_in_order,
-  lanes_of, tail,
-}
+import ./plain { all_lanes, has_lane, has_lanes, head, lanes_after, lanes_of, tail }
 
-const trucks: List<Truck> =
-  [0, 300, 975, 1_300, 3_000, 1_000_000].map(radius => Truck { turn_radius_cm: u32(radius) })
-
-type Session {
+pub data Session {
   rng: random.Rng,
   network: Network = Network.new(),
   roads: List<Road> = [],
@@ -31,7 +22,7 @@ type Session {
   exceptions: List<Exception> = [],
 }
 
-fn Session.pick<T: Copy>(edit self, choices: [T]) -> T { choices[@rng.below(choices.size)] }
+pub fn Session.pick<T: Copy>(edit self, choices: [T]) -> T { choices[@rng.below(choices.size)] }
 
 // Most ends are on a coarse grid, so that they tie and meet limits exactly. A few are just off it.
 fn Session.any_end(edit self) -> RoadEnd {
@@ -70,7 +61,7 @@ fn Session.edit_once(edit self) {
   @expect_just_what_is_drawn()
 }
 
-fn Session.expect_just_what_is_drawn(self) {
+pub fn Session.expect_just_what_is_drawn(self) {
   expect have_same_items(@network.all_exceptions(), @exceptions)
   for number in 0..24 {
     other = RoadId(u64(number))
@@ -91,7 +82,7 @@ fn Session.attempt(edit self, is_valid: Bool, change: fn(edit Network) fails Pro
   expect is_valid
 }
 
-fn have_same_items(a: [Exception], b: [Exception]) -> Bool {
+pub fn have_same_items(a: [Exception], b: [Exception]) -> Bool {
   a.size == b.size and Set.of(a) == Set.of(b)
 }
 
@@ -190,7 +181,7 @@ fn Session.any_exception(edit self) -> Exception {
   @pick([connected(from, to), disconnected(from, to), banned(from.way, to.way)])
 }
 
-fn Session.add_exception(edit self) {
+pub fn Session.add_exception(edit self) {
   item = @any_exception()
   Link { from, to } = lanes_of(item)
   is_restored = @rng.below(4) == 0
@@ -234,14 +225,14 @@ fn Session.remove_depot(edit self) {
   @depots.retain(depot => depot.id != id)
 }
 
-fn Session.any_cut(edit self, id: RoadId) -> Split {
+pub fn Session.any_cut(edit self, id: RoadId) -> Split {
   new_road = u64(@rng.below(24))
   junction = u64(@rng.below(24))
   RoadEnd { bearing, height_cm, .. } = @any_end()
   maps.cut(u64(id), new_road, junction, bearing, height_cm)
 }
 
-fn Session.can_split(self, cut: Split) -> Bool {
+pub fn Session.can_split(self, cut: Split) -> Bool {
   Split { road: id, new_road, junction, bearing, .. } = cut
   @roads.any(drawn => drawn.id == id)
     and @roads.all(drawn => drawn.id != new_road)
@@ -250,7 +241,7 @@ fn Session.can_split(self, cut: Split) -> Bool {
     and bearing < 36_000
 }
 
-fn Session.split(edit self, cut: Split) {
+pub fn Session.split(edit self, cut: Split) {
   is_valid = @can_split(cut)
   @attempt(is_valid, network => network.split_road(cut))
   if not is_valid { return }
@@ -279,7 +270,7 @@ fn with_lanes(item: Exception, link: Link) -> Exception {
 }
 
 // A split whose ids no random edit uses.
-fn fresh_cut(drawn: Road) -> Split {
+pub fn fresh_cut(drawn: Road) -> Split {
   unused = 100 + u64(drawn.id)
   maps.cut(u64(drawn.id), unused, unused, drawn.end.bearing, drawn.end.height_cm)
 }
@@ -326,7 +317,7 @@ fn Session.in_the_way(self, first: RoadId, second: RoadId) -> List<Exception> {
 }
 
 // Like a designer, this removes each connection that a refusal names, and tries again.
-fn Session.join(edit self, first: RoadId, second: RoadId) {
+pub fn Session.join(edit self, first: RoadId, second: RoadId) {
   for item in @in_the_way(first, second) {
     before = copy @network
     expect @network.join_roads(first, second) fails :drops_connection(lanes_of(item))
@@ -359,7 +350,7 @@ fn Session.join(edit self, first: RoadId, second: RoadId) {
 
 // Few sessions have two roads that can be joined. This splits a road, and then bends and raises the
 // cut, at times by just too much for a join.
-fn Session.split_and_bend(edit self, drawn: Road) {
+pub fn Session.split_and_bend(edit self, drawn: Road) {
   @split(fresh_cut(drawn))
   var second = @roads[@roads.size - 1]
   rotate(edit second.start, @pick([0, 1, 1_500, 3_000, 3_001, 32_999, 33_000]))
@@ -367,7 +358,7 @@ fn Session.split_and_bend(edit self, drawn: Road) {
   @put_roads([second])
 }
 
-fn Session.reverse(edit self, id: RoadId) {
+pub fn Session.reverse(edit self, id: RoadId) {
   @attempt(@roads.any(drawn => drawn.id == id), network => network.reverse_road(id))
   for edit drawn in @roads {
     if drawn.id == id {
@@ -380,7 +371,7 @@ fn Session.reverse(edit self, id: RoadId) {
 }
 
 // A lane's name once a road has been reversed.
-fn turned(lane: Lane, id: RoadId) -> Lane {
+pub fn turned(lane: Lane, id: RoadId) -> Lane {
   if lane.way.road != id { return lane }
   if lane.way.direction is :forward {
     backward_lane(u64(id), lane.index)
@@ -389,65 +380,21 @@ fn turned(lane: Lane, id: RoadId) -> Lane {
   }
 }
 
-fn turned_exception(item: Exception, id: RoadId) -> Exception {
+pub fn turned_exception(item: Exception, id: RoadId) -> Exception {
   with_lanes(item, Link {
     from: turned(lanes_of(item).from, id),
     to: turned(lanes_of(item).to, id),
   })
 }
 
-// Whether each exception that's drawn is listed as doubtful.
-fn Session.doubts(self) -> List<Bool> {
-  doubtful = @network.doubtful_exceptions()
-  @exceptions.map(item => doubtful.has(item))
-}
-
-// The part of a lane that still ends where the whole of it did.
-fn last_half(lane: Lane, cut: Split) -> Lane {
-  if lane.way != Way { road: cut.road, direction: :forward } { return lane }
-  Lane { ..lane, way: Way { road: cut.new_road, direction: :forward } }
-}
-
-fn Session.lane_warnings(self) -> List<List<Lane>> {
-  trucks.map(truck => @network.tight_lanes(truck)) + [@network.lanes_to_nowhere()]
-}
-
-fn Session.all_missed(self) -> List<List<DepotId>> {
-  @depots.flat_map(origin => trucks.map(truck => missed_by(@network, origin, truck)))
-}
-
-fn missed_by(network: Network, origin: Depot, truck: Truck) -> List<DepotId> {
-  network.unreachable_depots(origin.id, truck) catch _ { panic("the depot exists") }
-}
-
-fn route_of(network: Network, from: Depot, to: Depot, truck: Truck) -> Route? {
-  network.best_route(from.id, to.id, truck) catch _ { panic("the depots exist") }
-}
-
-fn Session.all_routes(self, truck: Truck) -> List<Route?> {
-  @depots.flat_map(from => @depots.map(to => route_of(@network, from, to, truck)))
-}
-
-fn Session.all_mending(self, truck: Truck) -> List<(Int, Int, Int)?> {
-  @all_routes(truck).map(found => found.map(route => plain.mending(route, truck)))
-}
-
-fn limits_from(network: Network, origin: Depot) -> List<DepotLimits> {
-  network.depot_limits(origin.id) catch _ { panic("the depot exists") }
-}
-
-fn Session.all_limits(self) -> List<DepotLimits> {
-  @depots.flat_map(origin => limits_from(@network, origin))
-}
-
-fn played(seed: u64) -> Session {
+pub fn played(seed: u64) -> Session {
   var session = Session { rng: random.new(seed) }
   for _ in 0..session.rng.below(110) { session.edit_once() }
   session
 }
 
 // Few sessions reopen a turn by themselves, so this one closes many and then widens some roads.
-fn spoiled(seed: u64) -> Session {
+pub fn spoiled(seed: u64) -> Session {
   var session = played(seed)
   for found in all_connections(session.network) {
     if not found.is_by_hand and session.rng.below(2) == 0 {
@@ -465,7 +412,7 @@ fn spoiled(seed: u64) -> Session {
 }
 
 // Most sessions' routes are short. This one begins with a grid, where they're longer and often tie.
-fn town(seed: u64) -> Session {
+pub fn town(seed: u64) -> Session {
   var session = Session { rng: random.new(seed) }
   var ids = List.filled_by(24, id => RoadId(u64(id)))
   session.rng.shuffle(edit ids)
@@ -487,361 +434,4 @@ fn town(seed: u64) -> Session {
   for _ in 0..session.rng.below(20) { session.set_corner() }
   for _ in 0..5 { session.put_depot() }
   session
-}
-
-// Draws a connection as a straight line between two points on a circle round its junction. Lanes
-// are drawn so narrow that those of roads 0.01 degrees apart don't mingle.
-fn chord(roads: [Road], found: Connection) -> ((F64, F64), (F64, F64)) {
-  // Seen from above, a driver's right is anticlockwise on the way in, and clockwise on the way out.
-  from = F64(head(roads, found.from).bearing) / 100.0 - F64(found.from.index + 1) / 1_000.0
-  to = F64(tail(roads, found.to).bearing) / 100.0 + F64(found.to.index + 1) / 1_000.0
-  (on_circle(from), on_circle(to))
-}
-
-fn on_circle(degrees: F64) -> (F64, F64) {
-  (degrees.to_radians().sin(), degrees.to_radians().cos())
-}
-
-// Whether the ends of `b` are on opposite sides of the line through `a`.
-fn separates(a: ((F64, F64), (F64, F64)), b: ((F64, F64), (F64, F64))) -> Bool {
-  (p, q) = a
-  sides = [b.0, b.1].map(r => (q.0 - p.0) * (r.1 - p.1) - (q.1 - p.1) * (r.0 - p.0))
-  sides[0] * sides[1] < 0.0
-}
-
-test "drawn on paper, generated connections from one approach don't cross" (seed: u64) {
-  session = played(seed)
-  generated = all_connections(session.network).filter(found => not found.is_by_hand)
-  for a in generated {
-    for b in generated.filter(other => other.from.way == a.from.way) {
-      expect not separates(chord(session.roads, a), chord(session.roads, b))
-    }
-  }
-}
-
-test "connections run from the end of one lane to the start of another" (seed: u64) {
-  session = played(seed)
-  connections = all_connections(session.network)
-  expect Set.of(connections.map(found => (found.from, found.to))).size == connections.size
-  lanes = all_lanes(session.roads)
-  for found in connections {
-    expect lanes.has(found.from) and lanes.has(found.to)
-    expect head(session.roads, found.from).junction == tail(session.roads, found.to).junction
-  }
-
-  stranded = lanes.filter(lane => {
-    not connections.any(found => found.from == lane)
-      and not session.depots.any(depot => is_at(head(session.roads, lane), depot))
-  })
-
-  expect Set.of(session.network.lanes_to_nowhere()) == Set.of(stranded)
-}
-
-test "an approach is connected to just its level exits that aren't too sharp" (seed: u64) {
-  roads = played(seed).roads
-  network = network_of(roads)
-  for from in all_lanes(roads) {
-    exits = lanes_after(roads, from).filter(to => {
-      (head(roads, from).height_cm - tail(roads, to).height_cm).abs() <= 200
-        and not is_too_sharp(roads, from, to)
-    })
-
-    connections = network.connections_from(from.way)
-    expect Set.of(connections.map(found => found.to.way)) == Set.of(exits.map(to => to.way))
-  }
-}
-
-test "the generated connections are the plain version's, whatever the exceptions" (seed: u64) {
-  session = played(seed)
-  for way in Set.of(all_lanes(session.roads).map(lane => lane.way)) {
-    expected = plain.generated_links(session.roads, session.exceptions, way).filter(link => {
-      not session.exceptions.has(:disconnected(link))
-        and not session.exceptions.has(:connected(link))
-    })
-
-    generated = session.network.connections_from(way).filter(found => not found.is_by_hand)
-    expect generated.map(found => Link { from: found.from, to: found.to }) == expected
-  }
-}
-
-test "a connection's shape depends only on its two roads and its corner" (seed: u64) {
-  session = played(seed)
-  for found in all_connections(session.network) {
-    ids = [found.from.way.road, found.to.way.road]
-    var alone = network_of(session.roads.filter(drawn => ids.has(drawn.id)))
-    junction = head(session.roads, found.from).junction
-    alone.set_corner(junction, session.corners_cm.get(junction) else 800)
-    alone.add_exception(connected(found.from, found.to))
-    expect alone.connections_from(found.from.way).last() == Connection { ..found, is_by_hand: true }
-    expect found.angle == plain.turn_angle(session.roads, found.from, found.to)
-  }
-}
-
-test "banning the turns that are too sharp changes no connection" (seed: u64) {
-  session = played(seed)
-  var with_bans = copy session.network
-  for from in all_lanes(session.roads) {
-    for to in lanes_after(session.roads, from) {
-      if is_too_sharp(session.roads, from, to) { with_bans.add_exception(banned(from.way, to.way)) }
-    }
-  }
-
-  expect all_connections(with_bans) == all_connections(session.network)
-}
-
-test "each connection that was set by hand is shown or suspended" (seed: u64) {
-  session = played(seed)
-  shown = all_connections(session.network).filter(found => found.is_by_hand)
-  by_hand = session.exceptions.filter(item => item is :connected(_))
-  apart = session.exceptions.filter(item => {
-    not lanes_after(session.roads, lanes_of(item).from).has(lanes_of(item).to)
-  })
-
-  expect have_same_items(session.network.suspended_exceptions(), apart)
-  expect have_same_items(
-    shown.map(found => connected(found.from, found.to)),
-    by_hand.filter(item => not apart.has(item)),
-  )
-}
-
-test "the unreachable depots are those that a plain search misses" (seed: u64) {
-  session = played(seed)
-  connections = all_connections(session.network)
-  for origin in session.depots {
-    for truck in trucks {
-      expect missed_by(session.network, origin, truck)
-        == plain.missed(session.roads, connections, origin, session.depots, truck)
-    }
-  }
-}
-
-test "the best routes are the plain version's" (seed: u64) {
-  var session = each(played(seed), town(seed))
-  truck = session.pick(trucks)
-  turns = plain.all_turns(session.roads, all_connections(session.network), truck)
-  for from in session.depots {
-    candidates = plain.best_routes(session.roads, turns, from, truck)
-    for to in session.depots {
-      expect route_of(session.network, from, to, truck)
-        == plain.route_between(session.roads, candidates, from, to)
-    }
-  }
-}
-
-test "the limits are the largest trucks that a plain search gets there and back" (seed: u64) {
-  session = each(played(seed), town(seed))
-  connections = all_connections(session.network)
-  for origin in session.depots {
-    expect limits_from(session.network, origin) == session.depots.map(depot => DepotLimits {
-      depot: depot.id,
-      there: plain.limit_between(session.roads, connections, origin, depot),
-      back: plain.limit_between(session.roads, connections, depot, origin),
-    })
-  }
-}
-
-// Rule 5.
-test "the answers about a depot agree" (seed: u64) {
-  var session = each(played(seed), town(seed))
-  truck = session.pick(trucks)
-  for from in session.depots {
-    missed = missed_by(session.network, from, truck)
-    listed = limits_from(session.network, from)
-    for at, to in session.depots {
-      is_open = route_of(session.network, from, to, truck) is some(route)
-        and route.turns.all(turn => turn.passage is :open(_))
-      expect is_open != missed.has(to.id) and is_open == is_within(truck, listed[at].there)
-    }
-  }
-}
-
-// Rule 9.
-test "a lane with no depot has a way out for a truck, is tight, or leads nowhere" (seed: u64) {
-  session = played(seed)
-  connections = all_connections(session.network)
-  stranded = session.network.lanes_to_nowhere()
-  lanes = lanes_in_order(session.roads).filter(lane => {
-    not session.depots.any(depot => is_at(head(session.roads, lane), depot))
-  })
-
-  for truck in trucks {
-    wide = connections.filter(found => plain.fits(truck, found))
-    stuck = lanes.filter(lane => not wide.any(found => found.from == lane))
-    expect stranded.all(lane => stuck.has(lane))
-    expect session.network.tight_lanes(truck) == stuck.filter(lane => not stranded.has(lane))
-  }
-}
-
-test "the doubtful exceptions are the plain version's, in the order of all of them" (seed: u64) {
-  session = spoiled(seed)
-  expect session.network.doubtful_exceptions() == session.network.all_exceptions()
-    .filter(item => { plain.is_doubtful(session.roads, session.exceptions, item) })
-}
-
-test "removing the doubtful exceptions takes away just the connections between levels" (seed: u64) {
-  session = spoiled(seed)
-  var mended = copy session.network
-  for item in session.network.doubtful_exceptions() { mended.remove_exception(item) }
-  expect mended.doubtful_exceptions() == []
-  expect all_connections(mended) == all_connections(session.network)
-    .filter(found => { plain.step_cm(session.roads, found.from, found.to) <= 200 })
-}
-
-// Rule 4. A random cut is often refused, so each road gets a fresh one too.
-test "splitting any road changes no depot's reach" (seed: u64) {
-  var session = each(played(seed), spoiled(seed), town(seed))
-  before = session.all_missed()
-  for drawn in copy session.roads {
-    for cut in [session.any_cut(drawn.id), fresh_cut(drawn)] {
-      session.split(cut)
-      expect session.all_missed() == before
-    }
-  }
-}
-
-// Rule 4.
-test "splitting any road neither adds nor removes a warning" (seed: u64) {
-  var session = each(played(seed), spoiled(seed), town(seed))
-  var warned = session.lane_warnings()
-  doubted = session.doubts()
-  for drawn in copy session.roads {
-    for cut in [session.any_cut(drawn.id), fresh_cut(drawn)] {
-      if session.can_split(cut) {
-        warned = warned.map(lanes => lanes.map(lane => last_half(lane, cut)))
-      }
-
-      session.split(cut)
-      expect session.lane_warnings() == warned
-      expect session.doubts() == doubted
-    }
-  }
-}
-
-// Rule 4.
-test "splitting any road changes no limit, and no route's mending" (seed: u64) {
-  var session = each(played(seed), town(seed))
-  truck = session.pick(trucks)
-  before = (session.all_limits(), session.all_mending(truck))
-  for drawn in copy session.roads {
-    session.network.split_road(fresh_cut(drawn))
-    expect (session.all_limits(), session.all_mending(truck)) == before
-  }
-}
-
-// Rule 10.
-test "splitting roads and joining their halves, in any order, changes no answer" (seed: u64) {
-  var session = each(spoiled(seed), town(seed))
-  var network = copy session.network, cuts = session.roads.map(drawn => fresh_cut(drawn))
-  for cut in cuts { network.split_road(cut) }
-  session.rng.shuffle(edit cuts)
-  for cut in cuts { expect network.join_roads(cut.road, cut.new_road) == [] }
-  expect network == session.network
-  session.expect_same_answers(network)
-}
-
-test "a join drops just its junction's exceptions, and is refused just as it should be" (
-  seed: u64,
-) {
-  var session = played(seed)
-  whole = copy session.roads.first_items(4)
-  for drawn in whole { session.split_and_bend(drawn) }
-  for _ in 0..40 { session.add_exception() }
-  for drawn in whole {
-    session.join(drawn.id, fresh_cut(drawn).new_road)
-    session.expect_just_what_is_drawn()
-  }
-}
-
-test "a join that drops nothing lowers no limit" (seed: u64) {
-  var session = each(played(seed), town(seed))
-  for drawn in copy session.roads.first_items(4) {
-    session.split_and_bend(drawn)
-    before = session.all_limits()
-    session.join(drawn.id, fresh_cut(drawn).new_road)
-    for at, now in session.all_limits() {
-      expect is_no_lower(now.there, before[at].there) and is_no_lower(now.back, before[at].back)
-    }
-  }
-}
-
-fn is_no_lower(now: Limit, was: Limit) -> Bool {
-  match was {
-    :no_truck => true
-    :up_to(largest) => is_within(largest, now)
-    :any_truck => now is :any_truck
-  }
-}
-
-// Rule 11.
-test "reversing any road changes nothing but its lanes' names" (seed: u64) {
-  var session = each(spoiled(seed), town(seed))
-  truck = session.pick(trucks)
-  for drawn in copy session.roads.first_items(4) {
-    before = copy session
-    id = drawn.id
-    session.reverse(id)
-    session.expect_just_what_is_drawn()
-
-    expect Set.of(all_connections(session.network))
-      == Set.of(all_connections(before.network).map(found => {
-        Connection { ..found, from: turned(found.from, id), to: turned(found.to, id) }
-      }))
-
-    expect have_same_items(
-      session.network.suspended_exceptions(),
-      before.network.suspended_exceptions().map(item => turned_exception(item, id)),
-    )
-    expect session.lane_warnings()
-      == before.lane_warnings().map(lanes => lanes.map(lane => turned(lane, id)))
-    expect session.doubts() == before.doubts()
-    expect session.all_limits() == before.all_limits()
-    expect session.all_mending(truck) == before.all_mending(truck)
-  }
-}
-
-test "reversing roads twice, in any order, changes no answer" (seed: u64) {
-  var session = each(spoiled(seed), town(seed))
-  var network = copy session.network, ids = (session.roads + session.roads).map(drawn => drawn.id)
-  session.rng.shuffle(edit ids)
-  for id in ids { network.reverse_road(id) }
-  expect network == session.network
-  session.expect_same_answers(network)
-}
-
-test "answers go junction by junction, and clockwise from north, with no repeats" (seed: u64) {
-  session = played(seed)
-  ends = session.roads.map(drawn => drawn.start) + session.roads.map(drawn => drawn.end)
-  expect session.network.junctions() == Set.of(ends.map(end => end.junction)).keys().sorted()
-
-  lanes = lanes_in_order(session.roads)
-  stranded = session.network.lanes_to_nowhere()
-  expect stranded == lanes.filter(lane => stranded.has(lane))
-
-  approaches = lanes.filter(lane => lane.index == 0).map(lane => lane.way)
-  expect all_connections(session.network)
-    == approaches.flat_map(way => session.network.connections_from(way))
-}
-
-test "a map that's loaded in another order gives the same answers" (seed: u64) {
-  session = played(seed)
-  var loaded = network_of(session.roads.reversed())
-  for item in session.network.all_exceptions().reversed() { loaded.restore_exception(item) }
-  for id, radius_cm in session.corners_cm { loaded.set_corner(id, radius_cm) }
-  for depot in session.depots.reversed() { loaded.put_depot(depot) }
-  session.expect_same_answers(loaded)
-}
-
-fn Session.expect_same_answers(self, network: Network) {
-  expect network.junctions() == @network.junctions()
-  expect all_connections(network) == all_connections(@network)
-  expect network.all_exceptions() == @network.all_exceptions()
-  expect network.suspended_exceptions() == @network.suspended_exceptions()
-  expect network.doubtful_exceptions() == @network.doubtful_exceptions()
-  expect network.lanes_to_nowhere() == @network.lanes_to_nowhere()
-  expect trucks.all(truck => network.tight_lanes(truck) == @network.tight_lanes(truck))
-
-  other = Session { ..self, network }
-  expect other.all_missed() == @all_missed()
-  expect other.all_limits() == @all_limits()
-  expect trucks.all(truck => other.all_routes(truck) == @all_routes(truck))
 }
