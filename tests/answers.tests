@@ -6,8 +6,8 @@ import ../core/road { DepotId, Lane }
 import ../core/routes { Route }
 import ../lanes { Network }
 import ./maps { all_connections }
+import ./model { Session }
 import ./plain
-import ./sessions { Session }
 
 pub const trucks: List<Truck> =
   [0, 300, 975, 1_300, 3_000, 1_000_000].map(radius => Truck { turn_radius_cm: u32(radius) })

@@ -4,8 +4,9 @@ import ../../core/exceptions { Link }
 import ../../core/junction { Connection }
 import ../../core/road { Road }
 import ../maps { all_connections, banned, connected, network_of }
+import ../model { have_same_items }
 import ../plain { all_lanes, head, is_at, is_too_sharp, lanes_after, lanes_of, tail }
-import ../sessions { have_same_items, played }
+import ../sessions { played }
 
 // Draws a connection as a straight line between two points on a circle round its junction. Lanes
 // are drawn so narrow that those of roads 0.01 degrees apart don't mingle.

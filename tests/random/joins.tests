@@ -3,7 +3,7 @@
 import ../../core/limits { Limit }
 import ../answers { all_limits, expect_same_answers }
 import ../plain { is_within }
-import ../sessions { fresh_cut, played, spoiled, town }
+import ../sessions { add_any_exception, fresh_cut, played, split_and_bend, spoiled, town }
 
 fn is_no_lower(now: Limit, was: Limit) -> Bool {
   match was {
@@ -29,8 +29,8 @@ test "a join drops just its junction's exceptions, and is refused just as it sho
 ) {
   var session = played(seed)
   whole = copy session.roads.first_items(4)
-  for drawn in whole { session.split_and_bend(drawn) }
-  for _ in 0..40 { session.add_exception() }
+  for drawn in whole { split_and_bend(edit session, drawn) }
+  for _ in 0..40 { add_any_exception(edit session) }
   for drawn in whole {
     session.join(drawn.id, fresh_cut(drawn).new_road)
     session.expect_just_what_is_drawn()
@@ -40,7 +40,7 @@ test "a join drops just its junction's exceptions, and is refused just as it sho
 test "a join that drops nothing lowers no limit" (seed: u64) {
   var session = each(played(seed), town(seed))
   for drawn in copy session.roads.first_items(4) {
-    session.split_and_bend(drawn)
+    split_and_bend(edit session, drawn)
     before = all_limits(session)
     session.join(drawn.id, fresh_cut(drawn).new_road)
     for at, now in all_limits(session) {

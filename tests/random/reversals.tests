@@ -3,7 +3,8 @@
 import ../../core/junction { Connection }
 import ../answers { all_limits, all_mending, doubts, expect_same_answers, lane_warnings, trucks }
 import ../maps { all_connections }
-import ../sessions { have_same_items, spoiled, town, turned, turned_exception }
+import ../model { have_same_items, turned, turned_exception }
+import ../sessions { spoiled, town }
 
 test "reversing any road changes nothing but its lanes' names" (seed: u64) {
   var session = each(spoiled(seed), town(seed))

@@ -3,7 +3,7 @@
 import ../../core/road { Lane, Way }
 import ../../core/split { Split }
 import ../answers { all_limits, all_mending, all_missed, doubts, lane_warnings, trucks }
-import ../sessions { fresh_cut, played, spoiled, town }
+import ../sessions { any_cut, fresh_cut, played, spoiled, town }
 
 // The part of a lane that still ends where the whole of it did.
 fn last_half(lane: Lane, cut: Split) -> Lane {
@@ -16,7 +16,7 @@ test "splitting any road changes no depot's reach" (seed: u64) {
   var session = each(played(seed), spoiled(seed), town(seed))
   before = all_missed(session)
   for drawn in copy session.roads {
-    for cut in [session.any_cut(drawn.id), fresh_cut(drawn)] {
+    for cut in [any_cut(edit session, drawn.id), fresh_cut(drawn)] {
       session.split(cut)
       expect all_missed(session) == before
     }
@@ -28,7 +28,7 @@ test "splitting any road neither adds nor removes a warning" (seed: u64) {
   var warned = lane_warnings(session)
   doubted = doubts(session)
   for drawn in copy session.roads {
-    for cut in [session.any_cut(drawn.id), fresh_cut(drawn)] {
+    for cut in [any_cut(edit session, drawn.id), fresh_cut(drawn)] {
       if session.can_split(cut) {
         warned = warned.map(lanes => lanes.map(lane => last_half(lane, cut)))
       }
