@@ -17,6 +17,7 @@ import ./core/road_map { RoadMap }
 import ./core/routes { Route }
 import ./core/split { Split }
 import ./core/warnings { Flaw }
+import ./core/renaming { Renaming }
 
 pub type Network { map: RoadMap, exceptions: Exceptions, depots: Map<DepotId, Depot> }
   claim every item: Exception {
@@ -193,7 +194,7 @@ export fn Network.split_road(edit self, cut: Split) fails Problem {
   if @has_depot_at(cut.junction) { fail :junction_in_use(cut.junction) }
 
   @map.split(cut)
-  carry_exceptions(edit @exceptions, cut)
+  cut.carry_all(edit @exceptions, cut.road)
 
   spec change = Splitting {
     cut,
@@ -297,21 +298,6 @@ spec fn is_in_same_place(before: RoadMap, was: Exception, after: RoadMap, now: E
     and before.arrival(a.to.way.opposite()) == after.arrival(b.to.way.opposite())
 }
 
-fn carry_exceptions(edit all: Exceptions, cut: Split) {
-  claim every item: Exception {
-    if (old all).has(item) { all.has(cut.carry(item)) }
-  }
-
-  claim every item: Exception {
-    if all.has(item) {
-      any was: Exception { (old all).has(was) and item == cut.carry(was) }
-    }
-  }
-
-  moving = all.extract([cut.road], item => cut.carry(item) != item)
-  for item in moving { all.add(cut.carry(item)) }
-}
-
 // Joins two roads into one, which undoes a split. The second has to carry straight on from the
 // first's end, level and with the same lanes, at a junction that has nothing else. The joined road
 // has the first's id. Returns the exceptions that were dropped with the junction. It's refused if
@@ -378,7 +364,11 @@ export fn Network.join_roads(edit self, first: RoadId, second: RoadId) -> List<E
   }
 
   @map.join(pair)
-  join_exceptions(edit @exceptions, pair)
+
+  // The dropped exceptions go first, since another may take one's name.
+  dropped = @exceptions.extract([first, second], item => pair.drops(item))
+  pair.carry_all(edit @exceptions, second)
+  dropped
 }
 
 spec fn are_same_kind(a: Exception, b: Exception) -> Bool {
@@ -389,30 +379,6 @@ spec fn are_same_kind(a: Exception, b: Exception) -> Bool {
 spec fn is_at(map: RoadMap, item: Exception, id: JunctionId) -> Bool {
   road_map.arrives_at(map.roads, item.link().from.way, id)
     or road_map.arrives_at(map.roads, item.link().to.way.opposite(), id)
-}
-
-// Returns those that are dropped. They go first, since another may take one's name.
-fn join_exceptions(edit all: Exceptions, pair: Join) -> List<Exception> {
-  claim every item: Exception {
-    result.has(item) == ((old all).has(item) and pair.drops(item))
-  }
-
-  claim every item: Exception {
-    if (old all).has(item) and not pair.drops(item) { all.has(pair.carry(item)) }
-  }
-
-  claim every item: Exception {
-    if all.has(item) {
-      any was: Exception {
-        (old all).has(was) and not pair.drops(was) and item == pair.carry(was)
-      }
-    }
-  }
-
-  dropped = all.extract([pair.first, pair.second], item => pair.drops(item))
-  moving = all.extract([pair.second], _ => true)
-  for item in moving { all.add(pair.carry(item)) }
-  dropped
 }
 
 // Swaps a road's start and end, and its forward and backward lanes. Each exception follows its
@@ -474,23 +440,8 @@ export fn Network.reverse_road(edit self, id: RoadId) fails Problem {
   }
 
   @map.reverse(id)
-  reverse_exceptions(edit @exceptions, Reversal { road: id })
+  Reversal { road: id }.carry_all(edit @exceptions, id)
   proof reversal_keeps_answers(old self, self, names)
-}
-
-// They're all taken out first, since two may trade names.
-fn reverse_exceptions(edit all: Exceptions, reversal: Reversal) {
-  claim every item: Exception { all.has(item) == (old all).has(reversal.carry(item)) }
-
-  moving = all.extract([reversal.road], _ => true)
-  spec staying = all
-  for at, item in moving {
-    invariant every other: Exception {
-      all.has(other) == (staying.has(other) or moving[..at].has(reversal.carry(other)))
-    }
-
-    all.add(reversal.carry(item))
-  }
 }
 
 // The radius of a junction's curbs. A setting outlasts the junction's roads, so any id may have

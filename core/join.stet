@@ -1,7 +1,8 @@
 // What becomes of two roads' exceptions when the roads are joined into one.
 
-import ./exceptions { Exception, Link, Turn }
-import ./road { Lane, RoadId, Way }
+import ./exceptions { Exception }
+import ./renaming { Renaming }
+import ./road { RoadId, Way }
 
 // The second road starts at the junction where the first ends. The joined road has the first's id.
 pub data Join { first: RoadId, second: RoadId }
@@ -22,22 +23,9 @@ pub fn Join.is_blocked_by(self, item: Exception) -> Bool {
   @drops(item) and link.from.way.road != @second and link.to.way.road != @second
 }
 
-// Any other stays where it is, under the joined road's id.
-pub fn Join.carry(self, item: Exception) -> Exception {
-  match item {
-    :connected(link) => :connected(@carry_link(link))
-    :disconnected(link) => :disconnected(@carry_link(link))
-    :banned(turn) => :banned(Turn { from: @carry_way(turn.from), to: @carry_way(turn.to) })
+// An exception that isn't dropped stays where it is, under the joined road's id.
+pub Join is Renaming {
+  fn carry_approach(self, way: Way) -> Way {
+    if way.road == @second { Way { ..way, road: @first } } else { way }
   }
-}
-
-fn Join.carry_link(self, link: Link) -> Link {
-  Link {
-    from: Lane { ..link.from, way: @carry_way(link.from.way) },
-    to: Lane { ..link.to, way: @carry_way(link.to.way) },
-  }
-}
-
-fn Join.carry_way(self, way: Way) -> Way {
-  if way.road == @second { Way { ..way, road: @first } } else { way }
 }

@@ -5,6 +5,7 @@ part proofs/junction, proofs/split_links
 
 import ./exceptions { Exception, Exceptions, Link, Turn }
 import ./pairing { Exit, Pairing }
+import ./renaming { Renaming }
 import ./road { JunctionId, Lane, RoadEnd, Way, are_level }
 import ./road_map { RoadMap }
 import ./split { Split }

@@ -5,6 +5,7 @@ part proofs/passages
 import ./exceptions { Exceptions }
 import ./junction { Connection }
 import ./reach { SplitTrip, Trip, Truck }
+import ./renaming { Renaming }
 import ./road { JunctionId, Lane, Way }
 import ./road_map { RoadMap }
 

@@ -4,6 +4,7 @@ part proofs/reach, proofs/split_routes
 
 import ./exceptions { Exceptions, Link }
 import ./junction { Connection, Splitting }
+import ./renaming { Renaming }
 import ./road { DepotId, JunctionId, Lane, Way, are_level }
 import ./road_map { RoadMap }
 

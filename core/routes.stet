@@ -6,6 +6,7 @@ import ./exceptions { Exceptions }
 import ./junction { Splitting }
 import ./passages { Driver, Need, Passage, RouteTurn }
 import ./reach { Depot, SplitTrip, Steps, Trip, Truck }
+import ./renaming { Renaming }
 import ./road { Way }
 import ./road_map { RoadMap }
 import ./search { Search, Visit }

@@ -1,7 +1,7 @@
 // What becomes of a road, and of its exceptions, when it's cut in two.
 
-import ./exceptions { Exception, Link, Turn }
-import ./road { JunctionId, Lane, Road, RoadEnd, RoadId, Way, full_circle, half_circle }
+import ./renaming { Renaming }
+import ./road { JunctionId, Road, RoadEnd, RoadId, Way, full_circle, half_circle }
 
 // The half from the road's start to the cut keeps the road's id. Both halves keep its lanes.
 pub data Split {
@@ -23,30 +23,14 @@ pub fn Split.halves(self, whole: Road) -> [Road; 2] {
 }
 
 // An exception stays at its junction, so one at the road's end passes to the new half.
-pub fn Split.carry(self, item: Exception) -> Exception {
-  match item {
-    :connected(link) => :connected(@carry_link(link))
-    :disconnected(link) => :disconnected(@carry_link(link))
-    :banned(turn) => :banned(Turn { from: @carry_approach(turn.from), to: @carry_exit(turn.to) })
+pub Split is Renaming {
+  fn carry_approach(self, way: Way) -> Way {
+    if way == Way { road: @road, direction: :forward } {
+      Way { ..way, road: @new_road }
+    } else {
+      way
+    }
   }
-}
-
-pub fn Split.carry_link(self, link: Link) -> Link {
-  Link {
-    from: Lane { ..link.from, way: @carry_approach(link.from.way) },
-    to: Lane { ..link.to, way: @carry_exit(link.to.way) },
-  }
-}
-
-pub fn Split.carry_approach(self, way: Way) -> Way {
-  if way == Way { road: @road, direction: :forward } { Way { ..way, road: @new_road } } else { way }
-}
-
-pub fn Split.carry_exit(self, way: Way) -> Way { @carry_approach(way.opposite()).opposite() }
-
-// The part of a lane that still ends where the whole of it did.
-pub spec fn Split.carry_lane(self, lane: Lane) -> Lane {
-  Lane { ..lane, way: @carry_approach(lane.way) }
 }
 
 // The way that this one was part of before the split.

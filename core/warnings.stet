@@ -5,6 +5,7 @@ part proofs/warnings, proofs/split_warnings
 import ./exceptions { Exception, Exceptions, Link }
 import ./junction { Connection, Splitting }
 import ./reach { Truck }
+import ./renaming { Renaming }
 import ./road { Lane, Way, are_level }
 import ./road_map { RoadMap }
 

@@ -37,9 +37,9 @@ proof fn reversal_keeps_answers(before: Network, after: Network, reversal: Rever
   claim have_same_reach(before, after)
 
   prove every item: Exception {
-    renamed_exception(item, way => reversal.carry_way(way)) == reversal.carry(item)
+    renamed_exception(item, way => reversal.carry_approach(way)) == reversal.carry(item)
       and reversal.carry(reversal.carry(item)) == item
   }
 
-  twins_give_same_answers(before, after, way => reversal.carry_way(way))
+  twins_give_same_answers(before, after, way => reversal.carry_approach(way))
 }

@@ -18,6 +18,7 @@ spec fn are_twins(a: Network, b: Network, rename: pure fn(Way) -> Way) -> Bool {
     and identical(a.depots, b.depots)
 }
 
+// This is kept apart from `Renaming.carry`, which is checked against it.
 spec fn renamed_exception(item: Exception, rename: pure fn(Way) -> Way) -> Exception {
   match item {
     :connected(link) => :connected(junction.renamed(link, rename))
