@@ -3,7 +3,10 @@
 // A panic would take the editor down with it.
 must only panic explicitly
 
-part core/proofs/split_and_join, core/proofs/same_answers, core/proofs/reversal
+part core/proofs/split_answers
+part core/proofs/split_and_join
+part core/proofs/same_answers
+part core/proofs/reversal
 
 import ./core/exceptions { Exception, Exceptions, Link }
 import ./core/join { Join }
@@ -78,7 +81,8 @@ export fn Network.road(self, id: RoadId) -> Road? { @map.roads.get(id) }
 export fn Network.put_roads(edit self, roads: [Road]) -> List<Exception> fails Problem {
   claim if fails { identical(self, old self) }
   claim succeeds == road_map.can_put(old @map, roads)
-  claim if succeeds { are_dropped(old @exceptions, @exceptions, result) }
+  claim adds_no_exception(old @exceptions, @exceptions)
+  claim if succeeds { lists_lost_exceptions(old @exceptions, @exceptions, result) }
   claim if succeeds {
     every new in roads { @road(new.id) == new }
   }
@@ -95,7 +99,8 @@ export fn Network.put_roads(edit self, roads: [Road]) -> List<Exception> fails P
 export fn Network.remove_road(edit self, id: RoadId) -> List<Exception> fails Problem {
   claim if fails { identical(self, old self) }
   claim succeeds == ((old self).road(id) is not none)
-  claim if succeeds { are_dropped(old @exceptions, @exceptions, result) }
+  claim adds_no_exception(old @exceptions, @exceptions)
+  claim if succeeds { lists_lost_exceptions(old @exceptions, @exceptions, result) }
   claim every other: RoadId {
     @road(other) == if other == id { none } else { (old self).road(other) }
   }
@@ -105,14 +110,9 @@ export fn Network.remove_road(edit self, id: RoadId) -> List<Exception> fails Pr
   drop_orphans(edit @exceptions, @map, [id])
 }
 
-// No exception was added, and the list has just those that are gone.
-spec fn are_dropped(before: Exceptions, after: Exceptions, dropped: [Exception]) -> Bool {
+spec fn adds_no_exception(before: Exceptions, after: Exceptions) -> Bool {
   every item: Exception {
-    if before.has(item) {
-      after.has(item) != dropped.has(item)
-    } else {
-      not after.has(item) and not dropped.has(item)
-    }
+    if after.has(item) { before.has(item) }
   }
 }
 
@@ -125,23 +125,8 @@ export fn Network.split_road(edit self, cut: Split) fails Problem {
       and every _, depot in @depots { depot.junction != cut.junction })
   claim if succeeds { road_map.is_split(old @map, @map, cut) }
 
-  claim every from: DepotId {
-    every to: DepotId {
-      every truck: Truck {
-        @is_unreachable(from, to, truck) == (old self).is_unreachable(from, to, truck)
-      }
-    }
-  }
-
-  claim every from: DepotId {
-    if (old self).depot_limits(from) returns before and @depot_limits(from) returns after {
-      every was in before {
-        every now in after { was.depot != now.depot or was == now }
-      }
-    }
-  } by {
-    same_reach_gives_same_limits(old self, self)
-  }
+  claim have_same_reach(old self, self)
+  claim have_same_limits(old self, self) by { same_reach_gives_same_limits(old self, self) }
 
   claim every from: DepotId {
     every to: DepotId {
@@ -205,88 +190,10 @@ export fn Network.split_road(edit self, cut: Split) fails Problem {
   }
 
   prove change.is_valid()
-  prove every _, origin in @depots {
-    every _, depot in @depots {
-      every truck: Truck {
-        SplitTrip { change, origin, truck }.after().reaches(depot)
-          == SplitTrip { change, origin, truck }.before().reaches(depot)
-      }
-    }
-  } by {
-    reach.split_keeps_reach(SplitTrip { change, origin, truck }, depot)
-  }
-
+  proof split_keeps_reach(old self, self, change)
   proof split_keeps_mending(old self, self, change)
   proof warnings.split_keeps_doubts(change)
   proof split_keeps_lane_warnings(old self, self, change)
-}
-
-proof fn same_reach_gives_same_limits(before: Network, after: Network) {
-  require every from: DepotId {
-    every to: DepotId {
-      every truck: Truck {
-        before.is_unreachable(from, to, truck) == after.is_unreachable(from, to, truck)
-      }
-    }
-  }
-
-  claim every from: DepotId {
-    every to: DepotId {
-      every was: Limit {
-        every now: Limit {
-          if before.is_limit(from, to, was) and after.is_limit(from, to, now) { was == now }
-        }
-      }
-    }
-  } by {
-    limits.trucks_decide_limit(was, now)
-  }
-}
-
-proof fn split_keeps_mending(before: Network, after: Network, change: Splitting) {
-  require change.is_valid(), identical(after.depots, before.depots)
-  require identical(change.old_map, before.map), identical(change.old_exceptions, before.exceptions)
-  require identical(change.map, after.map), identical(change.exceptions, after.exceptions)
-  require every _, depot in before.depots { depot.junction != change.cut.junction }
-  claim every from: DepotId {
-    every to: DepotId {
-      every truck: Truck {
-        every was: Route? {
-          every now: Route? {
-            if before.is_best_route(from, to, truck, was)
-                and after.is_best_route(from, to, truck, now) {
-              routes.need_the_same(was, now, truck)
-            }
-          }
-        }
-      }
-    }
-  } by {
-    if before.depots.get(from) is some(origin) and before.depots.get(to) is some(depot) {
-      routes.split_keeps_mending(SplitTrip { change, origin, truck }, depot, was, now)
-    }
-  }
-}
-
-proof fn split_keeps_lane_warnings(before: Network, after: Network, change: Splitting) {
-  require change.is_valid(), identical(after.depots, before.depots)
-  require identical(change.old_map, before.map), identical(change.old_exceptions, before.exceptions)
-  require identical(change.map, after.map), identical(change.exceptions, after.exceptions)
-  claim every flaw: Flaw {
-    every lane: Lane {
-      after.warns_of(lane, flaw) == any was: Lane {
-        lane == change.cut.carry_lane(was) and before.warns_of(was, flaw)
-      }
-    }
-  } by {
-    warnings.split_keeps_flaws(change, flaw)
-  }
-
-  prove every was: Lane {
-    if before.map.has_lane(was) {
-      after.ends_at_depot(change.cut.carry_lane(was).way) == before.ends_at_depot(was.way)
-    }
-  }
 }
 
 spec fn is_in_same_place(before: RoadMap, was: Exception, after: RoadMap, now: Exception) -> Bool {
@@ -429,19 +336,19 @@ export fn Network.reverse_road(edit self, id: RoadId) fails Problem {
   }
 
   claim have_same_reach(old self, self)
-  claim every from: DepotId {
-    if (old self).depot_limits(from) returns before and @depot_limits(from) returns after {
-      every was in before {
-        every now in after { was.depot != now.depot or was == now }
-      }
-    }
-  } by {
-    same_reach_gives_same_limits(old self, self)
-  }
+  claim have_same_limits(old self, self) by { same_reach_gives_same_limits(old self, self) }
 
   @map.reverse(id)
   Reversal { road: id }.carry_all(edit @exceptions, id)
   proof reversal_keeps_answers(old self, self, names)
+}
+
+// The lanes are connected in both or in neither, and have the same radius.
+spec fn have_same_link(a: Network, was: Link, b: Network, now: Link) -> Bool {
+  junction.is_connected(a.map, a.exceptions, was) == junction.is_connected(b.map, b.exceptions, now)
+    and every radius: Int? {
+      junction.has_radius(a.map, was, radius) == junction.has_radius(b.map, now, radius)
+    }
 }
 
 // The radius of a junction's curbs. A setting outlasts the junction's roads, so any id may have
@@ -480,7 +387,7 @@ export fn Network.add_exception(edit self, added: Exception) -> ignorable List<E
     fails Problem {
   claim succeeds == junction.is_drivable(old @map, added.link())
   claim if fails { identical(self, old self) } else { is_added(old self, self, added) }
-  claim if succeeds { are_gone(old @exceptions, @exceptions, result) }
+  claim if succeeds { lists_lost_exceptions(old @exceptions, @exceptions, result) }
 
   link = added.link()
   @check_lanes(link)
@@ -493,7 +400,7 @@ export fn Network.restore_exception(edit self, added: Exception) -> ignorable Li
     fails Problem {
   claim succeeds == has_lanes(old @map, added)
   claim if fails { identical(self, old self) } else { is_added(old self, self, added) }
-  claim if succeeds { are_gone(old @exceptions, @exceptions, result) }
+  claim if succeeds { lists_lost_exceptions(old @exceptions, @exceptions, result) }
 
   @check_lanes(added.link())
   var replaced = List<Exception>()
@@ -507,7 +414,7 @@ export fn Network.restore_exception(edit self, added: Exception) -> ignorable Li
 }
 
 // The list has just the exceptions that were there before, and no longer are.
-spec fn are_gone(before: Exceptions, after: Exceptions, listed: [Exception]) -> Bool {
+spec fn lists_lost_exceptions(before: Exceptions, after: Exceptions, listed: [Exception]) -> Bool {
   every item: Exception {
     listed.has(item) == (before.has(item) and not after.has(item))
   }
@@ -626,9 +533,7 @@ export fn Network.junctions(self) -> List<JunctionId> { @map.junctions() }
 
 // The lanes that arrive at a junction and have no connection or depot there, junction by junction.
 export fn Network.lanes_to_nowhere(self) -> List<Lane> {
-  claim every lane: Lane {
-    result.has(lane) == (@is_unconnected(lane) and not @ends_at_depot(lane.way))
-  }
+  claim every lane: Lane { result.has(lane) == @warns_of(lane, :unconnected) }
 
   @flawed_lanes(:unconnected)
 }
@@ -672,12 +577,6 @@ spec fn Network.warns_of(self, lane: Lane, flaw: Flaw) -> Bool {
 
 spec fn Network.has_flaw(self, lane: Lane, flaw: Flaw) -> Bool {
   warnings.has_flaw(@map, @exceptions, lane, flaw)
-}
-
-spec fn Network.is_unconnected(self, lane: Lane) -> Bool {
-  @map.has_lane(lane) and every to: Lane {
-    not junction.is_connected(@map, @exceptions, Link { from: lane, to })
-  }
 }
 
 spec fn Network.ends_at_depot(self, way: Way) -> Bool {
@@ -831,4 +730,24 @@ export fn Network.depot_limits(self, from: DepotId) -> List<DepotLimits> fails P
 spec fn Network.is_limit(self, from: DepotId, to: DepotId, limit: Limit) -> Bool {
   limit.is_proper()
     and every truck: Truck { limit.admits(truck) != @is_unreachable(from, to, truck) }
+}
+
+spec fn have_same_reach(a: Network, b: Network) -> Bool {
+  every from: DepotId {
+    every to: DepotId {
+      every truck: Truck {
+        a.is_unreachable(from, to, truck) == b.is_unreachable(from, to, truck)
+      }
+    }
+  }
+}
+
+spec fn have_same_limits(a: Network, b: Network) -> Bool {
+  every from: DepotId {
+    if a.depot_limits(from) returns first and b.depot_limits(from) returns second {
+      every one in first {
+        every other in second { one.depot != other.depot or one == other }
+      }
+    }
+  }
 }

@@ -36,13 +36,7 @@ pub proof fn same_map_gives_same_answers(a: Network, b: Network) {
 
   claim every item: Exception { a.is_doubtful(item) == b.is_doubtful(item) }
   claim have_same_reach(a, b)
-  claim every from: DepotId {
-    if a.depot_limits(from) returns first and b.depot_limits(from) returns second {
-      every one in first {
-        every other in second { one.depot != other.depot or one == other }
-      }
-    }
-  }
+  claim have_same_limits(a, b)
 
   twins_give_same_answers(a, b, same => same)
   same_reach_gives_same_limits(a, b)
@@ -73,21 +67,21 @@ proof fn twins_give_same_answers(a: Network, b: Network, rename: pure fn(Way) ->
   reach_is_the_same(a, b, rename)
 }
 
-// The lanes are connected in both or in neither, and have the same radius.
-spec fn have_same_link(a: Network, was: Link, b: Network, now: Link) -> Bool {
-  junction.is_connected(a.map, a.exceptions, was) == junction.is_connected(b.map, b.exceptions, now)
-    and every radius: Int? {
-      junction.has_radius(a.map, was, radius) == junction.has_radius(b.map, now, radius)
-    }
-}
+proof fn same_reach_gives_same_limits(a: Network, b: Network) {
+  require have_same_reach(a, b)
+  claim have_same_limits(a, b)
 
-spec fn have_same_reach(a: Network, b: Network) -> Bool {
-  every from: DepotId {
+  // No two limits admit the same trucks.
+  prove every from: DepotId {
     every to: DepotId {
-      every truck: Truck {
-        a.is_unreachable(from, to, truck) == b.is_unreachable(from, to, truck)
+      every one: Limit {
+        every other: Limit {
+          if a.is_limit(from, to, one) and b.is_limit(from, to, other) { one == other }
+        }
       }
     }
+  } by {
+    limits.trucks_decide_limit(one, other)
   }
 }
 
