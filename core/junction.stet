@@ -144,7 +144,7 @@ pub spec fn has_radius(map: RoadMap, link: Link, radius_cm: Int?) -> Bool {
 }
 
 // A connection with this radius is in force from one way to another.
-pub spec fn is_joined(
+pub spec fn turn_has_radius(
   map: RoadMap,
   exceptions: Exceptions,
   from: Way,

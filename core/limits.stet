@@ -150,7 +150,7 @@ fn graph_of(map: RoadMap, exceptions: Exceptions) -> Graph {
 
   ways = all_ways(map)
   for done, way in ways {
-    invariant graph.has_size(node_count(map))
+    invariant graph.has_size(node_count(map)) and graph.is_mirrored()
     invariant has_turns_from(map, exceptions, graph, ways[..done])
 
     connections = junction.connections_from(map, exceptions, way)
@@ -183,9 +183,9 @@ fn step_of(map: RoadMap, connection: Connection) -> Step {
 }
 
 fn Graph.add(edit self, from: Size, steps: [Step]) {
-  proved require @has_size(@onward.size), from < @onward.size
+  proved require @has_size(@onward.size), @is_mirrored(), from < @onward.size
   proved require every step in steps { step.to < @onward.size }
-  claim @has_size((old self).onward.size)
+  claim @has_size((old self).onward.size) and @is_mirrored()
   claim every a: Size {
     every b: Size {
       every width_cm: u32 {

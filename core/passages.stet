@@ -33,17 +33,18 @@ spec fn Driver.can_turn(self, from: Way, to: Way) -> Bool {
 
 // The turn's widest connection has this radius.
 spec fn is_widest(driver: Driver, from: Way, to: Way, radius_cm: Int?) -> Bool {
-  junction.is_joined(driver.map, driver.exceptions, from, to, radius_cm) and every other_cm: Int? {
-    if junction.is_joined(driver.map, driver.exceptions, from, to, other_cm)
-        and radius_cm is some(radius) {
-      other_cm is some(other) and other <= radius
+  junction.turn_has_radius(driver.map, driver.exceptions, from, to, radius_cm)
+    and every other_cm: Int? {
+      if junction.turn_has_radius(driver.map, driver.exceptions, from, to, other_cm)
+          and radius_cm is some(radius) {
+        other_cm is some(other) and other <= radius
+      }
     }
-  }
 }
 
 spec fn is_closed(driver: Driver, from: Way, to: Way) -> Bool {
   junction.is_possible(driver.map, from, to) and every radius_cm: Int? {
-    not junction.is_joined(driver.map, driver.exceptions, from, to, radius_cm)
+    not junction.turn_has_radius(driver.map, driver.exceptions, from, to, radius_cm)
   }
 }
 

@@ -69,7 +69,12 @@ pub spec fn is_steep(map: RoadMap, link: Link) -> Bool {
 }
 
 // A generated connection is in force from this approach to this exit.
-pub spec fn is_open(map: RoadMap, exceptions: Exceptions, from: Way, to: Way) -> Bool {
+pub spec fn has_generated_connection(
+  map: RoadMap,
+  exceptions: Exceptions,
+  from: Way,
+  to: Way,
+) -> Bool {
   any link in junction.generate(map, exceptions, from) {
     link.to.way == to and not junction.is_decided(exceptions, link)
   }
@@ -79,7 +84,7 @@ pub spec fn is_doubtful(map: RoadMap, exceptions: Exceptions, item: Exception) -
   exceptions.has(item) and match item {
     :connected(link) => map.meet(link.from.way, link.to.way) and is_steep(map, link)
     :disconnected(link) => not junction.generate(map, exceptions, link.from.way).has(link)
-      and is_open(map, exceptions, link.from.way, link.to.way)
+      and has_generated_connection(map, exceptions, link.from.way, link.to.way)
     :banned(_) => false
   }
 }
@@ -100,7 +105,7 @@ pub fn doubtful_exceptions(map: RoadMap, exceptions: Exceptions, way: Way) -> Li
   }
 
   prove every to: Way {
-    is_open(map, exceptions, way, to) == any link in in_force { link.to.way == to }
+    has_generated_connection(map, exceptions, way, to) == any link in in_force { link.to.way == to }
   }
 
   changes.filter(item => match item {

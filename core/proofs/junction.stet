@@ -130,7 +130,6 @@ proof fn links_are_renamed(
   rename: pure fn(Way) -> Way,
 ) {
   require b == a.map(arm => renamed_arm(arm, rename)), every pair in pairs { pair.exit < a.size }
-  require a.size <= 1 << 48, pairs.size <= 1 << 48
   claim links_of(rename(way), b, pairs)
     == links_of(way, a, pairs).map(link => renamed(link, rename))
 }
@@ -163,7 +162,6 @@ proof fn exits_are_the_same(
   rename: pure fn(Way) -> Way,
 ) {
   require are_renamed(a, b, rename), every arm in targets { arm.lanes_out > 0 }
-  require a.size <= 1 << 48, b.size <= 1 << 48
   claim every arm in targets {
     exit_of(renamed_arm(approach, rename), renamed_arm(arm, rename), b) == exit_of(approach, arm, a)
   }

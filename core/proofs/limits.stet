@@ -33,19 +33,17 @@ spec fn leads_to(steps: [Step], to: Size, width_cm: u32) -> Bool {
   any step in steps { step.to == to and step.clearance_cm >= width_cm }
 }
 
-// Both halves have this many nodes, and each is the other's reverse.
-spec fn Graph.has_size(self, size: Int) -> Bool {
-  @onward.size == size
-    and @backward.size == size
-    and widest.is_graph(@onward)
-    and widest.is_graph(@backward)
-    and every a: Size {
-      every b: Size {
-        every width_cm: u32 {
-          widest.has_step(@onward, a, b, width_cm) == widest.has_step(@backward, b, a, width_cm)
-        }
+spec fn Graph.has_size(self, size: Int) -> Bool { @onward.size == size and @backward.size == size }
+
+// Both halves are graphs, and each is the other's reverse.
+spec fn Graph.is_mirrored(self) -> Bool {
+  widest.is_graph(@onward) and widest.is_graph(@backward) and every a: Size {
+    every b: Size {
+      every width_cm: u32 {
+        widest.has_step(@onward, a, b, width_cm) == widest.has_step(@backward, b, a, width_cm)
       }
     }
+  }
 }
 
 spec fn is_turn(map: RoadMap, exceptions: Exceptions, a: Size, b: Size, width_cm: u32) -> Bool {
@@ -68,7 +66,7 @@ spec fn has_turns_from(map: RoadMap, exceptions: Exceptions, graph: Graph, ways:
 }
 
 spec fn is_graph_of(map: RoadMap, exceptions: Exceptions, graph: Graph) -> Bool {
-  graph.has_size(node_count(map)) and every a: Size {
+  graph.has_size(node_count(map)) and graph.is_mirrored() and every a: Size {
     every b: Size {
       every width_cm: u32 {
         widest.has_step(graph.onward, a, b, width_cm) == is_turn(map, exceptions, a, b, width_cm)

@@ -29,7 +29,7 @@ pub proof fn turn_is_needed(driver: Driver, turn: RouteTurn) {
 
 proof fn can_turn_if_wide(driver: Driver, from: Way, to: Way) {
   claim driver.can_turn(from, to) == any radius_cm: Int? {
-    junction.is_joined(driver.map, driver.exceptions, from, to, radius_cm)
+    junction.turn_has_radius(driver.map, driver.exceptions, from, to, radius_cm)
       and if radius_cm is some(radius) { radius >= driver.truck.turn_radius_cm }
   }
 }
@@ -42,7 +42,7 @@ proof fn turns_are_listed(driver: Driver, from: Way, connections: [Connection]) 
 
   claim every to: Way {
     every radius_cm: Int? {
-      junction.is_joined(driver.map, driver.exceptions, from, to, radius_cm)
+      junction.turn_has_radius(driver.map, driver.exceptions, from, to, radius_cm)
         == any found in connections { found.to.way == to and found.radius_cm == radius_cm }
     }
   }
@@ -75,7 +75,7 @@ pub proof fn turns_meet(driver: Driver, from: Way) {
     }
   } by {
     prove every radius_cm: Int? {
-      if junction.is_joined(driver.map, driver.exceptions, from, to, radius_cm) {
+      if junction.turn_has_radius(driver.map, driver.exceptions, from, to, radius_cm) {
         driver.map.meet(from, to)
           and driver.map.lane_count(from) > 0
           and driver.map.lane_count(to) > 0
@@ -113,7 +113,7 @@ pub proof fn cut_needs_nothing(trips: SplitTrip, way: Way) {
   }
 
   junction.cut_is_straight(trips.change, Lane { way, index: 0 })
-  prove junction.is_joined(
+  prove junction.turn_has_radius(
     trips.change.map,
     trips.change.exceptions,
     cut.carry_exit(way),

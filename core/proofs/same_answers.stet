@@ -161,16 +161,22 @@ proof fn doubt_is_the_same(a: Network, b: Network, rename: pure fn(Way) -> Way, 
   now = junction.renamed(was, rename)
   twins_are_mutual(a, b, rename)
   pairing_is_the_same(a, b, rename, was.from.way)
-  turn_is_open_too(a, b, rename, was.from.way, was.to.way)
-  turn_is_open_too(b, a, rename, now.from.way, now.to.way)
+  turn_is_generated_too(a, b, rename, was.from.way, was.to.way)
+  turn_is_generated_too(b, a, rename, now.from.way, now.to.way)
   prove a.map.meet(was.from.way, was.to.way) == b.map.meet(now.from.way, now.to.way)
   prove warnings.is_steep(a.map, was) == warnings.is_steep(b.map, now)
 }
 
-proof fn turn_is_open_too(a: Network, b: Network, rename: pure fn(Way) -> Way, from: Way, to: Way) {
+proof fn turn_is_generated_too(
+  a: Network,
+  b: Network,
+  rename: pure fn(Way) -> Way,
+  from: Way,
+  to: Way,
+) {
   require are_twins(a, b, rename)
-  claim if warnings.is_open(a.map, a.exceptions, from, to) {
-    warnings.is_open(b.map, b.exceptions, rename(from), rename(to))
+  claim if warnings.has_generated_connection(a.map, a.exceptions, from, to) {
+    warnings.has_generated_connection(b.map, b.exceptions, rename(from), rename(to))
   }
 
   pairing_is_the_same(a, b, rename, from)

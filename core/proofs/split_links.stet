@@ -245,8 +245,8 @@ pub proof fn turn_is_carried(change: Splitting, from: Way, to: Way) {
 
   claim is_possible(change.old_map, from, to) == is_possible(change.map, new_from, new_to)
   claim every radius: Int? {
-    is_joined(change.old_map, change.old_exceptions, from, to, radius)
-      == is_joined(change.map, change.exceptions, new_from, new_to, radius)
+    turn_has_radius(change.old_map, change.old_exceptions, from, to, radius)
+      == turn_has_radius(change.map, change.exceptions, new_from, new_to, radius)
   }
 
   prove every was: Link {
@@ -276,7 +276,7 @@ pub proof fn turn_is_carried(change: Splitting, from: Way, to: Way) {
 pub proof fn cut_only_leads_on(change: Splitting, from: Way, to: Way) {
   require change.is_valid(), road_map.arrives_at(change.map.roads, from, change.cut.junction)
   claim every radius: Int? {
-    if is_joined(change.map, change.exceptions, from, to, radius) {
+    if turn_has_radius(change.map, change.exceptions, from, to, radius) {
       is_possible(change.map, from, to)
     }
   }

@@ -104,6 +104,6 @@ proof fn doubt_is_carried(change: Splitting, item: Exception) {
   }
 
   prove junction.generate(map, exceptions, now.from.way).has(now) == paired.has(was)
-  prove is_open(map, exceptions, now.from.way, now.to.way)
-    == is_open(old_map, old_exceptions, was.from.way, was.to.way)
+  prove has_generated_connection(map, exceptions, now.from.way, now.to.way)
+    == has_generated_connection(old_map, old_exceptions, was.from.way, was.to.way)
 }

@@ -11,7 +11,7 @@ proof fn flaw_is_shown(
 ) {
   require junction.are_complete(map, exceptions, lane.way, connections)
   require every found in connections { junction.has_radius(map, found.link(), found.radius_cm) }
-  require map.has_lane(lane), connections.size <= 1 << 48
+  require map.has_lane(lane)
   claim shows_flaw(connections, lane, flaw) == has_flaw(map, exceptions, lane, flaw)
 
   prove has_connection(map, exceptions, lane) == any found in connections { found.from == lane }

@@ -71,7 +71,7 @@ spec fn is_settled(steps: [List<Step>], starts: [Size], found: [u32?]) -> Bool {
 }
 
 proof fn nothing_is_wider(steps: [List<Step>], starts: [Size], found: [u32?]) {
-  require is_settled(steps, starts, found), found.size <= 1 << 48
+  require is_settled(steps, starts, found)
   claim every node in 0..found.size {
     every width_cm: u32 {
       if Paths { steps, starts, width_cm }.reach(node) { admits(found[node], width_cm) }
