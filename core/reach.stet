@@ -153,6 +153,9 @@ spec fn Trip.is_explored(self, reached: Set<Way>, way: Way) -> Bool {
   }
 }
 
+// The ways that one truck can get to. The searches for routes and limits could tell that too, but
+// more slowly. This one needs no heap, and never looks past a turn that the truck can't take, so it
+// ends at once if the truck is stuck near its origin.
 fn ways_reached(map: RoadMap, exceptions: Exceptions, origin: Depot, truck: Truck) -> Set<Way> {
   spec trip = Trip { map, exceptions, origin, truck }
 

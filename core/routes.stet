@@ -9,7 +9,7 @@ import ./reach { Depot, SplitTrip, Steps, Trip, Truck }
 import ./renaming { Renaming }
 import ./road { Way }
 import ./road_map { RoadMap }
-import ./search { Search, Visit }
+import ./search { Cost, Search, Visit }
 
 // The ways are in driving order, and there's a turn between each and the next.
 pub data Route { ways: List<Way>, turns: List<RouteTurn> }
@@ -26,6 +26,7 @@ spec fn is_route(trip: Trip, depot: Depot, route: Route) -> Bool {
     }
 }
 
+// What a route needs, as the claims count it. It's kept apart from `Cost`, which it checks.
 pub spec data Mending { closed: Int = 0, tight: Int = 0, shortfall_cm: Int = 0 }
 
 pub spec fn mending_of(turns: [RouteTurn], truck: Truck) -> Mending {
@@ -108,25 +109,21 @@ pub spec fn need_the_same(a: Route?, b: Route?, truck: Truck) -> Bool {
   b is some(second) and mending_of(first.turns, truck) == mending_of(second.turns, truck)
 }
 
-// What a route is judged by, with what matters most first.
-data Cost { closed: Int = 0, tight: Int = 0, shortfall_cm: Int = 0, turns: Int = 0 }
-
-Cost is Ordered
-
-fn Cost.after(self, passage: Passage, truck: Truck) -> Cost {
+fn cost_after(before: Cost, passage: Passage, truck: Truck) -> Cost {
   proved require not (passage is :tight(found) and truck.can_drive(found))
-  claim result.turns == @turns + 1
-  claim result.mending() == @mending().plus(passage.need(truck))
+  claim result.turns == before.turns + 1
+  claim mending_in(result) == mending_in(before).plus(passage.need(truck))
 
-  var cost = Cost { ..self, turns: add(@turns, 1) }
+  var cost = Cost { ..before, turns: add(before.turns, 1) }
   match passage {
     :open(_) => {}
     :tight(widest) => {
-      cost.tight = add(@tight, 1)
-      cost.shortfall_cm = add(@shortfall_cm, Int(truck.turn_radius_cm) - reach.clearance_cm(widest))
+      cost.tight = add(before.tight, 1)
+      cost.shortfall_cm =
+        add(before.shortfall_cm, Int(truck.turn_radius_cm) - reach.clearance_cm(widest))
     }
 
-    :closed => cost.closed = add(@closed, 1)
+    :closed => cost.closed = add(before.closed, 1)
   }
 
   cost
@@ -156,7 +153,7 @@ pub fn best_route(
   gates = reach.gates(map, destination)
   var found = search_from(map, origin)
   loop {
-    invariant every held: Visit<Cost> {
+    invariant every held: Visit {
       if found.holds(held) { follows(trip, found.visits, held) }
     }
 
@@ -189,19 +186,19 @@ pub fn best_route(
   }
 }
 
-fn search_from(map: RoadMap, origin: Depot) -> Search<Cost> {
+fn search_from(map: RoadMap, origin: Depot) -> Search {
   claim result.visits.is_empty()
   claim every way: Way {
     if reach.leaves(map, origin, way) { result.covers(way, Cost {}) }
   }
 
-  claim every held: Visit<Cost> {
+  claim every held: Visit {
     if result.holds(held) {
       reach.leaves(map, origin, held.way) and held.cost == Cost {} and held.previous is none
     }
   }
 
-  var found = Search<Cost>.new()
+  var found = Search.new()
   for way in reach.departures(map, origin) {
     found.offer(Visit { cost: Cost {}, way, previous: none })
   }
@@ -209,7 +206,7 @@ fn search_from(map: RoadMap, origin: Depot) -> Search<Cost> {
   found
 }
 
-fn offer_turns(edit found: Search<Cost>, truck: Truck, visit: Visit<Cost>, turns: [RouteTurn]) {
+fn offer_turns(edit found: Search, truck: Truck, visit: Visit, turns: [RouteTurn]) {
   proved require found.is_within(visit.cost)
   proved require every turn in turns {
     not (turn.passage is :tight(widest) and truck.can_drive(widest))
@@ -226,7 +223,7 @@ fn offer_turns(edit found: Search<Cost>, truck: Truck, visit: Visit<Cost>, turns
     covers_step(found, visit.cost, turn.to, turn.passage.need(truck))
   }
 
-  claim every held: Visit<Cost> {
+  claim every held: Visit {
     if found.holds(held) {
       (old found).holds(held) or any turn in turns {
         held.way == turn.to
@@ -237,7 +234,7 @@ fn offer_turns(edit found: Search<Cost>, truck: Truck, visit: Visit<Cost>, turns
   }
 
   for turn in turns {
-    cost = visit.cost.after(turn.passage, truck)
+    cost = cost_after(visit.cost, turn.passage, truck)
     found.offer(Visit { cost, way: turn.to, previous: visit.way })
   }
 }
@@ -248,8 +245,8 @@ fn route_to(
   exceptions: Exceptions,
   origin: Depot,
   truck: Truck,
-  visits: Map<Way, Visit<Cost>>,
-  last: Visit<Cost>,
+  visits: Map<Way, Visit>,
+  last: Visit,
 ) -> Route {
   spec trip = Trip { map, exceptions, origin, truck }
 
@@ -264,7 +261,7 @@ fn route_to(
       and passages.is_turn(Driver.of(trip), turn)
   }
 
-  claim mending_of(result.turns, truck) == last.cost.mending()
+  claim mending_of(result.turns, truck) == mending_in(last.cost)
     and result.turns.size == last.cost.turns
 
   var visit = last, ways: List<Way> = [last.way], turns = List<RouteTurn>()

@@ -1,4 +1,8 @@
 // Finds the widest path to each node of a graph. A path is as wide as its narrowest step.
+//
+// This gives the depots' limits for all trucks at once, where `reach.ways_reached` answers for one.
+// A search like the one in search.stet could too, but it took over twice as long. Here the nodes
+// are positions in a list and not keys of a Map, and most steps skip the heap.
 
 part proofs/widest
 

@@ -3,16 +3,16 @@
 
 part of routes
 
-spec fn Cost.mending(self) -> Mending {
-  Mending { closed: @closed, tight: @tight, shortfall_cm: @shortfall_cm }
+spec fn mending_in(cost: Cost) -> Mending {
+  Mending { closed: cost.closed, tight: cost.tight, shortfall_cm: cost.shortfall_cm }
 }
 
 spec fn is_after(cost: Cost, before: Cost, need: Need) -> Bool {
-  cost.turns == before.turns + 1 and cost.mending() == before.mending().plus(need)
+  cost.turns == before.turns + 1 and mending_in(cost) == mending_in(before).plus(need)
 }
 
 // It's at the origin, or one turn on from a visit that has been made.
-spec fn follows(trip: Trip, visits: Map<Way, Visit<Cost>>, visit: Visit<Cost>) -> Bool {
+spec fn follows(trip: Trip, visits: Map<Way, Visit>, visit: Visit) -> Bool {
   from = visit.previous else return trip.starts_on(visit.way) and visit.cost == Cost {}
   visits.get(from) is some(before) and any need: Need {
     passages.turn_needs(Driver.of(trip), from, visit.way, need)
@@ -20,23 +20,23 @@ spec fn follows(trip: Trip, visits: Map<Way, Visit<Cost>>, visit: Visit<Cost>) -
   }
 }
 
-spec fn are_followed(trip: Trip, visits: Map<Way, Visit<Cost>>) -> Bool {
+spec fn are_followed(trip: Trip, visits: Map<Way, Visit>) -> Bool {
   every way: Way {
     if visits.get(way) is some(made) { made.way == way and follows(trip, visits, made) }
   }
 }
 
-spec fn covers_starts(trip: Trip, found: Search<Cost>) -> Bool {
+spec fn covers_starts(trip: Trip, found: Search) -> Bool {
   every way: Way {
     if trip.starts_on(way) { found.covers(way, Cost {}) }
   }
 }
 
-spec fn covers_step(found: Search<Cost>, before: Cost, to: Way, need: Need) -> Bool {
+spec fn covers_step(found: Search, before: Cost, to: Way, need: Need) -> Bool {
   any cost: Cost { is_after(cost, before, need) and found.covers(to, cost) }
 }
 
-spec fn is_explored(trip: Trip, found: Search<Cost>, visit: Visit<Cost>) -> Bool {
+spec fn is_explored(trip: Trip, found: Search, visit: Visit) -> Bool {
   opaque
   every to: Way {
     every need: Need {
@@ -47,7 +47,7 @@ spec fn is_explored(trip: Trip, found: Search<Cost>, visit: Visit<Cost>) -> Bool
   }
 }
 
-proof fn is_now_explored(trip: Trip, found: Search<Cost>, visit: Visit<Cost>, turns: [RouteTurn]) {
+proof fn is_now_explored(trip: Trip, found: Search, visit: Visit, turns: [RouteTurn]) {
   require every turn in turns {
     turn.from == visit.way
       and passages.is_needed(Driver.of(trip), turn)
@@ -65,20 +65,20 @@ proof fn is_now_explored(trip: Trip, found: Search<Cost>, visit: Visit<Cost>, tu
   claim is_explored(trip, found, visit)
 }
 
-proof fn stays_explored(trip: Trip, before: Search<Cost>, after: Search<Cost>) {
+proof fn stays_explored(trip: Trip, before: Search, after: Search) {
   require every way: Way {
     every cost: Cost {
       if before.covers(way, cost) { after.covers(way, cost) }
     }
   }
 
-  claim every visit: Visit<Cost> {
+  claim every visit: Visit {
     if is_explored(trip, before, visit) { is_explored(trip, after, visit) }
   }
 }
 
 // The search has been everywhere that costs less than `latest`, or everywhere if that's none.
-spec fn has_got_to(trip: Trip, found: Search<Cost>, latest: Cost?) -> Bool {
+spec fn has_got_to(trip: Trip, found: Search, latest: Cost?) -> Bool {
   covers_starts(trip, found)
     and (every way: Way {
       if found.visits.get(way) is some(made) {
@@ -95,19 +95,13 @@ spec fn has_got_to(trip: Trip, found: Search<Cost>, latest: Cost?) -> Bool {
 }
 
 // The way's own visit, or else the latest one, was no worse than this.
-spec fn is_matched(
-  found: Search<Cost>,
-  latest: Cost?,
-  way: Way,
-  mending: Mending,
-  turns: Int,
-) -> Bool {
+spec fn is_matched(found: Search, latest: Cost?, way: Way, mending: Mending, turns: Int) -> Bool {
   (found.visits.get(way) is some(made)
-      and is_no_worse(made.cost.mending(), made.cost.turns, mending, turns))
-    or (latest is some(least) and is_no_worse(least.mending(), least.turns, mending, turns))
+      and is_no_worse(mending_in(made.cost), made.cost.turns, mending, turns))
+    or (latest is some(least) and is_no_worse(mending_in(least), least.turns, mending, turns))
 }
 
-proof fn nothing_is_cheaper(trip: Trip, found: Search<Cost>, latest: Cost?) {
+proof fn nothing_is_cheaper(trip: Trip, found: Search, latest: Cost?) {
   require has_got_to(trip, found, latest)
   claim every way: Way {
     every mending: Mending {
@@ -124,7 +118,7 @@ proof fn nothing_is_cheaper(trip: Trip, found: Search<Cost>, latest: Cost?) {
 
 proof fn route_is_matched(
   trip: Trip,
-  found: Search<Cost>,
+  found: Search,
   latest: Cost?,
   way: Way,
   mending: Mending,
