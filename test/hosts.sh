@@ -20,6 +20,13 @@ dist/scale
 compile demo
 dist/demo | grep "a 25 m truck reaches every depot"
 
+# README.md's first program prints what it says there.
+first_block() { sed -n "/^\`\`\`$1\$/,\$p" README.md | sed -n '1d; /^```$/q; p'; }
+first_block cpp > dist/example.cpp
+c++ -std=c++17 -Idist/c -Ihosts/cpp dist/example.cpp dist/c/liblanes.a -pthread -o dist/example
+dist/example > dist/example.txt
+first_block text | diff - dist/example.txt
+
 # A call that's added later has to be tried from a plugin too.
 for call in $(sed -n 's/^static inline .* lanes_Network_\([a-z_]*\)(.*self.*/\1/p' dist/c/lanes.h); do
   grep -qF "network.$call(" hosts/cpp/random_call.hpp || {
