@@ -1,4 +1,4 @@
-// Slow, plain versions of the rules in NOTES.md, which work on lists and call nothing in core/.
+// Slow, plain versions of the library's answers, which work on lists and call nothing in core/.
 
 import ../core/exceptions { Exception, Link }
 import ../core/junction { Connection }
