@@ -1,5 +1,5 @@
 // How exceptions follow their lanes through an edit that renames them: a split, a join or a
-// reversal. Each of those only says what becomes of a way.
+// reversal. Each of those says what becomes of a way.
 
 import ./exceptions { Exception, Exceptions, Link, Turn }
 import ./road { Lane, RoadId, Way }
@@ -7,6 +7,9 @@ import ./road { Lane, RoadId, Way }
 pub trait Renaming {
   // The way that now arrives where this one did.
   pure carry_approach(self, way: Way) -> Way
+
+  // This is only for speed. An edit that leaves many of its road's exceptions alone says which.
+  pure may_rename(self, _item: Exception) -> Bool { true }
 }
 
 // The way that now leaves from where this one did.
@@ -35,7 +38,10 @@ pub fn Renaming.carry(self, item: Exception) -> Exception {
 
 // Gives every exception its new name. Only those on the renamed road need to be looked at.
 pub fn Renaming.carry_all(self, edit all: Exceptions, renamed: RoadId) {
-  proved require every item: Exception { item.is_on(renamed) or @carry(item) == item }
+  proved require every item: Exception {
+    (item.is_on(renamed) and @may_rename(item)) or @carry(item) == item
+  }
+
   claim every item: Exception {
     if (old all).has(item) { all.has(@carry(item)) }
   }
@@ -47,6 +53,6 @@ pub fn Renaming.carry_all(self, edit all: Exceptions, renamed: RoadId) {
   }
 
   // They're all taken out first, since two may trade names.
-  moving = all.extract([renamed], item => @carry(item) != item)
+  moving = all.extract([renamed], item => @may_rename(item))
   for item in moving { all.add(@carry(item)) }
 }

@@ -1,5 +1,6 @@
 // What becomes of a road, and of its exceptions, when it's cut in two.
 
+import ./exceptions { Exception }
 import ./renaming { Renaming }
 import ./road { JunctionId, Road, RoadEnd, RoadId, Way, full_circle, half_circle }
 
@@ -31,6 +32,8 @@ pub Split is Renaming {
       way
     }
   }
+
+  fn may_rename(self, item: Exception) -> Bool { @carry(item) != item }
 }
 
 // The way that this one was part of before the split.
